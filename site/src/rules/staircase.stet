@@ -1,0 +1,214 @@
+// The shape of a staircase, its routes, and the switches that send a ball down each route in turn.
+//
+// A switch that flipped at every ball would miss routes once tracks rejoin: two in a row would stay
+// in step, and only ever play left-left and right-right. So a switch counts. It sends one ball to
+// the left for each route on its left, then one to the right for each route on its right, and
+// starts over.
+
+// A stop is a place that a ball leaves from. It's either a bar's index or the hopper.
+pub const hopper = -1
+
+pub type Exit = bowl | track(Int) | fork(left: Int, right: Int)
+
+pub fn Exit.targets(self) -> List<Int> {
+  match self {
+    :bowl => []
+    :track(next) => [next]
+    :fork(left, right) => [left, right]
+  }
+}
+
+fn Exit.goes_down(self, from: Int, bar_count: Int) -> Bool {
+  match self {
+    :bowl => from != hopper
+    :track(next) => from < next < bar_count
+    :fork(left, right) => from < left < bar_count and from < right < bar_count and left != right
+  }
+}
+
+// The hopper is in row 0, and the top bars are in row 1.
+pub data Stop { column: Int, row: Int, exit: Exit }
+
+pub type Staircase { pub readonly top: Stop, pub readonly bars: List<Stop> }
+  // Tracks only lead to later bars, so every ball reaches a bowl.
+  claim @top.exit.goes_down(hopper, @bars.size)
+  claim every at, bar in @bars { bar.exit.goes_down(at, @bars.size) }
+
+pub fn Staircase.of(top: Stop, take bars: List<Stop>) -> Staircase? {
+  if not top.exit.goes_down(hopper, bars.size) { return none }
+  for at, bar in bars {
+    if not bar.exit.goes_down(at, bars.size) { return none }
+  }
+
+  Staircase { top, bars }
+}
+
+pub fn Staircase.has_stop(self, stop: Int) -> Bool { hopper <= stop < @bars.size }
+
+pub fn Staircase.stop(self, stop: Int) -> Stop {
+  require @has_stop(stop)
+
+  if stop == hopper { @top } else { @bars[stop] }
+}
+
+// A route is the list of bars that a ball crosses.
+pub type Route = List<Int>
+
+// Whether a ball could take this way from `stop` to a bowl, if its switches were set to suit it.
+pub spec fn Staircase.is_route(self, stop: Int, route: [Int]) -> Bool {
+  require @has_stop(stop)
+  decreases route.size
+
+  exit = @stop(stop).exit
+  next = route.first() else return exit == :bowl
+  exit.targets().has(next) and @is_route(next, route[1..])
+}
+
+spec fn Staircase.ways(self, stop: Int) -> Int {
+  require @has_stop(stop)
+  decreases @bars.size - stop
+  claim result >= 1
+
+  match @stop(stop).exit {
+    :bowl => 1
+    :track(next) => @ways(next)
+    :fork(left, right) => @ways(left) + @ways(right)
+  }
+}
+
+// How many routes lead from this stop to a bowl.
+pub fn Staircase.route_count(self, stop: Int = hopper) -> Int {
+  require @has_stop(stop)
+  claim result == @ways(stop)
+
+  match @stop(stop).exit {
+    :bowl => 1
+    :track(next) => @route_count(stop: next)
+    :fork(left, right) => @route_count(stop: left) + @route_count(stop: right)
+  }
+}
+
+// The bars that a ball crosses after `stop`, if `turn` balls have been through there before it.
+spec fn Staircase.way(self, stop: Int, turn: Int) -> [Int] {
+  require @has_stop(stop)
+  decreases @bars.size - stop
+
+  match @stop(stop).exit {
+    :bowl => []
+    :track(next) => [next] + @way(next, turn)
+    :fork(left, right) => if turn < @ways(left) {
+      [left] + @way(left, turn)
+    } else {
+      [right] + @way(right, turn - @ways(left))
+    }
+  }
+}
+
+// Returns the next bar for the ball whose turn it is at this stop, and its turn at that bar.
+fn Staircase.step(self, stop: Int, turn: Int) -> (Int, Int)? {
+  require @has_stop(stop)
+
+  match @stop(stop).exit {
+    :bowl => none
+    :track(next) => (next, turn)
+    :fork(left, right) => {
+      on_left = @route_count(stop: left)
+      if turn < on_left { (left, turn) } else { (right, turn - on_left) }
+    }
+  }
+}
+
+fn Staircase.route_from(self, stop: Int, turn: Int) -> Route {
+  require @has_stop(stop)
+  claim result == @way(stop, turn) and @is_route(stop, result)
+  claim every bar in result { stop < bar < @bars.size }
+
+  (next, next_turn) = @step(stop, turn) else return []
+  [next] + @route_from(next, next_turn)
+}
+
+// The routes that the balls of one round take, in order.
+pub fn Staircase.routes(self) -> List<Route> {
+  claim result.size == @ways(hopper)
+  claim every turn, route in result { route == @way(hopper, turn) }
+  claim every route in result {
+    route.size > 0 and every bar in route { 0 <= bar < @bars.size }
+  }
+
+  List.filled_by(@route_count(), turn => @route_from(hopper, turn))
+}
+
+// A round plays every route that there is, plays nothing else, and plays none twice.
+pub proof fn plays_every_route_once(staircase: Staircase, route: [Int]) {
+  spec round = staircase.routes()
+  claim staircase.is_route(hopper, route) == any played in round { played == route }
+  claim every later in 0..round.size {
+    every earlier in 0..later { round[earlier] != round[later] }
+  }
+
+  if staircase.is_route(hopper, route) {
+    gets_its_turn(staircase, hopper, route)
+    prove round[staircase.turn_of(hopper, route)] == route
+  }
+
+  prove every turn in 0..round.size {
+    staircase.is_route(hopper, round[turn]) and staircase.turn_of(hopper, round[turn]) == turn
+  } by {
+    has_own_route(staircase, hopper, turn)
+  }
+}
+
+spec fn Staircase.turn_of(self, stop: Int, route: [Int]) -> Int {
+  require @has_stop(stop)
+  decreases route.size
+
+  match @stop(stop).exit {
+    _ if route.is_empty() => 0
+    :bowl => 0
+    :track(next) => @turn_of(next, route[1..])
+    :fork(left, _) if route[0] == left => @turn_of(left, route[1..])
+    :fork(left, right) => @ways(left) + @turn_of(right, route[1..])
+  }
+}
+
+proof fn gets_its_turn(staircase: Staircase, stop: Int, route: [Int]) {
+  require staircase.has_stop(stop) and staircase.is_route(stop, route)
+
+  spec turn = staircase.turn_of(stop, route)
+  claim 0 <= turn < staircase.ways(stop) and staircase.way(stop, turn) == route
+
+  if route.size > 0 { gets_its_turn(staircase, route[0], route[1..]) }
+}
+
+proof fn has_own_route(staircase: Staircase, stop: Int, turn: Int) {
+  require staircase.has_stop(stop) and 0 <= turn < staircase.ways(stop)
+  decreases staircase.bars.size - stop
+
+  spec route = staircase.way(stop, turn)
+  claim staircase.is_route(stop, route) and staircase.turn_of(stop, route) == turn
+
+  match staircase.stop(stop).exit {
+    :bowl => {}
+    :track(next) => has_own_route(staircase, next, turn)
+    :fork(left, _) if turn < staircase.ways(left) => has_own_route(staircase, left, turn)
+    :fork(left, right) => has_own_route(staircase, right, turn - staircase.ways(left))
+  }
+}
+
+// Returns the bar that the switch below `stop` points to, once `turn` balls of a round have gone
+// by.
+pub fn Staircase.pointed_at(self, stop: Int, turn: Int) -> Int? {
+  require @has_stop(stop)
+
+  @step(stop, @tally(stop, hopper, turn)).map(((bar, _)) => bar)
+}
+
+// How many balls `stop` has counted. One that the next ball won't reach has always just started
+// over.
+fn Staircase.tally(self, stop: Int, from: Int, turn: Int) -> Int {
+  require @has_stop(from)
+
+  if from == stop { return turn }
+  (next, next_turn) = @step(from, turn) else return 0
+  @tally(stop, next, next_turn)
+}
