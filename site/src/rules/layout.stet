@@ -1,0 +1,93 @@
+// Where things are in the picture of a staircase, in the picture's own units.
+import ./staircase { Staircase, hopper }
+
+pub const width = 540.0
+pub const bar_height = 52.0
+
+const column_width = 46.0
+const row_height = 122.0
+const hopper_y = 62.0
+const bowl_drop = 92.0
+
+// A ball strikes a bar's top edge, and hops over its tile to where the tracks begin.
+const strike_rise = 34.0
+const switch_drop = 46.0
+
+pub data Point { x: F64, y: F64 }
+
+pub fn Point.translation(self) -> Text { "translate({@x} {@y})" }
+
+fn Point.lowered(self, drop: F64) -> Point { Point { x: @x, y: @y + drop } }
+
+pub fn last_row(staircase: Staircase) -> Int { staircase.bars.map(bar => bar.row).max() else 0 }
+
+pub fn ground_y(staircase: Staircase) -> F64 {
+  hopper_y + F64(last_row(staircase)) * row_height + bowl_drop
+}
+
+pub fn center(staircase: Staircase, stop: Int) -> Point {
+  columns = staircase.bars.map(bar => bar.column) + [staircase.top.column]
+  middle = F64((columns.min() else 0) + (columns.max() else 0)) / 2.0
+  place = staircase.stop(stop)
+  Point {
+    x: width / 2.0 + (F64(place.column) - middle) * column_width,
+    y: hopper_y + F64(place.row) * row_height,
+  }
+}
+
+pub fn switch_point(staircase: Staircase, stop: Int) -> Point {
+  center(staircase, stop).lowered(switch_drop)
+}
+
+fn strike_point(staircase: Staircase, stop: Int) -> Point {
+  center(staircase, stop).lowered(if stop == hopper { 0.0 } else { -strike_rise })
+}
+
+pub fn bowl_point(staircase: Staircase, bar: Int) -> Point {
+  Point { x: center(staircase, bar).x, y: ground_y(staircase) - 12.0 }
+}
+
+// A track curves from below one stop to the top of a bar, or drops to a bowl if `to` is none.
+pub data Track { from: Int, to: Int? }
+
+pub fn tracks(staircase: Staircase) -> List<Track> {
+  var all = List<Track>()
+  for from in hopper..staircase.bars.size {
+    targets = staircase.stop(from).exit.targets()
+    if targets.is_empty() { all.push(Track { from, to: none }) }
+    for bar in targets { all.push(Track { from, to: bar }) }
+  }
+
+  all
+}
+
+pub fn tracks_along(route: [Int]) -> List<Track> {
+  stops = [hopper] + route
+  List.filled_by(stops.size, at => Track { from: stops[at], to: stops.get(at + 1) })
+}
+
+// A cubic Bézier curve.
+data Curve { start: Point, pull_out: Point, pull_in: Point, end: Point }
+
+// A track leaves a switch at a slant, and leaves any other stop straight down.
+fn Track.curve(self, staircase: Staircase) -> Curve {
+  is_fork = staircase.stop(@from).exit is :fork(_, _)
+  start = center(staircase, @from).lowered(if is_fork { switch_drop } else { bar_height / 2.0 })
+  end = if @to is some(bar) { strike_point(staircase, bar) } else { bowl_point(staircase, @from) }
+  middle_y = (start.y + end.y) / 2.0
+  pull_out = if is_fork {
+    Point { x: (start.x + end.x) / 2.0, y: start.y + (end.y - start.y) * 0.3 }
+  } else {
+    Point { x: start.x, y: middle_y + 12.0 }
+  }
+
+  Curve { start, pull_out, pull_in: Point { x: end.x, y: middle_y - 6.0 }, end }
+}
+
+// The track as an SVG path, which runs under the bars at both of its ends.
+pub fn Track.path(self, staircase: Staircase) -> Text {
+  Curve { start, pull_out, pull_in, end } = @curve(staircase)
+  top = center(staircase, @from)
+  "M {top.x} {top.y} V {start.y}"
+    + " C {pull_out.x} {pull_out.y} {pull_in.x} {pull_in.y} {end.x} {end.y} v 10"
+}

@@ -1,0 +1,24 @@
+import ./puzzle { Puzzle }
+import ./trail
+
+fn staircase_in(clearing: trail.Clearing) -> Staircase {
+  Puzzle.drawn(clearing.drawing)?.staircase else panic("{clearing.name} isn't a puzzle")
+}
+
+test "every bar is inside the picture, and clear of the others" {
+  staircase = staircase_in(trail.clearings[each(0..trail.clearings.size)])
+  for bar in 0..staircase.bars.size {
+    here = center(staircase, bar)
+    expect 80.0 <= here.x <= width - 80.0 and here.y + bar_height < ground_y(staircase)
+    for other in 0..bar {
+      there = center(staircase, other)
+      expect (here.x - there.x).abs() > 160.0 or (here.y - there.y).abs() > 2.0 * bar_height
+    }
+  }
+}
+
+test "the tracks that are drawn are just those that some route uses" {
+  staircase = staircase_in(trail.clearings[each(0..trail.clearings.size)])
+  used = Set.of(staircase.routes().flat_map(route => tracks_along(route)))
+  expect tracks(staircase).size == used.size and tracks(staircase).all(track => used.has(track))
+}

@@ -1,0 +1,32 @@
+.forest {
+  position: fixed;
+  inset: 0;
+  z-index: -1;
+  overflow: hidden;
+  background: radial-gradient(ellipse 62% 85% at 52% 38%, #e9df9a, #8fb676 32%, #37755c 66%, #15403a);
+}
+
+svg { width: 100%; height: 100%; }
+.far { fill: #2f6f5a; opacity: 0.3; }
+.sunbeam { fill: #fff6c2; opacity: 0.13; }
+.middle { fill: #1c5044; opacity: 0.62; }
+.near { fill: #0e2d2a; }
+
+i {
+  position: absolute;
+  width: 5px;
+  height: 5px;
+  border-radius: 50%;
+  background: #fff7b8;
+  box-shadow: 0 0 10px 3px #f4e36a99;
+  opacity: 0;
+}
+
+@media (prefers-reduced-motion: no-preference) {
+  i { animation: drift ease-in-out infinite; }
+}
+
+@keyframes drift {
+  40%, 60% { opacity: 0.9; }
+  100% { transform: translate(40px, -70px); }
+}
