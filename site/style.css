@@ -38,3 +38,7 @@ main {
   background: #0b211fe8;
   box-shadow: 0 10px 40px #04100e80;
 }
+
+.desk { grid-area: routes; display: grid; gap: 0.75rem; }
+.tools { display: flex; gap: 0.4rem; }
+.tools button { flex: 1; padding-inline: 0.4rem; }

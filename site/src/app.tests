@@ -1,8 +1,91 @@
 import test_tabs { css, open_tab }
+import ./player { advice, bar, bars, rack, routes, type_letters }
 
 with test_tabs
 
-test "the first staircase has four bars and one switch" {
+test "the first staircase has four bars, four tiles and two routes" {
   tab = open_tab("/")
-  expect tab.count(css(".bar")) == 4 and tab.count(css(".blade")) == 1
+  expect bars(tab) == "...." and rack(tab) == "FGLO" and routes(tab) == ["...", "..."]
+  expect tab.is_disabled("Undo") and tab.is_disabled("Clear")
+}
+
+test "a tile and a bar can be tapped in either order, and a shared bar is in both routes" {
+  tab = open_tab("/")
+  tab.click("Tile O")
+  expect advice(tab) == "Now choose a bar for O."
+  tab.click(bar(3))
+  tab.click(bar(2))
+  expect advice(tab) == "Now choose a tile for this bar."
+  tab.click("Tile L")
+  expect bars(tab) == ".LO." and rack(tab) == "FG" and routes(tab) == [".O.", "LO."]
+  expect advice(tab) == "So far, so good. 2 tiles to go."
+}
+
+test "tiles swap between bars, give way to one from the rack, and can be taken back" {
+  tab = open_tab("/")
+  type_letters(tab, "fl")
+  tab.click(bar(1))
+  tab.click(bar(2))
+  expect bars(tab) == "LF.."
+  tab.click(bar(1))
+  tab.click("Tile G")
+  expect bars(tab) == "GF.." and rack(tab) == "LO"
+  tab.click(bar(4))
+  tab.click(bar(1))
+  tab.click("Take back F")
+  expect bars(tab) == "...G" and rack(tab) == "FLO"
+}
+
+test "a second tap, or Escape, lets go of a tile" {
+  tab = open_tab("/")
+  tab.click("Tile O")
+  if each(true, false) { tab.click("Tile O") } else { tab.press("escape") }
+  tab.click(bar(1))
+  expect bars(tab) == "...."
+}
+
+test "a broken route is marked from the letter where it fails, and the advice says why" {
+  tab = open_tab("/")
+  type_letters(tab, "fgl")
+  expect routes(tab) == ["FL.", "GL."] and tab.texts(css(".dull")) == ["L"]
+  expect tab.texts(css(".broken")) == ["L"]
+  expect advice(tab) == "No listed word of 3 letters begins GL."
+  tab.click("Clear")
+  type_letters(tab, "lfog")
+  expect tab.count(css(".broken")) == 0 and tab.texts(css("h2 small")) == ["2 of 2 ring"]
+  tab.click(bar(2))
+  tab.click(bar(4))
+  expect routes(tab) == ["LOF", "GOF"] and tab.texts(css("h2 small")) == ["0 of 2 ring"]
+  expect advice(tab) == "LOF isn't in the word list."
+  expect tab.is_visible("Route 1: L O F, dull from letter 3")
+}
+
+test "the keyboard moves between bars, fills them and rubs them out" {
+  tab = open_tab("/")
+  type_letters(tab, "fq")
+  expect advice(tab) == "This puzzle has no Q tile." and tab.is_focused(bar(2))
+  tab.press("down")
+  type_letters(tab, "og")
+  expect bars(tab) == "F.OG" and tab.is_focused(bar(2))
+  tab.press("backspace")
+  expect bars(tab) == "..OG" and tab.is_focused(bar(1))
+  tab.press("right")
+  tab.press("right")
+  tab.press("enter")
+  tab.press("up")
+  tab.press("enter")
+  expect bars(tab) == "O..G"
+  tab.press("delete")
+  expect bars(tab) == "...G"
+}
+
+test "Undo takes back a move or a Clear, and lets go of what was picked" {
+  tab = open_tab("/")
+  type_letters(tab, "flo")
+  tab.click("Clear")
+  tab.click(bar(1))
+  tab.click("Undo")
+  expect bars(tab) == "FLO." and advice(tab) == "So far, so good. 1 tile to go."
+  tab.press("ctrl+z")
+  expect bars(tab) == "FL.."
 }

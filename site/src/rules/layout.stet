@@ -47,6 +47,14 @@ pub fn bowl_point(staircase: Staircase, bar: Int) -> Point {
   Point { x: center(staircase, bar).x, y: ground_y(staircase) - 12.0 }
 }
 
+// The closest bar in the row above (-1) or below (1), or this same bar if there's no such row.
+pub fn nearest_in_next_row(staircase: Staircase, bar: Int, direction: Int) -> Int {
+  here = staircase.bars[bar]
+  in_row = staircase.bars.filter(other => other.row == here.row + direction)
+  nearest = in_row.min_by(other => (other.column - here.column).abs()) else here
+  staircase.bars.find(nearest) else panic("it's one of the bars")
+}
+
 // A track curves from below one stop to the top of a bar, or drops to a bowl if `to` is none.
 pub data Track { from: Int, to: Int? }
 

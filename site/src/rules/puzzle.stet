@@ -58,3 +58,8 @@ pub fn Puzzle.drawn(text: Str) -> Puzzle? {
   drawn = try drawing.read(text)
   Puzzle.of(drawn.staircase, drawn.marks)
 }
+
+// A tile's place in the rack, which also gives it its note and its color.
+pub fn Puzzle.rank(self, tile: Letter) -> Int {
+  @tiles.find(tile) else panic("that isn't one of the puzzle's tiles")
+}

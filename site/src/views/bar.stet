@@ -1,16 +1,60 @@
 // One bar of the xylophone.
 import ../game
+import ../hand
 import ../rules/layout
+import ../rules/words
+import ./tile { Tile, height_of, hue_of }
+
+fn label(bar: Int) -> Text {
+  row = game.staircase.bars[bar].row
+  holding = if game.board.letters[bar] is some(tile) { words.capital(tile) } else { "bare" }
+  "Bar {bar + 1}, row {row}: {holding}"
+}
+
+// Whether some route goes dull at this very bar.
+fn breaks_a_route(bar: Int) -> Bool {
+  game.readings.any(reading => reading.verdict is :dull(from) and reading.route[from] == bar)
+}
 
 pub view Bar(bar: Int) {
-  live half = 66.0
+  live letter = game.board.letters[bar]
+  live is_picked = hand.picked
+    == if @letter is some(tile) { hand.Pick.tile(tile) } else { hand.Pick.bar(bar) }
 
-  <g id="bar-{bar + 1}" class="bar" transform={layout.center(game.staircase, bar).translation()}>
+  // As on a real xylophone, a lower note has a longer bar.
+  live half = if @letter is some(tile) { 74.0 - 16.0 * height_of(tile) } else { 66.0 }
+
+  <g
+    id={hand.bar_id(bar)}
+    class="bar"
+    class.broken={breaks_a_route(bar)}
+    transform={layout.center(game.staircase, bar).translation()}
+    role="button"
+    tabindex="0"
+    aria-label={label(bar)}
+    aria-pressed={@is_picked}
+    on.click={hand.tap_bar(bar)}
+    on.keydown={hand.press(event, bar)}
+  >
+    <rect class="reach" x="-84" y="-44" width="168" height="92"/>
+    <rect class="halo" x={-@half - 6.0} y="-32" width={@half * 2.0 + 12.0} height="70" rx="16"/>
     <rect class="edge" x={-@half} y="-20" width={@half * 2.0} height={layout.bar_height} rx="11"/>
     <rect class="face" x={-@half} y="-26" width={@half * 2.0} height={layout.bar_height} rx="11"/>
     <path class="grain" d="M -48 -15 q 24 -4 48 0 t 48 -1 M -46 16 q 30 3 50 -1 t 44 1"/>
-    <circle class="pin" cx={16.0 - @half} r="4.5"/>
-    <circle class="pin" cx={@half - 16.0} r="4.5"/>
+    if breaks_a_route(bar) {
+      <path class="crack" d="M 36 -26 l -7 15 l 9 9 l -8 12 l 4 16 M -34 26 l 4 -12 l -7 -9"/>
+    }
+    for side, x in [15.0 - @half, @half - 15.0] key side {
+      <circle
+        class="pin"
+        cx={x}
+        r="5"
+        fill={if @letter is some(tile) { "hsl({hue_of(tile)} 72% 80%)" } else { "#e0b372" }}
+      />
+    }
     <rect class="socket" x="-19" y="-19" width="38" height="38" rx="8"/>
+    if @letter is some(tile) {
+      <g class="seat" key={tile}><Tile tile={tile}/></g>
+    }
   </g>
 }

@@ -1,0 +1,119 @@
+// Turns taps and keys into moves. A move takes two taps, on a tile and a bar in either order.
+import ./game
+import ./rules/layout
+import ./rules/words { Letter }
+
+// A bar is only picked while it's bare. Otherwise it's the tile on it that's picked.
+pub type Pick = tile(Letter) | bar(Int)
+
+pub var picked: Pick? = none
+
+// The last letter that was typed, if the puzzle has no such tile.
+pub var stray: Letter? = none
+
+// What was picked may not be there after any change, whoever made it.
+task forget_pick {
+  restart on game.board
+
+  let_go()
+}
+
+pub fn let_go() {
+  @picked = none
+  @stray = none
+}
+
+fn toggle(pick: Pick) {
+  was_picked = @picked == pick
+  let_go()
+  if not was_picked { @picked = pick }
+}
+
+pub fn tap_bar(bar: Int) {
+  match (@picked, game.board.letters[bar]) {
+    (some(:tile(tile)), on_bar) if on_bar != tile => game.place(tile, bar)
+    (some(:bar(bare)), some(tile)) => game.place(tile, bare)
+    (_, some(tile)) => toggle(:tile(tile))
+    (_, none) => toggle(:bar(bar))
+  }
+}
+
+// A tile keeps its slot in the rack while it's on a bar, and a tap there calls it back.
+pub fn tap_slot(tile: Letter) {
+  match (game.board.bar_of(tile), picked_bar()) {
+    (some(bar), _) => game.take_off(bar)
+    (none, some(bar)) => game.place(tile, bar)
+    (none, none) => toggle(:tile(tile))
+  }
+}
+
+fn picked_bar() -> Int? {
+  match try @picked {
+    :bar(bar) => bar
+    :tile(tile) => game.board.bar_of(tile)
+  }
+}
+
+pub fn bar_id(bar: Int) -> HtmlName { "bar-{bar + 1}" }
+
+// Handles a key that was pressed on this bar, or away from the bars if that's none.
+pub fn press(event: KeyEvent, focused: Int?) {
+  if event.alt { return }
+  if event.ctrl or event.meta {
+    if event.key != "z" { return }
+    game.take_back()
+  } else if letter_of(event.key) is some(letter) {
+    if not event.repeat { type_letter(letter, focused) }
+  } else if event.key == "Escape" {
+    let_go()
+  } else {
+    bar = focused else return
+    if not press_on_bar(event.key, bar) { return }
+  }
+
+  event.prevent_default()
+  event.stop_propagation()
+}
+
+// Returns false if the key means nothing to a bar.
+fn press_on_bar(key: Str, bar: Int) -> Bool {
+  match key {
+    "Enter" | " " => tap_bar(bar)
+    "Delete" => game.take_off(bar)
+    "Backspace" => rub_out(bar)
+    "ArrowLeft" => focus(max(bar - 1, 0))
+    "ArrowRight" => focus(min(bar + 1, game.board.letters.size - 1))
+    "ArrowUp" => focus(layout.nearest_in_next_row(game.staircase, bar, -1))
+    "ArrowDown" => focus(layout.nearest_in_next_row(game.staircase, bar, 1))
+    else => return false
+  }
+
+  true
+}
+
+fn focus(bar: Int) { Window.focus(bar_id(bar)) }
+
+fn letter_of(key: Str) -> Letter? {
+  [letter] = key.lower_ascii().into_bytes() else return none
+  if letter is 'a'..='z' { letter } else { none }
+}
+
+// As in a crossword, typing fills a bar and moves on to the next bare one.
+fn type_letter(letter: Letter, focused: Int?) {
+  if not game.puzzle.tiles.has(letter) {
+    @stray = letter
+    return
+  }
+
+  bar = focused else picked_bar() else game.board.next_bare(0) else return
+  let_go()
+  game.place(letter, bar)
+  focus(game.board.next_bare(bar) else bar)
+}
+
+// On a bare bar, Backspace goes back to the one before, which undoes the last letter typed.
+fn rub_out(bar: Int) {
+  target = if game.board.letters[bar] is none { max(bar - 1, 0) } else { bar }
+  game.take_off(target)
+  focus(target)
+}

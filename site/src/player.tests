@@ -1,0 +1,26 @@
+// What the page tests share: how a player makes moves, and reads the page.
+import test_tabs { BrowserTab, css, role }
+
+// Bars are numbered from 1, in reading order.
+pub fn bar(number: Int) -> Text { css("#bar-{number}") }
+
+pub fn type_letters(tab: BrowserTab, letters: Str) {
+  for letter in letters.chars { tab.press("{letter}") }
+}
+
+// The letters on the bars, in order, with a dot for a bare one.
+pub fn bars(tab: BrowserTab) -> Text {
+  List
+    .filled_by(tab.count(css(".bar")), at => {
+      tab.texts(css("#bar-{at + 1} .tile")).first() else "."
+    })
+    .join("")
+}
+
+pub fn rack(tab: BrowserTab) -> Text { tab.texts(css(".slot .tile")).join("") }
+
+pub fn routes(tab: BrowserTab) -> List<Text> {
+  tab.texts(css(".route")).map(text => text.replace(" ", "").replace("·", "."))
+}
+
+pub fn advice(tab: BrowserTab) -> Text { tab.texts(role(:status)).join("") }

@@ -1,0 +1,54 @@
+.rack {
+  z-index: 1;
+  grid-area: rack;
+  display: grid;
+  justify-items: center;
+  gap: 0.4rem;
+  min-width: 0;
+}
+
+p {
+  margin: 0;
+  text-align: center;
+  text-shadow: 0 1px 6px #06150f;
+}
+
+.slots {
+  display: flex;
+  gap: clamp(2px, 0.5vw, 7px);
+  max-width: 100%;
+  padding: clamp(5px, 1vw, 10px);
+  border: 2px solid #54300f;
+  border-radius: 16px;
+  background: linear-gradient(#a86f38, #7d4d22);
+  box-shadow: inset 0 2px #e0b37288, 0 6px 0 #3d210a, 0 12px 24px #04100e99;
+}
+
+.slot {
+  display: grid;
+  place-items: center;
+  flex: 0 1 3.5rem;
+  width: 3.5rem;
+  min-width: 0;
+  min-height: 0;
+  aspect-ratio: 50 / 52;
+  padding: 0;
+  border-radius: 20%;
+  background: none;
+  cursor: pointer;
+  user-select: none;
+  transition: translate 0.15s, rotate 0.15s;
+}
+
+.slot[aria-pressed="true"] {
+  translate: 0 -9px;
+  rotate: -5deg;
+  box-shadow: 0 0 0 3px var(--gold);
+}
+
+.slot.away {
+  background: #5a3413;
+  box-shadow: inset 0 2px 5px #2c1604;
+  color: #c39a62;
+  font: 700 1.15rem var(--font-heading);
+}

@@ -1,0 +1,43 @@
+h2 {
+  display: flex;
+  align-items: baseline;
+  justify-content: space-between;
+  margin: 0;
+  font-size: 1.25rem;
+}
+
+small { color: var(--lichen); font: 0.875rem var(--font-sans); }
+
+ol { display: grid; gap: 3px; margin: 0; padding: 0; list-style: none; }
+li { margin: 0; }
+
+.route {
+  display: flex;
+  align-items: center;
+  gap: 3px;
+  width: 100%;
+  padding: 4px 10px 4px 4px;
+  border-radius: 10px;
+  color: #9aa39a;
+  cursor: pointer;
+}
+
+.route :global(svg) { margin-left: auto; }
+.word { background: #ffd9661a; color: var(--gold); }
+
+b {
+  width: 1.45em;
+  border-radius: 0.3em;
+  background: #ffffff14;
+  font: 700 1.3rem / 1.45 var(--font-heading);
+  text-align: center;
+}
+
+.word b { background: none; }
+.bare { color: #ffffff55; }
+
+.dull {
+  background: #00000055;
+  filter: grayscale(1) brightness(0.75);
+  text-decoration: line-through 1.5px;
+}

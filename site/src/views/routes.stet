@@ -1,0 +1,52 @@
+// The list of routes, as they read now.
+import icons { Icon }
+import ../game
+import ../rules/board { Reading }
+import ../rules/words { capital }
+import ./tile { hue_of }
+
+fn describe(turn: Int, reading: Reading) -> Text {
+  letters =
+    reading.spelling.map(letter => if letter is some(tile) { capital(tile) } else { "blank" })
+  state = match reading.verdict {
+    :word => "a word"
+    :open => "unfinished"
+    :dull(from) => "dull from letter {from + 1}"
+  }
+
+  "Route {turn + 1}: {letters.join(" ")}, {state}"
+}
+
+pub view Routes() {
+  live ringing = game.readings.count(reading => reading.verdict == :word)
+
+  <h2>"Routes" <small>"{@ringing} of {game.readings.size} ring"</small></h2>
+  <ol>
+    for turn, reading in game.readings key turn {
+      <li><Route turn={turn} reading={reading}/></li>
+    }
+  </ol>
+}
+
+view Route(turn: Int, reading: Reading) {
+  <button
+    class="plain route"
+    class.word={reading.verdict == :word}
+    aria-label={describe(turn, reading)}
+  >
+    for at, letter in reading.spelling key at {
+      if letter is some(tile) {
+        <b class.dull={reading.verdict.is_dull_at(at)} style.color="hsl({hue_of(tile)} 72% 80%)">
+          {capital(tile)}
+        </b>
+      } else {
+        <b class="bare">"·"</b>
+      }
+    }
+    match reading.verdict {
+      :word => <Icon name={icons.music}/>
+      :dull(_) => <Icon name={icons.x}/>
+      :open => {}
+    }
+  </button>
+}
