@@ -40,5 +40,6 @@ main {
 }
 
 .desk { grid-area: routes; display: grid; gap: 0.75rem; }
-.tools { display: flex; gap: 0.4rem; }
+.tools { display: flex; flex-wrap: wrap; gap: 0.4rem; }
 .tools button { flex: 1; padding-inline: 0.4rem; }
+.tools .primary { flex-basis: 100%; min-height: 2.75rem; font-size: 1rem; }

@@ -3,21 +3,27 @@
 import icons { Icon }
 import ./game
 import ./hand
+import ./rolling
+import ./speaker { BrowserSpeaker, Speaker }
 import ./views/forest { Forest }
 import ./views/rack { Rack }
 import ./views/routes { Routes }
 import ./views/stage { Stage }
 
+with Speaker = BrowserSpeaker {}
+
 view Page() {
+  var pointed_turn: Int? = none
+
   <main class="dark" on.keydown={hand.press(event, none)}>
     <Forest/>
     <header class="panel">
       <h1>"The Forest Xylophone"</h1>
     </header>
-    <div class="scene"><Stage/></div>
+    <div class="scene"><Stage pointed_turn={@pointed_turn}/></div>
     <Rack/>
     <section class="panel desk">
-      <Routes/>
+      <Routes pointed_turn={edit @pointed_turn}/>
       <Tools/>
     </section>
   </main>
@@ -25,6 +31,13 @@ view Page() {
 
 view Tools() {
   <div class="tools">
+    <button
+      class="primary"
+      on.click={if rolling.is_rolling { rolling.stop() } else { rolling.roll_all() }}
+    >
+      <Icon name={if rolling.is_rolling { icons.square } else { icons.play }}/>
+      if rolling.is_rolling { "Stop" } else { "Roll the balls" }
+    </button>
     <button disabled={not game.can_undo} on.click={game.take_back()}>
       <Icon name={icons.undo_2}/>"Undo"
     </button>

@@ -1,5 +1,6 @@
 // Turns taps and keys into moves. A move takes two taps, on a tile and a bar in either order.
 import ./game
+import ./rolling
 import ./rules/layout
 import ./rules/words { Letter }
 
@@ -23,16 +24,28 @@ pub fn let_go() {
   @stray = none
 }
 
+// The balls set off by themselves when the last tile goes down, or the puzzle comes right.
+pub fn put(tile: Letter, bar: Int) {
+  was_full = game.board.rack().is_empty()
+  was_solved = game.is_solved
+  game.place(tile, bar)
+  rolling.chime(tile)
+  has_filled = game.board.rack().is_empty() and not was_full
+  if has_filled or (game.is_solved and not was_solved) { rolling.roll_all() }
+}
+
 fn toggle(pick: Pick) {
   was_picked = @picked == pick
   let_go()
-  if not was_picked { @picked = pick }
+  if was_picked { return }
+  @picked = pick
+  if pick is :tile(tile) { rolling.chime(tile) }
 }
 
 pub fn tap_bar(bar: Int) {
   match (@picked, game.board.letters[bar]) {
-    (some(:tile(tile)), on_bar) if on_bar != tile => game.place(tile, bar)
-    (some(:bar(bare)), some(tile)) => game.place(tile, bare)
+    (some(:tile(tile)), on_bar) if on_bar != tile => put(tile, bar)
+    (some(:bar(bare)), some(tile)) => put(tile, bare)
     (_, some(tile)) => toggle(:tile(tile))
     (_, none) => toggle(:bar(bar))
   }
@@ -42,7 +55,7 @@ pub fn tap_bar(bar: Int) {
 pub fn tap_slot(tile: Letter) {
   match (game.board.bar_of(tile), picked_bar()) {
     (some(bar), _) => game.take_off(bar)
-    (none, some(bar)) => game.place(tile, bar)
+    (none, some(bar)) => put(tile, bar)
     (none, none) => toggle(:tile(tile))
   }
 }
@@ -107,7 +120,7 @@ fn type_letter(letter: Letter, focused: Int?) {
 
   bar = focused else picked_bar() else game.board.next_bare(0) else return
   let_go()
-  game.place(letter, bar)
+  put(letter, bar)
   focus(game.board.next_bare(bar) else bar)
 }
 

@@ -99,3 +99,35 @@ pub fn Track.path(self, staircase: Staircase) -> Text {
   "M {top.x} {top.y} V {start.y}"
     + " C {pull_out.x} {pull_out.y} {pull_in.x} {pull_in.y} {end.x} {end.y} v 10"
 }
+
+fn Point.toward(self, other: Point, share: F64) -> Point {
+  Point { x: @x + (other.x - @x) * share, y: @y + (other.y - @y) * share }
+}
+
+fn Curve.at(self, share: F64) -> Point {
+  first = @start.toward(@pull_out, share)
+  second = @pull_out.toward(@pull_in, share)
+  third = @pull_in.toward(@end, share)
+  first.toward(second, share).toward(second.toward(third, share), share)
+}
+
+// The part of a beat for which a ball is in the air, after it strikes a bar.
+const hop_beats = 0.5
+
+// Where a ball is on its route. It strikes each bar on the beat that's numbered as the bar's row
+// is.
+pub fn ball_point(staircase: Staircase, route: [Int], beat: F64) -> Point {
+  passed = route.count(bar => F64(staircase.bars[bar].row) <= beat)
+  track = tracks_along(route)[passed]
+  curve = track.curve(staircase)
+  from_row = staircase.stop(track.from).row
+  to_row = if track.to is some(bar) { staircase.bars[bar].row } else { last_row(staircase) + 1 }
+  since = beat - F64(from_row)
+  if since >= hop_beats {
+    return curve.at((since - hop_beats) / (F64(to_row - from_row) - hop_beats))
+  }
+
+  // This parabola rises a little before it falls.
+  share = since / hop_beats
+  strike_point(staircase, track.from).toward(curve.start, share * (2.0 * share - 1.0))
+}

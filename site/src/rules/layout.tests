@@ -22,3 +22,22 @@ test "the tracks that are drawn are just those that some route uses" {
   used = Set.of(staircase.routes().flat_map(route => tracks_along(route)))
   expect tracks(staircase).size == used.size and tracks(staircase).all(track => used.has(track))
 }
+
+test "a ball moves smoothly from the hopper to its bowl, and strikes each bar on its beat" {
+  staircase = staircase_in(trail.clearings[each(0..trail.clearings.size)])
+  beats = last_row(staircase) + 1
+  for route in staircase.routes() {
+    var last = center(staircase, hopper)
+    for tick in 0..=beats * 50 {
+      here = ball_point(staircase, route, F64(tick) / 50.0)
+      expect (here.x - last.x).abs() < 12.0 and (here.y - last.y).abs() < 12.0
+      last = here
+    }
+
+    expect last == bowl_point(staircase, route[route.size - 1])
+    for bar in route {
+      expect ball_point(staircase, route, F64(staircase.bars[bar].row))
+        == strike_point(staircase, bar)
+    }
+  }
+}

@@ -24,6 +24,11 @@ li { margin: 0; }
 
 .route :global(svg) { margin-left: auto; }
 .word { background: #ffd9661a; color: var(--gold); }
+.route[aria-current] { box-shadow: inset 0 0 0 2px var(--gold); }
+
+@media (hover: hover) {
+  .route:hover { background: #ffffff1f; }
+}
 
 b {
   width: 1.45em;

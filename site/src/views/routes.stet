@@ -1,6 +1,7 @@
 // The list of routes, as they read now.
 import icons { Icon }
 import ../game
+import ../rolling
 import ../rules/board { Reading }
 import ../rules/words { capital }
 import ./tile { hue_of }
@@ -17,13 +18,18 @@ fn describe(turn: Int, reading: Reading) -> Text {
   "Route {turn + 1}: {letters.join(" ")}, {state}"
 }
 
-pub view Routes() {
+pub view Routes(edit pointed_turn: Int?) {
   live ringing = game.readings.count(reading => reading.verdict == :word)
 
   <h2>"Routes" <small>"{@ringing} of {game.readings.size} ring"</small></h2>
   <ol>
     for turn, reading in game.readings key turn {
-      <li><Route turn={turn} reading={reading}/></li>
+      <li
+        on.pointerenter={if not event.touch { @pointed_turn = turn }}
+        on.pointerleave={@pointed_turn = none}
+      >
+        <Route turn={turn} reading={reading}/>
+      </li>
     }
   </ol>
 }
@@ -33,6 +39,8 @@ view Route(turn: Int, reading: Reading) {
     class="plain route"
     class.word={reading.verdict == :word}
     aria-label={describe(turn, reading)}
+    aria-current={if rolling.turn == turn { "true" } else { none }}
+    on.click={rolling.roll_one(turn)}
   >
     for at, letter in reading.spelling key at {
       if letter is some(tile) {

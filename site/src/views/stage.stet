@@ -1,11 +1,14 @@
 // The picture of the staircase.
 import ../game
+import ../rolling
 import ../rules/layout
 import ../rules/staircase { hopper }
+import ./balls { Effects, RestingBalls, RollingBall }
 import ./bar { Bar }
 import ./tree { Paints, Tree }
 
-pub view Stage() {
+// `pointed_turn` is a route that the player is pointing at in the list.
+pub view Stage(pointed_turn: Int?) {
   live height = layout.ground_y(game.staircase) + 36.0
   live tracks = layout.tracks(game.staircase)
 
@@ -24,6 +27,8 @@ pub view Stage() {
         <path class="track track-{layer}" d={track.path(game.staircase)}/>
       }
     }
+    if (pointed_turn else rolling.turn) is some(turn) { <LitRoute turn={turn}/> }
+    <RestingBalls/>
     for stop in hopper..game.staircase.bars.size {
       match game.staircase.stop(stop).exit {
         :fork(_, _) => <Switch stop={stop}/>
@@ -31,13 +36,27 @@ pub view Stage() {
         :track(_) => {}
       }
     }
-    <Hopper/>
     for bar in 0..game.staircase.bars.size { <Bar bar={bar}/> }
+    <RollingBall/>
+    <Hopper/>
+    <Effects/>
   </svg>
 }
 
+view LitRoute(turn: Int) {
+  reading = game.readings.get(turn) else return
+
+  for at, track in layout.tracks_along(reading.route) key at {
+    <path class="track lit" d={track.path(game.staircase)}/>
+  }
+}
+
 view Hopper() {
-  <g transform={layout.center(game.staircase, hopper).translation()}>
+  <g
+    class="hopper"
+    on.click={rolling.roll_all()}
+    transform={layout.center(game.staircase, hopper).translation()}
+  >
     <path class="wood" d="M -62 -22 H 62 Q 54 14 18 20 v 8 h -36 v -8 Q -54 14 -62 -22 Z"/>
     <rect class="rim" x="-68" y="-27" width="136" height="11" rx="5.5"/>
   </g>
@@ -52,11 +71,17 @@ view Bowl(bar: Int) {
 
 view Switch(stop: Int) {
   live pivot = layout.switch_point(game.staircase, stop)
-  live target = game.staircase.pointed_at(stop, 0) else panic("a fork points somewhere")
-  live lean = (layout.center(game.staircase, @target).x - @pivot.x).clamp(-1.0, 1.0)
+  live balls_past = rolling.balls_past(stop)
+  live target = game.staircase.pointed_at(stop, @balls_past) else panic("a fork points somewhere")
+  live lean = layout.center(game.staircase, @target).x - @pivot.x
 
   <g id="switch-{stop + 1}" transform={@pivot.translation()}>
-    <path class="blade" d="M -8 0 L -3 31 Q 0 36 3 31 L 8 0 Z" style.rotate="{@lean * -74.0}deg"/>
+    <path
+      class="blade"
+      class.left={@lean < 0.0}
+      class.right={@lean > 0.0}
+      d="M -9 0 L -3 36 Q 0 42 3 36 L 9 0 Z"
+    />
     <circle class="pivot" r="9"/>
     <circle class="rivet" r="3"/>
   </g>

@@ -1,0 +1,101 @@
+import test_tabs { BrowserTab, css, open_tab, wait }
+import ./player { bar, type_letters }
+
+type Listener {}
+
+Listener is Speaker {
+  fn play(self, _sound: Sound, _delay: F64, _volume: F64, _pan: F64) {}
+}
+
+with test_tabs, Speaker = Listener {}
+
+// Only a ball on a bar plays at full volume.
+fn struck() -> List<Sound> {
+  Speaker.play.calls.filter(call => call.args.volume == 1.0).map(call => call.args.sound)
+}
+
+// The first puzzle's tiles are F, G, L and O, which are tuned to 62, 64, 66 and 69. A ball takes
+// four beats, or 1.44 seconds.
+test "the last tile sets the balls rolling, and each word plays its melody" {
+  tab = open_tab("/")
+  type_letters(tab, "flo")
+  wait(2s)
+  expect struck() == []
+  type_letters(tab, "g")
+  wait(3s)
+  expect struck() == [:ring(62), :ring(69), :ring(64), :ring(66), :ring(69), :ring(64)]
+  expect tab.texts(css(".caption")) == ["LOG"]
+  wait(2s)
+  expect struck().size == 6 and tab.is_visible("Roll the balls")
+}
+
+test "a broken route sounds dull from the letter where it fails, and its ball turns gray" {
+  tab = open_tab("/")
+  type_letters(tab, "fglo")
+  wait(2000ms)
+  expect tab.count(css(".rolling.dull")) == 0 and tab.count(css(".landed .dull")) == 1
+  wait(300ms)
+  expect tab.count(css(".rolling.dull")) == 1
+  wait(2s)
+  expect struck() == [:ring(62), :ring(66), :thud(69), :ring(64), :thud(66), :thud(69)]
+}
+
+fn leans_left(tab: BrowserTab) -> Bool { tab.count(css("#switch-0 .left")) == 1 }
+
+fn ball_x(tab: BrowserTab) -> F64 {
+  tab.attribute(css(".rolling"), "cx")?.to_float() else panic("no ball is rolling")
+}
+
+test "a ball goes the way that the switch points, and flips it in passing" {
+  tab = open_tab("/")
+  tab.click("Roll the balls")
+  wait(200ms)
+  expect leans_left(tab) and tab.count(css(".waiting .ball")) == 1
+  wait(250ms)
+  expect not leans_left(tab) and ball_x(tab) == 178.0
+  wait(1440ms)
+  expect leans_left(tab) and ball_x(tab) == 362.0 and tab.count(css(".waiting .ball")) == 0
+}
+
+test "a route in the list plays by itself, and takes over from a ball that's rolling" {
+  tab = open_tab("/")
+  type_letters(tab, "fl")
+  tab.click("Roll the balls")
+  wait(500ms)
+  tab.click("Route 2: L blank blank, unfinished")
+  expect tab.texts(css(".route[aria-current]")) == ["L · ·"]
+  wait(5s)
+  expect struck() == [:ring(62), :ring(66), :tick, :tick]
+}
+
+test "Stop silences the balls, and puts them back in the hopper" {
+  tab = open_tab("/")
+  tab.click("Roll the balls")
+  wait(500ms)
+  tab.click("Stop")
+  wait(5s)
+  expect struck() == [:tick] and leans_left(tab)
+  expect tab.count(css(".rolling")) == 0 and tab.count(css(".waiting .ball")) == 2
+}
+
+test "a tile that's taken off ahead of a ball isn't heard" {
+  tab = open_tab("/")
+  type_letters(tab, "flog")
+  wait(500ms)
+  tab.press_in(bar(3), "delete")
+  wait(800ms)
+  expect struck() == [:ring(62), :tick, :ring(64)]
+}
+
+test "a tab that was hidden goes on from where it was" {
+  tab = open_tab("/")
+  tab.click("Roll the balls")
+  wait(500ms)
+  tab.hide()
+  wait(1m)
+  tab.show()
+  wait(50ms)
+  expect struck().size == 1
+  wait(3s)
+  expect struck().size == 6
+}

@@ -1,0 +1,70 @@
+// Sends the marimba's sounds to the browser. It's a port so that a test can listen in its place.
+import browser
+import ./rules/marimba
+import ./rules/music { Sound }
+
+pub port Speaker {
+  // `delay` is in seconds, `volume` is from 0 to 1, and `pan` is from -1 (left) to 1 (right).
+  play(sound: Sound, delay: F64, volume: F64, pan: F64)
+}
+
+data Output { context: AudioContext, mixer: GainNode }
+
+// A browser allows sound only after a click or a key press, so this is made for the first note.
+var output: Output? = none
+var buffers = Map<Sound, AudioBuffer>()
+
+pub data BrowserSpeaker {}
+
+pub BrowserSpeaker is Speaker {
+  fn play(self, sound: Sound, delay: F64, volume: F64, pan: F64) {
+    start(sound, delay, volume, pan)
+  }
+}
+
+fn start(sound: Sound, delay: F64, volume: F64, pan: F64) {
+  if @output is none and window.supports("AudioContext") { @output = open_output() }
+  Output { context, mixer } = @output else return
+  if not @buffers.has(sound) {
+    @buffers[sound] = buffer_of([marimba.samples_of(sound, context.sample_rate)], context)
+  }
+
+  source = AudioBufferSourceNode(context, buffer: @buffers.get(sound))
+  gain = GainNode(context, gain: volume)
+  panner = StereoPannerNode(context, pan: pan)
+  source.connect(gain)
+  gain.connect(panner)
+  panner.connect(mixer)
+  source.start(context.current_time + delay)
+  if context.state != :running { resume(context) }
+}
+
+// A phone suspends the sound for a call, or when it's locked.
+action resume(context: AudioContext) {
+  overlap if running
+
+  await context.resume() catch _ { Log.line("The browser wouldn't resume the sound.") }
+}
+
+// The mixer feeds the speakers both directly and through the forest's echo. A limiter comes last,
+// since many notes may be ringing at once.
+fn open_output() -> Output {
+  context = AudioContext()
+  mixer = GainNode(context, gain: 0.8)
+  limiter = DynamicsCompressorNode(context, threshold: -8, knee: 6, ratio: 12, attack: 0.002)
+  ears = [1, 2].map(seed => marimba.echo(seed, context.sample_rate))
+  echo = ConvolverNode(context, buffer: buffer_of(ears, context))
+  echo_level = GainNode(context, gain: 0.3)
+  mixer.connect(limiter)
+  mixer.connect(echo)
+  echo.connect(echo_level)
+  echo_level.connect(limiter)
+  limiter.connect(context.destination)
+  Output { context, mixer }
+}
+
+fn buffer_of(channels: [List<F32>], context: AudioContext) -> AudioBuffer {
+  buffer = context.create_buffer(channels.size, channels[0].size, context.sample_rate)
+  for channel, samples in channels { buffer.copy_to_channel(samples[..], channel) }
+  buffer
+}
