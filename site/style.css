@@ -27,11 +27,13 @@ main {
   color: var(--cream);
 }
 
-.scene { grid-area: scene; min-height: 0; }
+.scene { grid-area: scene; position: relative; }
 
 .panel {
   z-index: 1;
   align-self: center;
+  max-height: 100%;
+  overflow-y: auto;
   padding: 1.25rem;
   border: 1px solid #ffffff1f;
   border-radius: 18px;
@@ -43,3 +45,35 @@ main {
 .tools { display: flex; flex-wrap: wrap; gap: 0.4rem; }
 .tools button { flex: 1; padding-inline: 0.4rem; }
 .tools .primary { flex-basis: 100%; min-height: 2.75rem; font-size: 1rem; }
+
+dialog { border-color: #ffffff1f; background: #0f2926; color: var(--cream); }
+
+@media (max-width: 62rem) and (orientation: portrait) {
+  main {
+    grid-template:
+      "title" auto
+      "scene" minmax(20rem, 1fr)
+      "rack" auto
+      "routes" auto
+      / minmax(0, 1fr);
+    gap: 0.25rem;
+    height: auto;
+    min-height: 100dvh;
+    padding: 0.4rem;
+  }
+
+  .panel { padding: 0.4rem 0.5rem; border-radius: 14px; }
+  .desk { gap: 0.4rem; margin-top: 0.6rem; }
+  .tools { flex-wrap: nowrap; }
+  .tools .primary { flex: 2; min-height: 0; font-size: inherit; }
+}
+
+@media (max-width: 62rem) and (orientation: landscape), (max-height: 34rem) and (orientation: landscape) {
+  main {
+    grid-template-columns: 12.5rem minmax(0, 1fr) 13.5rem;
+    gap: 0 0.5rem;
+    padding: 0.5rem 0.5rem 0.75rem;
+  }
+
+  .panel { padding: 0.6rem; }
+}

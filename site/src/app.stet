@@ -8,6 +8,7 @@ import ./speaker { BrowserSpeaker, Speaker }
 import ./views/forest { Forest }
 import ./views/rack { Rack }
 import ./views/routes { Routes }
+import ./views/signpost { Signpost }
 import ./views/stage { Stage }
 
 with Speaker = BrowserSpeaker {}
@@ -17,10 +18,8 @@ view Page() {
 
   <main class="dark" on.keydown={hand.press(event, none)}>
     <Forest/>
-    <header class="panel">
-      <h1>"The Forest Xylophone"</h1>
-    </header>
-    <div class="scene"><Stage pointed_turn={@pointed_turn}/></div>
+    <Signpost/>
+    <div class="scene"><Stage key={game.level.number} pointed_turn={@pointed_turn}/></div>
     <Rack/>
     <section class="panel desk">
       <Routes pointed_turn={edit @pointed_turn}/>

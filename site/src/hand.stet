@@ -2,6 +2,7 @@
 import ./game
 import ./rolling
 import ./rules/layout
+import ./rules/levels { Number }
 import ./rules/words { Letter }
 
 // A bar is only picked while it's bare. Otherwise it's the tile on it that's picked.
@@ -22,6 +23,12 @@ task forget_pick {
 pub fn let_go() {
   @picked = none
   @stray = none
+}
+
+pub fn walk_to(number: Number) {
+  rolling.stop()
+  let_go()
+  game.open(number)
 }
 
 // The balls set off by themselves when the last tile goes down, or the puzzle comes right.

@@ -21,6 +21,7 @@ pub data Landing { key turn: Int, bar: Int, spelling: List<Letter?>, verdict: Ve
 pub var ball: Ball? = none
 pub var strikes: List<Strike> = []
 pub var landings: List<Landing> = []
+var strike_count = 0
 
 pub live turn = @ball?.turn
 pub live is_rolling = roll.running
@@ -39,6 +40,7 @@ pub fn roll_one(chosen: Int) { roll(chosen, chosen + 1) }
 
 pub fn stop() {
   roll.stop()
+  @strikes = []
   gather_balls()
 }
 
@@ -102,8 +104,9 @@ fn play_between(current: Int, before: F64, now: F64) {
 fn strike(bar: Int, sound: Sound, delay: F64) {
   pan = layout.center(game.staircase, bar).x / layout.width * 2.0 - 1.0
   play(sound, delay, pan: pan)
-  @strikes.push(Strike { id: (@strikes.last()?.id else 0) + 1, bar, sound })
-  fade_strike(@strikes[@strikes.size - 1].id)
+  @strike_count += 1
+  @strikes.push(Strike { id: @strike_count, bar, sound })
+  fade_strike(@strike_count)
 }
 
 action fade_strike(id: Int) {
@@ -142,5 +145,5 @@ pub fn chime(tile: Letter) {
 }
 
 fn play(sound: Sound, delay: F64, volume: F64 = 1.0, pan: F64 = 0.0) {
-  Speaker.play(sound, delay, volume, pan)
+  if not game.is_muted { Speaker.play(sound, delay, volume, pan) }
 }

@@ -99,3 +99,15 @@ test "a tab that was hidden goes on from where it was" {
   wait(3s)
   expect struck().size == 6
 }
+
+test "with the sound off the balls still roll, and it stays off after a reload" {
+  tab = open_tab("/")
+  tab.click("Turn the sound off")
+  tab.reload()
+  type_letters(tab, "flog")
+  wait(2s)
+  expect Speaker.play.calls.is_empty() and tab.texts(css(".caption")) == ["FOG"]
+  tab.click("Turn the sound on")
+  wait(1s)
+  expect struck() == [:ring(69), :ring(64)]
+}

@@ -7,7 +7,12 @@
   min-width: 0;
 }
 
+/* Its height is fixed, so that the staircase doesn't move under the player's hand. */
+.advice { display: flex; align-items: center; gap: 1rem; height: 2.6rem; }
+.won p { color: var(--gold); font: 700 1.3rem / 1 var(--font-heading); }
+
 p {
+  line-height: 1.25;
   margin: 0;
   text-align: center;
   text-shadow: 0 1px 6px #06150f;

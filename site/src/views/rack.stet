@@ -1,7 +1,9 @@
 // The rack of tiles, and the line of advice above it.
+import icons { Icon }
 import ../game
 import ../hand
 import ../rules/board { Reading }
+import ../rules/levels { Number }
 import ../rules/words { Letter, capital }
 import ./tile { LooseTile }
 
@@ -32,7 +34,14 @@ fn complaint(reading: Reading) -> Text? {
 
 pub view Rack() {
   <div class="rack">
-    <p role="status">{@advice}</p>
+    <div class="advice" class.won={game.is_solved}>
+      <p role="status">{@advice}</p>
+      if game.is_solved and Number.of(game.level.number + 1) is some(next) {
+        <button class="primary" on.click={hand.walk_to(next)}>
+          "Walk on"<Icon name={icons.arrow_right}/>
+        </button>
+      }
+    </div>
     <div class="slots" role="group" aria-label="Tiles">
       for tile in game.puzzle.tiles { <Slot tile={tile}/> }
     </div>

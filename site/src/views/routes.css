@@ -46,3 +46,13 @@ b {
   filter: grayscale(1) brightness(0.75);
   text-decoration: line-through 1.5px;
 }
+
+/* On a small screen the routes run across in rows, and their color tells how they stand. */
+@media (max-width: 62rem), (max-height: 34rem) {
+  h2 { position: absolute; width: 1px; height: 1px; overflow: hidden; clip-path: inset(50%); }
+  ol { display: flex; flex-wrap: wrap; justify-content: center; gap: 2px 4px; }
+  .route { gap: 1px; padding: 3px; border-radius: 7px; }
+  .route :global(svg) { display: none; }
+  .word { background: #ffd96633; }
+  b { width: 0.95em; font-size: 1rem; }
+}

@@ -1,4 +1,5 @@
 .stage {
+  position: absolute;
   width: 100%;
   height: 100%;
   overflow: visible;

@@ -1,0 +1,72 @@
+import test_tabs { css, open_blank_tab, open_tab, wait }
+import ./player { advice, bar, bars, rack, routes, type_letters }
+
+with test_tabs
+
+test "solving a puzzle offers the next, and marks it on the trail for good" {
+  tab = open_tab("/")
+  type_letters(tab, "flo")
+  expect not tab.is_visible("Walk on") and tab.is_disabled("Previous puzzle")
+  type_letters(tab, "g")
+  expect advice(tab) == "Every route rings!"
+  tab.click("Walk on")
+  expect tab.is_visible("The Crossing") and rack(tab) == "BFGOX" and routes(tab).size == 4
+  tab.click("Previous puzzle")
+  expect bars(tab) == "FLOG"
+  tab.click("Clear")
+  tab.click("Trail")
+  expect tab.is_visible("1 of 12 solved") and tab.is_visible("First Light, solved")
+}
+
+test "each puzzle keeps its tiles, and a reload comes back to the same one" {
+  tab = open_tab("/")
+  type_letters(tab, "f")
+  tab.click("Trail")
+  tab.click("River Landing")
+  type_letters(tab, "bo")
+  tab.reload()
+  expect bars(tab) == "BO..." and routes(tab) == ["BO..", "BO..", "O..", "O.."]
+  tab.click("Trail")
+  tab.click("First Light")
+  expect bars(tab) == "F..."
+}
+
+test "leaving a puzzle stops its ball, and leaves nothing picked or to undo" {
+  tab = open_tab("/")
+  tab.click("Next puzzle")
+  type_letters(tab, "bfoxg")
+  wait(5s)
+  tab.click(bar(5))
+  expect tab.count(css(".rolling")) == 1
+  tab.click("Previous puzzle")
+  expect tab.count(css(".rolling")) == 0 and tab.count(css(".waiting .ball")) == 2
+  expect tab.is_disabled("Undo") and tab.count(css("[aria-pressed=true]")) == 0
+}
+
+test "two tabs play different puzzles without losing each other's tiles" {
+  (first, second) = (open_tab("/"), open_tab("/"))
+  second.click("Next puzzle")
+  type_letters(first, "f")
+  type_letters(second, "b")
+  type_letters(first, "l")
+  expect bars(first) == "FL.." and bars(second) == "B...."
+  first.click("Next puzzle")
+  second.click("Previous puzzle")
+  expect bars(first) == "B...." and bars(second) == "FL.."
+}
+
+test "a save that makes no sense opens the first puzzle" {
+  tab = open_blank_tab()
+  saved = each("nonsense", `{"last_opened":-4,"attempts":{"1":{"letters":"zzzzzzzz"}}}`)
+  tab.store(:local, "forest-xylophone", saved)
+  tab.visit("/")
+  expect tab.is_visible("First Light") and bars(tab) == "...."
+}
+
+test "keys that are pressed in a dialog don't place tiles" {
+  tab = open_tab("/")
+  tab.click("How to play")
+  type_letters(tab, "f")
+  tab.click("Back to the forest")
+  expect bars(tab) == "...."
+}

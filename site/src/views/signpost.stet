@@ -1,0 +1,64 @@
+// The title, the puzzle's name and clue, and the ways to another puzzle.
+import icons { Icon }
+import widgets/tooltips
+import ../game
+import ../hand
+import ../rules/levels { Number }
+import ./help { Help }
+import ./trail_map { TrailMap }
+
+type Overlay = map | help
+
+pub view Signpost() {
+  var overlay: Overlay? = none
+
+  <header class="panel">
+    <h1><small>"The Forest"</small> " Xylophone"</h1>
+    <div class="place">
+      <Step label="Previous puzzle" offset={-1}/>
+      <hgroup>
+        <p>
+          "Puzzle {game.level.number}"
+          if game.was_solved(game.level.number) { " · solved" }
+        </p>
+        <h2>{game.level.name}</h2>
+      </hgroup>
+      <Step label="Next puzzle" offset={1}/>
+    </div>
+    <p class="clue">{game.level.clue}</p>
+    <nav aria-label="Menu">
+      <button class="ghost" aria-label="Trail" on.click={@overlay = :map}>
+        <Icon name={icons.map}/><span>"Trail"</span>
+      </button>
+      <button class="ghost" aria-label="How to play" on.click={@overlay = :help}>
+        <Icon name={icons.book_open}/><span>"How to play"</span>
+      </button>
+      <MuteButton/>
+    </nav>
+  </header>
+  <tooltips.Tooltips/>
+  if @overlay == :map { <TrailMap on.close={@overlay = none}/> }
+  if @overlay == :help { <Help on.close={@overlay = none}/> }
+}
+
+view Step(label: Str, offset: Int) {
+  live target = Number.of(game.level.number + offset)
+
+  <button
+    class="ghost icon"
+    aria-label={label}
+    data-tip={label}
+    disabled={@target is none}
+    on.click={if @target is some(number) { hand.walk_to(number) }}
+  >
+    <Icon name={if offset < 0 { icons.chevron_left } else { icons.chevron_right }}/>
+  </button>
+}
+
+view MuteButton() {
+  live label = if game.is_muted { "Turn the sound on" } else { "Turn the sound off" }
+
+  <button class="ghost icon" aria-label={@label} data-tip={@label} on.click={game.toggle_mute()}>
+    <Icon name={if game.is_muted { icons.volume_x } else { icons.volume_2 }}/>
+  </button>
+}

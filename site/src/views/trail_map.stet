@@ -1,0 +1,66 @@
+// A dialog that shows every puzzle on the trail, each with a sketch of its staircase.
+import icons { Icon }
+import widgets/dialog
+import ../game
+import ../hand
+import ../rules/layout
+import ../rules/levels { Level }
+import ../rules/staircase { Staircase }
+import ../rules/trail
+
+const trail_levels = List.filled_by(trail.clearings.size, at => levels.level(at + 1))
+
+pub view TrailMap(on.close) {
+  live solved_count = trail_levels.count(level => game.was_solved(level.number))
+
+  <dialog.Dialog class="map" aria-label="The trail" on.close={on.close()}>
+    <header>
+      <h2>"The trail"</h2>
+      <p>"{@solved_count} of {trail_levels.size} solved"</p>
+      <button class="ghost icon" aria-label="Close" on.click={on.close()}>
+        <Icon name={icons.x}/>
+      </button>
+    </header>
+    <ol>
+      for level in trail_levels key level.number {
+        <li>
+          <Card
+            level={level}
+            on.choose={
+              hand.walk_to(level.number)
+              on.close()
+            }
+          />
+        </li>
+      }
+    </ol>
+  </dialog.Dialog>
+}
+
+view Card(level: Level, on.choose) {
+  live is_solved = game.was_solved(level.number)
+
+  <button
+    class="plain clearing"
+    class.solved={@is_solved}
+    aria-label={if @is_solved { "{level.name}, solved" } else { level.name }}
+    aria-current={if level.number == game.level.number { "true" } else { none }}
+    on.click={on.choose()}
+  >
+    <Sketch staircase={level.puzzle.staircase}/>
+    <strong>"{level.number}. {level.name}"</strong>
+    <small>
+      if @is_solved { "♪ Solved" } else { "{level.puzzle.routes.size} routes" }
+    </small>
+  </button>
+}
+
+view Sketch(staircase: Staircase) {
+  <svg viewBox="0 0 {layout.width} {layout.ground_y(staircase)}" aria-hidden="true">
+    <path d={layout.tracks(staircase).map(track => track.path(staircase)).join(" ")}/>
+    for bar in 0..staircase.bars.size {
+      center = layout.center(staircase, bar)
+      <rect x={center.x - 66.0} y={center.y - 26.0} width="132" height="52" rx="16"/>
+    }
+  </svg>
+}
