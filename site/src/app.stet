@@ -1,22 +1,37 @@
 // The Forest Xylophone. This file lays out the page, rules/ has the game's rules, and views/ draws
 // it.
 import icons { Icon }
+import ./dragging
 import ./game
 import ./hand
 import ./rolling
 import ./speaker { BrowserSpeaker, Speaker }
 import ./views/forest { Forest }
-import ./views/rack { Rack }
+import ./views/rack { CarriedTile, Rack }
 import ./views/routes { Routes }
 import ./views/signpost { Signpost }
 import ./views/stage { Stage }
 
 with Speaker = BrowserSpeaker {}
 
+fn press_key(event: KeyEvent) {
+  if event.key == "Escape" {
+    hand.let_go()
+    dragging.cancel()
+  } else {
+    hand.press(event, none)
+  }
+}
+
 view Page() {
   var pointed_turn: Int? = none
 
-  <main class="dark" on.keydown={hand.press(event, none)}>
+  <main
+    class="dark"
+    on.keydown={press_key(event)}
+    on.pointerup={dragging.finish(event)}
+    on.pointercancel={dragging.cancel()}
+  >
     <Forest/>
     <Signpost/>
     <div class="scene"><Stage key={game.level.number} pointed_turn={@pointed_turn}/></div>
@@ -25,6 +40,7 @@ view Page() {
       <Routes pointed_turn={edit @pointed_turn}/>
       <Tools/>
     </section>
+    <CarriedTile/>
   </main>
 }
 

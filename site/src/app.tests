@@ -1,7 +1,7 @@
 import test_tabs { css, open_tab }
-import ./player { advice, bar, bars, rack, routes, type_letters }
+import ./player { Listener, advice, bar, bars, rack, routes, type_letters }
 
-with test_tabs
+with test_tabs, Speaker = Listener {}
 
 test "the first staircase has four bars, four tiles and two routes" {
   tab = open_tab("/")

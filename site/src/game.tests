@@ -1,7 +1,8 @@
 import test_tabs { css, open_blank_tab, open_tab, wait }
-import ./player { advice, bar, bars, rack, routes, type_letters }
+import ./player { Listener, advice, bar, bars, rack, routes, type_letters }
+import ./speaker { Speaker }
 
-with test_tabs
+with test_tabs, Speaker = Listener {}
 
 test "solving a puzzle offers the next, and marks it on the trail for good" {
   tab = open_tab("/")

@@ -84,8 +84,6 @@ pub fn press(event: KeyEvent, focused: Int?) {
     game.take_back()
   } else if letter_of(event.key) is some(letter) {
     if not event.repeat { type_letter(letter, focused) }
-  } else if event.key == "Escape" {
-    let_go()
   } else {
     bar = focused else return
     if not press_on_bar(event.key, bar) { return }

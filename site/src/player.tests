@@ -1,5 +1,14 @@
 // What the page tests share: how a player makes moves, and reads the page.
 import test_tabs { BrowserTab, css, role }
+import ./rules/music { Sound }
+import ./speaker { Speaker }
+
+// This takes the real speaker's place, so that a test can read back what was played.
+pub data Listener {}
+
+pub Listener is Speaker {
+  fn play(self, _sound: Sound, _delay: F64, _volume: F64, _pan: F64) {}
+}
 
 // Bars are numbered from 1, in reading order.
 pub fn bar(number: Int) -> Text { css("#bar-{number}") }

@@ -1,11 +1,5 @@
 import test_tabs { BrowserTab, css, open_tab, wait }
-import ./player { bar, type_letters }
-
-type Listener {}
-
-Listener is Speaker {
-  fn play(self, _sound: Sound, _delay: F64, _volume: F64, _pan: F64) {}
-}
+import ./player { Listener, bar, type_letters }
 
 with test_tabs, Speaker = Listener {}
 

@@ -3,7 +3,7 @@
 
 .halo { fill: none; stroke: var(--gold); stroke-width: 3.5; opacity: 0; transition: opacity 0.15s; }
 .bar:focus-visible .halo { stroke: white; opacity: 1; }
-.bar[aria-pressed="true"] .halo { stroke: var(--gold); opacity: 1; }
+.bar[aria-pressed="true"] .halo, .bar.target .halo { stroke: var(--gold); opacity: 1; }
 
 @media (hover: hover) {
   .bar:hover .face { stroke: var(--cream); }
@@ -21,6 +21,7 @@
 
 .seat { transition: translate 0.15s, rotate 0.15s; }
 .bar[aria-pressed="true"] .seat { translate: 0 -10px; rotate: -7deg; }
+.lifted { opacity: 0.25; }
 
 @media (prefers-reduced-motion: no-preference) {
   .seat { animation: settle 0.22s ease-out; }

@@ -1,4 +1,5 @@
 // One bar of the xylophone.
+import ../dragging
 import ../game
 import ../hand
 import ../rules/layout
@@ -27,13 +28,16 @@ pub view Bar(bar: Int) {
   <g
     id={hand.bar_id(bar)}
     class="bar"
+    class.target={dragging.target == bar}
     class.broken={breaks_a_route(bar)}
     transform={layout.center(game.staircase, bar).translation()}
     role="button"
     tabindex="0"
     aria-label={label(bar)}
     aria-pressed={@is_picked}
-    on.click={hand.tap_bar(bar)}
+    on.pointerdown={dragging.begin(event, @letter)}
+    on.pointermove={dragging.follow(event)}
+    on.click={if dragging.is_tap(event) { hand.tap_bar(bar) }}
     on.keydown={hand.press(event, bar)}
   >
     <rect class="reach" x="-84" y="-44" width="168" height="92"/>
@@ -54,7 +58,9 @@ pub view Bar(bar: Int) {
     }
     <rect class="socket" x="-19" y="-19" width="38" height="38" rx="8"/>
     if @letter is some(tile) {
-      <g class="seat" key={tile}><Tile tile={tile}/></g>
+      <g class="seat" class.lifted={dragging.carried_tile == tile} key={tile}>
+        <Tile tile={tile}/>
+      </g>
     }
   </g>
 }

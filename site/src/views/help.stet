@@ -29,7 +29,7 @@ pub view Help(on.close) {
       </li>
     </ul>
     <p class="muted">
-      "Tap a tile and then a bar. Tap its empty slot in the rack to take it back."
+      "Drag a tile to a bar, or tap one and then the other. Tap its empty slot in the rack to take it back."
       " Or just type, with the arrow keys to move between bars and Backspace to rub out."
     </p>
     <footer><button class="primary" on.click={on.close()}>"Back to the forest"</button></footer>

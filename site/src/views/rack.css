@@ -42,6 +42,7 @@ p {
   background: none;
   cursor: pointer;
   user-select: none;
+  touch-action: none;
   transition: translate 0.15s, rotate 0.15s;
 }
 
@@ -56,4 +57,16 @@ p {
   box-shadow: inset 0 2px 5px #2c1604;
   color: #c39a62;
   font: 700 1.15rem var(--font-heading);
+}
+
+.lifted { opacity: 0.25; }
+
+.carried {
+  position: fixed;
+  z-index: 2;
+  width: 3.75rem;
+  translate: -50% -60%;
+  rotate: -6deg;
+  filter: drop-shadow(0 8px 8px #04100eaa);
+  pointer-events: none;
 }

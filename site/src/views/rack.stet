@@ -1,5 +1,6 @@
 // The rack of tiles, and the line of advice above it.
 import icons { Icon }
+import ../dragging
 import ../game
 import ../hand
 import ../rules/board { Reading }
@@ -53,11 +54,22 @@ view Slot(tile: Letter) {
 
   <button
     class="plain slot"
+    class.lifted={dragging.carried_tile == tile}
     class.away={@is_away}
     aria-label={if @is_away { "Take back {capital(tile)}" } else { "Tile {capital(tile)}" }}
     aria-pressed={not @is_away and hand.picked == :tile(tile)}
-    on.click={hand.tap_slot(tile)}
+    on.pointerdown={dragging.begin(event, if @is_away { none } else { tile })}
+    on.pointermove={dragging.follow(event)}
+    on.click={if dragging.is_tap(event) { hand.tap_slot(tile) }}
   >
     if @is_away { {capital(tile)} } else { <LooseTile tile={tile}/> }
   </button>
+}
+
+pub view CarriedTile() {
+  if dragging.carried is some(carried) {
+    <div class="carried" style.left="{carried.at.x}px" style.top="{carried.at.y}px">
+      <LooseTile tile={carried.tile}/>
+    </div>
+  }
 }

@@ -4,6 +4,7 @@
   height: 100%;
   overflow: visible;
   user-select: none;
+  touch-action: pinch-zoom;
 }
 
 .track { fill: none; stroke-linejoin: round; stroke-linecap: round; }

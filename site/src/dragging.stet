@@ -1,0 +1,85 @@
+// Carries a tile under the pointer, from the rack or from a bar.
+import page
+import ./game
+import ./hand
+import ./rolling
+import ./rules/layout { Point }
+import ./rules/words { Letter }
+
+// A press that strays by fewer pixels than this is still a tap.
+const slack = 8.0
+
+data Press { pointer: Int, tile: Letter, start: Point }
+pub data Carried { tile: Letter, at: Point, over: Int? }
+
+var press: Press? = none
+pub var carried: Carried? = none
+
+// The browser ends a drag with a click on the place where it began, which mustn't count as a tap.
+var has_dragged = false
+
+pub live carried_tile = @carried?.tile
+pub live target = @carried?.over
+
+// A key may change the board, or open another puzzle, while a tile is in the air.
+task drop_on_change {
+  restart on game.board
+
+  cancel()
+}
+
+pub fn cancel() {
+  @press = none
+  @carried = none
+}
+
+// `tile` is none for a press on a bare bar or an empty slot.
+pub fn begin(event: PointerEvent, tile: Letter?) {
+  if @carried is not none { return }
+  @has_dragged = false
+  @press = none
+  if event.button == 0 and tile is some(pressed) {
+    @press = Press { pointer: event.id, tile: pressed, start: point_of(event) }
+  }
+}
+
+pub fn follow(event: PointerEvent) {
+  Press { pointer, tile, start } = @press else return
+  if event.id != pointer { return }
+  at = point_of(event)
+  if @carried is none {
+    if (at.x - start.x).hypot(at.y - start.y) < slack { return }
+    @has_dragged = true
+    hand.let_go()
+    rolling.chime(tile)
+  }
+
+  @carried = Carried { tile, at, over: bar_under(at) }
+}
+
+// A tile that's dropped anywhere but on a bar goes back to the rack.
+pub fn finish(event: PointerEvent) {
+  if @press?.pointer != event.id { return }
+  dropped = @carried_tile
+  cancel()
+  tile = dropped else return
+  if bar_under(point_of(event)) is some(bar) {
+    hand.put(tile, bar)
+  } else if game.board.bar_of(tile) is some(bar) {
+    game.take_off(bar)
+  }
+}
+
+// A click that the keyboard makes has no count, and never follows a drag.
+pub fn is_tap(event: PointerEvent) -> Bool { not @has_dragged or event.click_count == 0 }
+
+fn point_of(event: PointerEvent) -> Point { Point { x: event.client_x, y: event.client_y } }
+
+fn bar_under(at: Point) -> Int? {
+  for bar in 0..game.board.letters.size {
+    box = page.rect("#{hand.bar_id(bar)}") else continue
+    if 0.0 <= at.x - box.x <= box.width and 0.0 <= at.y - box.y <= box.height { return bar }
+  }
+
+  none
+}
