@@ -53,6 +53,9 @@ view Tools() {
       <Icon name={if rolling.is_rolling { icons.square } else { icons.play }}/>
       if rolling.is_rolling { "Stop" } else { "Roll the balls" }
     </button>
+    <button disabled={game.is_solved} on.click={hand.ask_owl()}>
+      <Icon name={icons.feather}/>"Hint"
+    </button>
     <button disabled={not game.can_undo} on.click={game.take_back()}>
       <Icon name={icons.undo_2}/>"Undo"
     </button>

@@ -3,11 +3,12 @@ import json { Json }
 import storage
 import extra/undo
 import ./rules/board { Board }
+import ./rules/hints { Hint }
 import ./rules/levels { Level, Number }
 import ./rules/words { Letter }
 
 // `was_solved` stays true if the tiles are moved again afterward.
-data Attempt { letters: Text = "", was_solved: Bool = false }
+data Attempt { letters: Text = "", hints: Text = "", was_solved: Bool = false }
 Attempt is Json
 
 data Progress { last_opened: Int = 1, attempts: Map<Int, Attempt> = Map(), is_muted: Bool = false }
@@ -18,6 +19,7 @@ live progress = storage.slot("forest-xylophone", Progress {})
 // Each tab keeps its own puzzle open, so these don't follow what another tab saves.
 pub var level = levels.level(Number.of(@progress.value.last_opened) else 1)
 pub var board = saved_board(@level)
+pub var hinted = saved_hints(@level)
 var history = undo.History<Board>.new()
 
 pub live puzzle = @board.puzzle
@@ -34,21 +36,26 @@ fn saved_board(opened: Level) -> Board {
   Board.restored(opened.puzzle, attempt_at(opened.number).letters)
 }
 
+fn saved_hints(opened: Level) -> Board {
+  Board.restored(opened.puzzle, attempt_at(opened.number).hints)
+}
+
 pub fn was_solved(number: Int) -> Bool { attempt_at(number).was_solved }
 
 pub fn open(number: Number) {
   @level = levels.level(number)
   @board = saved_board(@level)
+  @hinted = saved_hints(@level)
   @history.clear()
   @progress.change(it => it.last_opened = number)
 }
 
 fn save() {
-  (number, letters, is_solved_now) = (@level.number, @board.saved(), @is_solved)
+  number = @level.number
+  latest = Attempt { letters: @board.saved(), hints: @hinted.saved(), was_solved: @is_solved }
   @progress.change(it => {
-    edit attempt = it.attempts.get_or_insert(number, Attempt {})
-    attempt.letters = copy letters
-    if is_solved_now { attempt.was_solved = true }
+    solved_before = it.attempts.get(number)?.was_solved else false
+    it.attempts[number] = Attempt { ..latest, was_solved: latest.was_solved or solved_before }
     it.last_opened = number
   })
 }
@@ -62,7 +69,18 @@ pub fn place(tile: Letter, bar: Int) { change(it => it.place(tile, bar)) }
 
 pub fn take_off(bar: Int) { change(it => it.take_off(bar)) }
 
-pub fn clear() { change(it => it = Board(it.puzzle)) }
+// The owl's marks stay until the puzzle is done, and then it can be played afresh.
+pub fn clear() {
+  if @is_solved { @hinted = Board(@puzzle) }
+  change(it => it = Board(it.puzzle))
+}
+
+// Marks the next hint on its bar, and leaves the caller to move the tile.
+pub fn draw_hint() -> Hint? {
+  hint = try hints.next_hint(@board, @hinted)
+  @hinted.place(hint.tile, hint.bar)
+  hint
+}
 
 pub fn take_back() {
   if @history.undo(edit @board) { save() }

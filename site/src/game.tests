@@ -71,3 +71,18 @@ test "keys that are pressed in a dialog don't place tiles" {
   tab.click("Back to the forest")
   expect bars(tab) == "...."
 }
+
+test "the owl places a tile that suits the player's own, and its mark outlasts a Clear" {
+  tab = open_tab("/")
+  type_letters(tab, "lg")
+  tab.click("Hint")
+  expect bars(tab) == "LF.." and advice(tab) == "The owl puts F in row 1."
+  tab.click("Clear")
+  expect advice(tab) == "Put a tile on each bar, so that every route down spells a word."
+  tab.reload()
+  expect bars(tab) == "...." and tab.texts(css("#bar-2 .hint")) == ["F"]
+  for _ in 0..4 { tab.click("Hint") }
+  expect bars(tab) == "LFOG" and advice(tab) == "Every route rings!" and tab.is_disabled("Hint")
+  tab.click("Clear")
+  expect tab.count(css(".hint")) == 0
+}

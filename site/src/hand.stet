@@ -10,19 +10,30 @@ pub type Pick = tile(Letter) | bar(Int)
 
 pub var picked: Pick? = none
 
-// The last letter that was typed, if the puzzle has no such tile.
-pub var stray: Letter? = none
+// Something to tell the player, for as long as the bars stay as they were.
+data Remark { text: Text, letters: List<Letter?> }
+
+var last_remark: Remark? = none
+
+pub live remark: Text? = if @last_remark?.letters == game.board.letters {
+  @last_remark?.text
+} else {
+  none
+}
+
+fn say(text: Str) { @last_remark = Remark { text, letters: game.board.letters } }
 
 // What was picked may not be there after any change, whoever made it.
 task forget_pick {
   restart on game.board
 
-  let_go()
+  @picked = none
+  if @remark is none { @last_remark = none }
 }
 
 pub fn let_go() {
   @picked = none
-  @stray = none
+  @last_remark = none
 }
 
 pub fn walk_to(number: Number) {
@@ -39,6 +50,13 @@ pub fn put(tile: Letter, bar: Int) {
   rolling.chime(tile)
   has_filled = game.board.rack().is_empty() and not was_full
   if has_filled or (game.is_solved and not was_solved) { rolling.roll_all() }
+}
+
+pub fn ask_owl() {
+  hint = game.draw_hint() else return
+  put(hint.tile, hint.bar)
+  row = game.staircase.bars[hint.bar].row
+  if not game.is_solved { say("The owl puts {words.capital(hint.tile)} in row {row}.") }
 }
 
 fn toggle(pick: Pick) {
@@ -119,7 +137,7 @@ fn letter_of(key: Str) -> Letter? {
 // As in a crossword, typing fills a bar and moves on to the next bare one.
 fn type_letter(letter: Letter, focused: Int?) {
   if not game.puzzle.tiles.has(letter) {
-    @stray = letter
+    say("This puzzle has no {words.capital(letter)} tile.")
     return
   }
 

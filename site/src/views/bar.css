@@ -19,6 +19,9 @@
 .broken .edge { fill: #3b3832; }
 .crack { fill: none; stroke: #2a2722; stroke-width: 2.5; stroke-linejoin: round; }
 
+.hint path { fill: #8fce6b; stroke: #23481d; stroke-width: 1.5; }
+.hint text { fill: #12300f; font: 700 18px var(--font-heading); text-anchor: middle; }
+
 .seat { transition: translate 0.15s, rotate 0.15s; }
 .bar[aria-pressed="true"] .seat { translate: 0 -10px; rotate: -7deg; }
 .lifted { opacity: 0.25; }

@@ -3,13 +3,14 @@ import ../dragging
 import ../game
 import ../hand
 import ../rules/layout
-import ../rules/words
+import ../rules/words { Letter }
 import ./tile { Tile, height_of, hue_of }
 
 fn label(bar: Int) -> Text {
   row = game.staircase.bars[bar].row
   holding = if game.board.letters[bar] is some(tile) { words.capital(tile) } else { "bare" }
-  "Bar {bar + 1}, row {row}: {holding}"
+  hint = game.hinted.letters[bar].map(tile => ", hinted {words.capital(tile)}") else ""
+  "Bar {bar + 1}, row {row}: {holding}{hint}"
 }
 
 // Whether some route goes dull at this very bar.
@@ -62,5 +63,14 @@ pub view Bar(bar: Int) {
         <Tile tile={tile}/>
       </g>
     }
+    if game.hinted.letters[bar] is some(tile) { <HintTag tile={tile} x={@half - 8.0}/> }
+  </g>
+}
+
+// The owl leaves a leaf on each bar that it has lettered, so the hint isn't lost if the tile moves.
+view HintTag(tile: Letter, x: F64) {
+  <g class="hint" transform="translate({x} -28)">
+    <path d="M -15 13 Q -19 -17 17 -15 Q 19 17 -15 13 Z"/>
+    <text y="6">{words.capital(tile)}</text>
   </g>
 }

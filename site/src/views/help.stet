@@ -26,6 +26,7 @@ pub view Help(on.close) {
       <li>
         <b>"It can always be done, "</b>
         "and any of the {word_count.with_commas()} listed words will do."
+        " If you're stuck, ask the owl for a hint."
       </li>
     </ul>
     <p class="muted">

@@ -8,8 +8,8 @@ import ../rules/levels { Number }
 import ../rules/words { Letter, capital }
 import ./tile { LooseTile }
 
-live advice = match (hand.stray, hand.picked) {
-  (some(letter), _) => "This puzzle has no {capital(letter)} tile."
+live advice = match (hand.remark, hand.picked) {
+  (some(text), _) => text
   (none, some(:tile(tile))) => "Now choose a bar for {capital(tile)}."
   (none, some(:bar(_))) => "Now choose a tile for this bar."
   (none, none) => standing()

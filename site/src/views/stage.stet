@@ -54,6 +54,7 @@ view LitRoute(turn: Int) {
 view Hopper() {
   <g
     class="hopper"
+    role="presentation"
     on.click={rolling.roll_all()}
     transform={layout.center(game.staircase, hopper).translation()}
   >
