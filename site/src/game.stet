@@ -5,6 +5,7 @@ import extra/undo
 import ./rules/board { Board }
 import ./rules/hints { Hint }
 import ./rules/levels { Level, Number }
+import ./rules/trail
 import ./rules/words { Letter }
 
 // `was_solved` stays true if the tiles are moved again afterward.
@@ -41,6 +42,13 @@ fn saved_hints(opened: Level) -> Board {
 }
 
 pub fn was_solved(number: Int) -> Bool { attempt_at(number).was_solved }
+
+// The first puzzle past the end of the trail that hasn't been solved.
+pub fn next_wild() -> Number {
+  var number = trail.clearings.size + 1
+  while was_solved(number) { number += 1 }
+  Number.of(number) else 1
+}
 
 pub fn open(number: Number) {
   @level = levels.level(number)

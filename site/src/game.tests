@@ -86,3 +86,18 @@ test "the owl places a tile that suits the player's own, and its mark outlasts a
   tab.click("Clear")
   expect tab.count(css(".hint")) == 0
 }
+
+test "the wildwood opens at its first unsolved puzzle, which is the same after a reload" {
+  tab = open_tab("/")
+  tab.click("Trail")
+  tab.click("Into the wildwood")
+  expect tab.is_visible("Puzzle 13")
+  for _ in 0..rack(tab).size { tab.click("Hint") }
+  words = routes(tab)
+  tab.reload()
+  expect routes(tab) == words and advice(tab) == "Every route rings!"
+  tab.click("Trail")
+  expect tab.is_visible("0 of 12 solved")
+  tab.click("Into the wildwood")
+  expect tab.is_visible("Puzzle 14")
+}

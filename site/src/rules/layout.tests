@@ -1,12 +1,12 @@
-import ./puzzle { Puzzle }
+import ./levels
+import ./shapes
 import ./trail
 
-fn staircase_in(clearing: trail.Clearing) -> Staircase {
-  Puzzle.drawn(clearing.drawing)?.staircase else panic("{clearing.name} isn't a puzzle")
-}
+// These puzzles have every shape of the trail and the wildwood between them.
+const shape_count: Int = trail.clearings.size + shapes.drawings.size
 
 test "every bar is inside the picture, and clear of the others" {
-  staircase = staircase_in(trail.clearings[each(0..trail.clearings.size)])
+  staircase = levels.level(each(1..=shape_count)).puzzle.staircase
   for bar in 0..staircase.bars.size {
     here = center(staircase, bar)
     expect 80.0 <= here.x <= width - 80.0 and here.y + bar_height < ground_y(staircase)
@@ -18,13 +18,13 @@ test "every bar is inside the picture, and clear of the others" {
 }
 
 test "the tracks that are drawn are just those that some route uses" {
-  staircase = staircase_in(trail.clearings[each(0..trail.clearings.size)])
+  staircase = levels.level(each(1..=shape_count)).puzzle.staircase
   used = Set.of(staircase.routes().flat_map(route => tracks_along(route)))
   expect tracks(staircase).size == used.size and tracks(staircase).all(track => used.has(track))
 }
 
 test "a ball moves smoothly from the hopper to its bowl, and strikes each bar on its beat" {
-  staircase = staircase_in(trail.clearings[each(0..trail.clearings.size)])
+  staircase = levels.level(each(1..=shape_count)).puzzle.staircase
   beats = last_row(staircase) + 1
   for route in staircase.routes() {
     var last = center(staircase, hopper)

@@ -39,3 +39,6 @@ rect { fill: #b9673a; }
 
 .solved rect { fill: var(--gold); }
 .solved small { color: var(--gold); }
+
+footer { display: flex; flex-wrap: wrap; align-items: center; justify-content: space-between; margin: 0; }
+footer p { margin: 0; color: var(--lichen); }

@@ -4,7 +4,7 @@ import widgets/dialog
 import ../game
 import ../hand
 import ../rules/layout
-import ../rules/levels { Level }
+import ../rules/levels { Level, Number }
 import ../rules/staircase { Staircase }
 import ../rules/trail
 
@@ -12,6 +12,11 @@ const trail_levels = List.filled_by(trail.clearings.size, at => levels.level(at 
 
 pub view TrailMap(on.close) {
   live solved_count = trail_levels.count(level => game.was_solved(level.number))
+
+  fn choose(number: Number) {
+    hand.walk_to(number)
+    on.close()
+  }
 
   <dialog.Dialog class="map" aria-label="The trail" on.close={on.close()}>
     <header>
@@ -24,16 +29,16 @@ pub view TrailMap(on.close) {
     <ol>
       for level in trail_levels key level.number {
         <li>
-          <Card
-            level={level}
-            on.choose={
-              hand.walk_to(level.number)
-              on.close()
-            }
-          />
+          <Card level={level} on.choose={choose(level.number)}/>
         </li>
       }
     </ol>
+    <footer>
+      <p>"Beyond the old oak, new staircases grow by themselves."</p>
+      <button on.click={choose(game.next_wild())}>
+        <Icon name={icons.trees}/>"Into the wildwood"
+      </button>
+    </footer>
   </dialog.Dialog>
 }
 
