@@ -10,6 +10,8 @@
   --font-heading: "Iowan Old Style", Palatino, Georgia, serif;
 }
 
+h2 { font-family: var(--font-heading); letter-spacing: 0; }
+
 html { background: #15403a; }
 body { background: none; }
 
@@ -44,6 +46,8 @@ main {
 .desk { grid-area: routes; display: grid; gap: 0.75rem; }
 .tools { display: flex; flex-wrap: wrap; gap: 0.4rem; }
 .tools button { flex: 1; padding-inline: 0.4rem; }
+.tools button:not(.primary) { background: #ffffff17; }
+.tools button:not(.primary):enabled:hover { background: #ffffff2b; }
 .tools .primary { flex-basis: 100%; min-height: 2.75rem; font-size: 1rem; }
 
 dialog { border-color: #ffffff1f; background: #0f2926; color: var(--cream); }
@@ -65,7 +69,8 @@ dialog { border-color: #ffffff1f; background: #0f2926; color: var(--cream); }
   .panel { padding: 0.4rem 0.5rem; border-radius: 14px; }
   .desk { gap: 0.4rem; margin-top: 0.6rem; }
   .tools { flex-wrap: nowrap; }
-  .tools .primary { flex: 2; min-height: 0; font-size: inherit; }
+  .tools button:not(.primary) svg { display: none; }
+  .tools .primary { flex: 2.4; min-height: 0; font-size: inherit; }
 }
 
 @media (max-width: 62rem) and (orientation: landscape), (max-height: 34rem) and (orientation: landscape) {

@@ -32,7 +32,7 @@ view Page() {
     on.pointerup={dragging.finish(event)}
     on.pointercancel={dragging.cancel()}
   >
-    <Forest/>
+    <Forest is_sunny={game.is_solved}/>
     <Signpost/>
     <div class="scene"><Stage key={game.level.number} pointed_turn={@pointed_turn}/></div>
     <Rack/>

@@ -89,3 +89,30 @@ test "Undo takes back a move or a Clear, and lets go of what was picked" {
   tab.press("ctrl+z")
   expect bars(tab) == "FL.."
 }
+
+test "a toadstool glows for each word, and the sun comes out for them all" {
+  tab = open_tab("/")
+  type_letters(tab, "f")
+  tab.press("down")
+  type_letters(tab, "og")
+  expect tab.count(css(".toadstool.lit")) == 1 and tab.count(css(".sunny")) == 0
+  tab.click(css(".owl"))
+  expect tab.count(css(".toadstool.lit")) == 2 and tab.count(css(".sunny")) == 1
+}
+
+test "the largest puzzle fits a phone, a tablet and a laptop, with nothing to scroll to" {
+  tab = open_tab("/")
+  (width, height) = each((360, 740), (844, 390), (820, 1180), (1024, 640))
+  tab.resize(width, height)
+  tab.click("Trail")
+  tab.click("The Old Oak")
+  for box in tab.bounding_boxes(css(".bar, .slot, .route, .tools button")) {
+    expect box.x >= 0.0 and box.x + box.width <= F64(width)
+    expect box.y >= 0.0 and box.y + box.height <= F64(height)
+  }
+}
+
+test "random play never breaks the page" {
+  set_time_limit(120s)
+  open_tab("/").run_random_steps(80)
+}

@@ -6,7 +6,7 @@ pub const bar_height = 52.0
 
 const column_width = 46.0
 const row_height = 122.0
-const hopper_y = 62.0
+const hopper_y = 76.0
 const bowl_drop = 92.0
 
 // A ball strikes a bar's top edge, and hops over its tile to where the tracks begin.

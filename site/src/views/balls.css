@@ -14,6 +14,7 @@
   paint-order: stroke;
   font: 700 32px var(--font-heading);
   letter-spacing: 2px;
+  text-anchor: middle;
 }
 
 @media (prefers-reduced-motion: no-preference) {

@@ -78,7 +78,7 @@ view Caption(landing: Landing) {
   live bowl = layout.bowl_point(game.staircase, landing.bar)
 
   if landing.verdict == :word {
-    <text class="caption" x={@bowl.x + 52.0} y={@bowl.y + 6.0}>
+    <text class="caption" x={@bowl.x} y={@bowl.y + 38.0}>
       {landing.spelling.map(letter => capital(letter else ' ')).join("")}
     </text>
   }

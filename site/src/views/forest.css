@@ -6,7 +6,17 @@
   background: radial-gradient(ellipse 62% 85% at 52% 38%, #e9df9a, #8fb676 32%, #37755c 66%, #15403a);
 }
 
-svg { width: 100%; height: 100%; }
+.sunshine {
+  position: absolute;
+  inset: 0;
+  background: radial-gradient(ellipse 70% 95% at 52% 34%, #fff6cf, #ffd979 30%, #d79a4a 62%, #4c6a3e);
+  opacity: 0;
+  transition: opacity 2s;
+}
+
+.sunny .sunshine { opacity: 1; }
+
+svg { position: absolute; width: 100%; height: 100%; }
 .far { fill: #2f6f5a; opacity: 0.3; }
 .sunbeam { fill: #fff6c2; opacity: 0.13; }
 .middle { fill: #1c5044; opacity: 0.62; }

@@ -65,8 +65,10 @@ fn scatter(seed: Int = 0, count: Size = 0) -> List<Firefly> {
   })
 }
 
-pub view Forest() {
-  <div class="forest" aria-hidden="true">
+// The sun comes out when a puzzle is solved.
+pub view Forest(is_sunny: Bool) {
+  <div class="forest" class.sunny={is_sunny} aria-hidden="true">
+    <div class="sunshine"></div>
     <svg viewBox="0 0 {width} {height}" preserveAspectRatio="xMidYMid slice">
       <path class="far" d={far_trees}/>
       <path class="sunbeam" d="M 980 0 h 90 L 640 1000 h -230 Z M 1130 0 h 40 L 900 1000 h -120 Z"/>

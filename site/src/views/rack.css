@@ -2,6 +2,7 @@
   z-index: 1;
   grid-area: rack;
   display: grid;
+  grid-template-columns: minmax(0, 1fr);
   justify-items: center;
   gap: 0.4rem;
   min-width: 0;
@@ -12,7 +13,8 @@
 .won p { color: var(--gold); font: 700 1.3rem / 1 var(--font-heading); }
 
 p {
-  line-height: 1.25;
+  font-size: clamp(0.9rem, 2.4vmin, 1.1rem);
+  line-height: 1.2;
   margin: 0;
   text-align: center;
   text-shadow: 0 1px 6px #06150f;

@@ -14,6 +14,7 @@ li { margin: 0; }
 .route {
   display: flex;
   align-items: center;
+  justify-content: start;
   gap: 3px;
   width: 100%;
   padding: 4px 10px 4px 4px;

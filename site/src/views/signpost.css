@@ -8,6 +8,7 @@ h1 small {
   font-size: 0.5em;
   font-style: italic;
   font-weight: 400;
+  letter-spacing: 0.02em;
 }
 
 .place {

@@ -6,6 +6,7 @@ import ../rules/staircase { hopper }
 import ./balls { Effects, RestingBalls, RollingBall }
 import ./bar { Bar }
 import ./tree { Paints, Tree }
+import ./wildlife { Owl, Toadstools }
 
 // `pointed_turn` is a route that the player is pointing at in the list.
 pub view Stage(pointed_turn: Int?) {
@@ -20,14 +21,16 @@ pub view Stage(pointed_turn: Int?) {
     aria-label="The staircase"
   >
     <Paints/>
+    <Owl/>
     <Tree staircase={game.staircase}/>
+    <Toadstools/>
     // Each layer is laid for all the tracks at once, so that they blend where they meet.
     for layer in ["shadow", "rails", "groove"] {
       for at, track in @tracks key at {
         <path class="track track-{layer}" d={track.path(game.staircase)}/>
       }
     }
-    if (pointed_turn else rolling.turn) is some(turn) { <LitRoute turn={turn}/> }
+    if (rolling.turn else pointed_turn) is some(turn) { <LitRoute turn={turn}/> }
     <RestingBalls/>
     for stop in hopper..game.staircase.bars.size {
       match game.staircase.stop(stop).exit {

@@ -46,6 +46,10 @@ pub view Paints() {
       <stop offset="0.4" stop-color="#275335"/>
       <stop offset="1" stop-color="#0e2d2a"/>
     </radialGradient>
+    <radialGradient id="glow">
+      <stop offset="0" stop-color="#ffe28a" stop-opacity="0.7"/>
+      <stop offset="1" stop-color="#ffe28a" stop-opacity="0"/>
+    </radialGradient>
   </defs>
 }
 
@@ -67,14 +71,6 @@ fn furrows(ground: F64) -> Text {
   path
 }
 
-// A bough reaches out from the trunk to carry a bar that's off to one side.
-fn bough(bar: layout.Point) -> Text {
-  side = if bar.x < middle { -1.0 } else { 1.0 }
-  (root, tip) = (middle + side * 100.0, bar.x + side * 82.0)
-  "M {root} {bar.y + 44.0} Q {bar.x} {bar.y + 30.0} {tip} {bar.y - 8.0}"
-    + " Q {bar.x + side * 20.0} {bar.y + 50.0} {root} {bar.y + 84.0} Z"
-}
-
 pub view Tree(staircase: Staircase) {
   live ground = layout.ground_y(staircase)
 
@@ -83,12 +79,6 @@ pub view Tree(staircase: Staircase) {
       <path class="ferns" d={ferns}/>
       <path fill="url(#moss)" d={hill}/>
     </g>
-    for bar in 0..staircase.bars.size {
-      center = layout.center(staircase, bar)
-      if (center.x - middle).abs() > 120.0 {
-        <path fill="#2b2118" d={bough(center)}/>
-      }
-    }
     <path fill="url(#bark)" d={trunk(@ground)}/>
     <path class="furrows" d={furrows(@ground)}/>
   </g>
