@@ -18,7 +18,7 @@ test "a tile and a bar can be tapped in either order, and a shared bar is in bot
   expect advice(tab) == "Now choose a tile for this bar."
   tab.click("Tile L")
   expect bars(tab) == ".LO." and rack(tab) == "FG" and routes(tab) == [".O.", "LO."]
-  expect advice(tab) == "So far, so good. 2 tiles to go."
+  expect advice(tab) == "No route is dull yet. 2 tiles to go."
 }
 
 test "tiles swap between bars, give way to one from the rack, and can be taken back" {
@@ -85,7 +85,7 @@ test "Undo takes back a move or a Clear, and lets go of what was picked" {
   tab.click("Clear")
   tab.click(bar(1))
   tab.click("Undo")
-  expect bars(tab) == "FLO." and advice(tab) == "So far, so good. 1 tile to go."
+  expect bars(tab) == "FLO." and advice(tab) == "No route is dull yet. 1 tile to go."
   tab.press("ctrl+z")
   expect bars(tab) == "FL.."
 }

@@ -15,7 +15,7 @@ test "a tile can be dragged to a bar, on to another, and back off the staircase"
   tab.drag(bar(1), bar(2))
   expect bars(tab) == "OF.."
   tab.drag(bar(2), css("h1"))
-  expect bars(tab) == "O..." and advice(tab) == "So far, so good. 3 tiles to go."
+  expect bars(tab) == "O..." and advice(tab) == "No route is dull yet. 3 tiles to go."
 }
 
 test "the bar under a carried tile lights up, and a tap still works after the drop" {

@@ -22,7 +22,7 @@ fn standing() -> Text {
     return "Put a tile on each bar, so that every route down spells a word."
   }
 
-  "So far, so good. {game.board.rack().size.with_noun("tile", "tiles")} to go."
+  "No route is dull yet. {game.board.rack().size.with_noun("tile", "tiles")} to go."
 }
 
 fn complaint(reading: Reading) -> Text? {
