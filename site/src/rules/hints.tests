@@ -29,3 +29,11 @@ test "hints alone finish a puzzle from a muddle, within one for each bar" {
 
   expect board.is_solved()
 }
+
+// Lantern Path's clue is for MOTH and SNAKE, but its tiles also make MONK, MOTS and HEARS.
+test "hints lead to the clue's words, unless the player is halfway to others" {
+  puzzle = levels.level(10).puzzle
+  expect closest_answer(Board.restored(puzzle, "h"), Board(puzzle)).answer == "smnoatrkhe".bytes
+  expect closest_answer(Board.restored(puzzle, "hmeoan"), Board(puzzle)).answer[..6]
+    == "hmeoan".bytes
+}
