@@ -101,3 +101,12 @@ test "the wildwood opens at its first unsolved puzzle, which is the same after a
   tab.click("Into the wildwood")
   expect tab.is_visible("Puzzle 14")
 }
+
+test "the game goes on when nothing can be saved" {
+  tab = open_tab("/")
+  tab.set_storage_full(true)
+  type_letters(tab, "flog")
+  expect advice(tab) == "Every route rings!"
+  tab.click("Turn the sound off")
+  expect tab.is_visible("Turn the sound on")
+}

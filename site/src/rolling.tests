@@ -105,3 +105,33 @@ test "with the sound off the balls still roll, and it stays off after a reload" 
   wait(1s)
   expect struck() == [:ring(69), :ring(64)]
 }
+
+fn heard_at(volume: F64) -> Int { Speaker.play.calls.count(call => call.args.volume == volume) }
+
+test "only a solved puzzle gets an accompaniment, and a flourish at the end of its round" {
+  tab = open_tab("/")
+  (letters, offbeats, flourish) = each(("flog", 8, 11), ("fglo", 0, 0))
+  type_letters(tab, letters)
+  wait(50ms)
+  before = heard_at(0.4)
+  wait(5s)
+  expect heard_at(0.2) == offbeats and heard_at(0.4) - before == flourish
+}
+
+test "a swap that puts a full staircase right sets the balls rolling, and a wrong one doesn't" {
+  tab = open_tab("/")
+  type_letters(tab, "golf")
+  wait(5s)
+  tab.press_in(bar(3), "o")
+  expect tab.is_visible("Roll the balls")
+  tab.press_in(bar(4), "g")
+  expect tab.is_visible("Stop")
+}
+
+test "pointing at a route in the list lights its own tracks" {
+  tab = open_tab("/")
+  tab.hover("Route 2: blank blank blank, unfinished")
+  expect tab.count(css(".track.lit")) == 4 and tab.count(css(`.track.lit[d^="M 362 "]`)) == 1
+  tab.hover(bar(1))
+  expect tab.count(css(".track.lit")) == 0
+}
