@@ -8,10 +8,9 @@ import ../rules/levels { Level, Number }
 import ../rules/staircase { Staircase }
 import ../rules/trail
 
-const trail_levels = List.filled_by(trail.clearings.size, at => levels.level(at + 1))
-
 pub view TrailMap(on.close) {
-  live solved_count = trail_levels.count(level => game.was_solved(level.number))
+  live trail_levels = List.filled_by(trail.clearings.size, at => levels.level(at + 1))
+  live solved_count = @trail_levels.count(level => game.was_solved(level.number))
 
   fn choose(number: Number) {
     hand.walk_to(number)
@@ -21,13 +20,13 @@ pub view TrailMap(on.close) {
   <dialog.Dialog class="map" aria-label="The trail" on.close={on.close()}>
     <header>
       <h2>"The trail"</h2>
-      <p>"{@solved_count} of {trail_levels.size} solved"</p>
+      <p>"{@solved_count} of {@trail_levels.size} solved"</p>
       <button class="ghost icon" aria-label="Close" on.click={on.close()}>
         <Icon name={icons.x}/>
       </button>
     </header>
     <ol>
-      for level in trail_levels key level.number {
+      for level in @trail_levels key level.number {
         <li>
           <Card level={level} on.choose={choose(level.number)}/>
         </li>
