@@ -58,3 +58,14 @@ test "a second finger can't take over a drag, and an interrupted one moves nothi
   tab.tap(bar(4))
   expect bars(tab) == "...G"
 }
+
+test "a tile that's carried off and brought back stays put, and isn't left picked" {
+  tab = open_tab("/")
+  type_letters(tab, "f")
+  tab.hover(bar(1))
+  tab.pointer_down()
+  point_at_second_bar(tab)
+  tab.point_at(css(".stage"), 178.0, 200.0)
+  tab.pointer_up()
+  expect bars(tab) == "F..." and tab.attribute(bar(1), "aria-pressed") == "false"
+}

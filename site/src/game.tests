@@ -17,6 +17,7 @@ test "solving a puzzle offers the next, and marks it on the trail for good" {
   tab.click("Clear")
   tab.click("Trail")
   expect tab.is_visible("1 of 12 solved") and tab.is_visible("First Light, solved")
+  expect tab.texts(css(".clearing small"))[..3] == ["♪ Solved", "4 routes", "4 routes"]
 }
 
 test "each puzzle keeps its tiles, and a reload comes back to the same one" {

@@ -135,3 +135,14 @@ test "pointing at a route in the list lights its own tracks" {
   tab.hover(bar(1))
   expect tab.count(css(".track.lit")) == 0
 }
+
+test "a ball lands in its own bowl, to a chord for a word and a tick for anything else" {
+  tab = open_tab("/")
+  (letters, landing) =
+    each(("flog", [Sound.ring(59), Sound.ring(66)][..]), ("fglo", [Sound.tick][..]))
+  type_letters(tab, letters)
+  wait(1600ms)
+  expect tab.attribute(css(".landed .ball"), "cx") == "270"
+  expect Speaker.play.calls.filter(call => call.args.volume == 0.6).map(call => call.args.sound)
+    == landing
+}
