@@ -60,6 +60,7 @@ pub proof fn each_word_has_its_own_melody(board: Board, one: Int, other: Int) {
     if melody(board.puzzle, second) returns second_notes { first_notes != second_notes }
   }
 
+  // The two routes differ, each rings its own bars, and no two bars have the same note.
   staircase.plays_every_route_once(board.puzzle.staircase, first.route)
   prove first.route != second.route
   word_rings_its_bars(board, first)
@@ -90,23 +91,6 @@ proof fn word_rings_its_bars(board: Board, reading: Reading) {
 proof fn notes_tell_routes_apart(board: Board, first: [Int], second: [Int]) {
   require is_lettered(board, first) and is_lettered(board, second)
   claim if notes_along(board, first) == notes_along(board, second) { first == second }
-
-  if notes_along(board, first) == notes_along(board, second) {
-    prove first.size == second.size
-    prove every at in 0..first.size { first[at] == second[at] } by {
-      prove notes_along(board, first)[at] == notes_along(board, second)[at]
-      bars_sound_different(board, first[at], second[at])
-    }
-  }
-}
-
-proof fn bars_sound_different(board: Board, one: Int, other: Int) {
-  require 0 <= one < board.letters.size and 0 <= other < board.letters.size
-  require board.letters[one] is not none and board.letters[other] is not none
-  claim if one != other {
-    sound_of(board.puzzle, board.letters[one], false)
-      != sound_of(board.puzzle, board.letters[other], false)
-  }
 }
 
 // Each ball has its own bass note. They walk through four chords, and the last one comes home.

@@ -146,10 +146,7 @@ pub proof fn plays_every_route_once(staircase: Staircase, route: [Int]) {
     every earlier in 0..later { round[earlier] != round[later] }
   }
 
-  if staircase.is_route(hopper, route) {
-    gets_its_turn(staircase, hopper, route)
-    prove round[staircase.turn_of(hopper, route)] == route
-  }
+  if staircase.is_route(hopper, route) { gets_its_turn(staircase, hopper, route) }
 
   prove every turn in 0..round.size {
     staircase.is_route(hopper, round[turn]) and staircase.turn_of(hopper, round[turn]) == turn
@@ -158,6 +155,7 @@ pub proof fn plays_every_route_once(staircase: Staircase, route: [Int]) {
   }
 }
 
+// This undoes `way`, and so pairs each route with exactly one turn.
 spec fn Staircase.turn_of(self, stop: Int, route: [Int]) -> Int {
   require @has_stop(stop)
   decreases route.size
