@@ -2,7 +2,7 @@
 
 header { display: flex; align-items: center; gap: 1rem; }
 h2 { margin: 0; font-size: 1.5rem; }
-header p { flex: 1; margin: 0; text-align: end; color: var(--lichen); }
+header p { flex: 1; margin: 0; white-space: nowrap; text-align: end; color: var(--lichen); }
 
 ol {
   display: grid;
