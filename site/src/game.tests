@@ -1,4 +1,4 @@
-import test_tabs { css, open_blank_tab, open_tab, wait }
+import test_tabs { BrowserTab, css, open_blank_tab, open_tab, wait }
 import ./player { Listener, advice, bar, bars, rack, routes, type_letters }
 import ./speaker { Speaker }
 
@@ -57,12 +57,68 @@ test "two tabs play different puzzles without losing each other's tiles" {
   expect bars(first) == "B...." and bars(second) == "FL.."
 }
 
-test "a save that makes no sense opens the first puzzle" {
+const save_key = "forest-xylophone"
+
+fn open_with(saved: Str) -> BrowserTab {
   tab = open_blank_tab()
-  saved = each("nonsense", `{"last_opened":-4,"attempts":{"1":{"letters":"zzzzzzzz"}}}`)
-  tab.store(:local, "forest-xylophone", saved)
+  tab.store(:local, save_key, saved)
   tab.visit("/")
+  tab
+}
+
+test "a save that can't be read opens the first puzzle" {
+  tab = open_with(each("nonsense", `{"last_opened":-4,"attempts":{"1":{"letters":"zzzzzzzz"}}}`))
   expect tab.is_visible("First Light") and bars(tab) == "...."
+}
+
+// The F shows that the save was read, and not thrown out whole.
+test "a save that names no real puzzle opens the first, with the tiles that fit it" {
+  number = each(-4, 0, 1_000_001)
+  attempts = `[[1,{"letters":"fzzzzzzz","hints":"zzzgg"}]]`
+  tab = open_with(`{"last_opened":` + "{number}" + `,"attempts":` + attempts + "}")
+  expect tab.is_visible("First Light") and bars(tab) == "F..."
+  expect tab.texts(css(".hint")) == ["G"] and tab.texts(css("#bar-4 .hint")) == ["G"]
+}
+
+test "the last puzzle of all can be solved, and leads nowhere" {
+  tab = open_with(`{"last_opened":1000000}`)
+  expect tab.is_visible("Puzzle 1000000") and tab.is_disabled("Next puzzle")
+  for _ in 0..rack(tab).size { tab.click("Hint") }
+  expect advice(tab) == "Every route rings!" and not tab.is_visible("Walk on")
+}
+
+// Players have saves like this one, so any later page has to read it the same way.
+const known_save: Text = `{"last_opened":2,"attempts":[`
+  + `[1,{"letters":"flog","hints":"...g","was_solved":true}],`
+  + `[2,{"letters":"b.o..","hints":".....","was_solved":false}]],"is_muted":true}`
+
+test "a known save brings back its tiles, hints, solved marks and silence" {
+  tab = open_with(known_save)
+  expect tab.is_visible("Puzzle 2") and bars(tab) == "B.O.." and tab.count(css(".hint")) == 0
+  expect tab.is_visible("Turn the sound on")
+  tab.click("Previous puzzle")
+  expect tab.is_visible("Puzzle 1 · solved") and bars(tab) == "FLOG"
+  expect tab.texts(css("#bar-4 .hint")) == ["G"]
+}
+
+test "the moves that made the known save still make it" {
+  tab = open_tab("/")
+  type_letters(tab, "flo")
+  tab.click("Hint")
+  tab.click("Walk on")
+  type_letters(tab, "b")
+  tab.press_in(bar(3), "o")
+  tab.click("Turn the sound off")
+  expect tab.stored(:local, save_key) == known_save
+}
+
+test "a puzzle that one tab solves stays solved when another moves a tile in it" {
+  (first, second) = (open_tab("/"), open_tab("/"))
+  type_letters(first, "flog")
+  type_letters(second, "l")
+  expect bars(first) == "FLOG" and bars(second) == "L..."
+  first.reload()
+  expect first.is_visible("Puzzle 1 · solved") and bars(first) == "L..."
 }
 
 test "keys that are pressed in a dialog don't place tiles" {
