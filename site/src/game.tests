@@ -159,6 +159,15 @@ test "the wildwood opens at its first unsolved puzzle, which is the same after a
   expect tab.is_visible("Puzzle 14")
 }
 
+// This runs the page's own JavaScript, which has to grow the same puzzle as levels.tests sees.
+test "a wildwood puzzle that was saved as solved still is" {
+  tab = open_with(`{"last_opened":14,"attempts":[[14,{"letters":"twoarenx","was_solved":true}]]}`)
+  expect routes(tab) == ["TORE", "TORN", "TON", "WORE", "WORN", "WON", "WAX"]
+  expect advice(tab) == "Every route rings!"
+  expect tab.texts(css("hgroup > *, .clue"))
+    == ["Puzzle 14 · solved", "Bramble Dell", "Try words that begin with T or W."]
+}
+
 test "the game goes on when nothing can be saved" {
   tab = open_tab("/")
   tab.set_storage_full(true)
