@@ -60,6 +60,28 @@ test "a broken route is marked from the letter where it fails, and the advice sa
   expect tab.is_visible("Route 1: L O F, dull from letter 3")
 }
 
+test "the advice shows a bare bar as a blank, and speaks of the first route that's dull" {
+  tab = open_tab("/")
+  tab.press_in(bar(3), "f")
+  tab.press_in(bar(4), "g")
+  expect routes(tab) == [".FG", ".FG"] and advice(tab) == "No listed word of 3 letters begins _FG."
+  tab.press_in(bar(2), "l")
+  expect tab.is_visible("Route 2: L F G, dull from letter 2")
+  expect advice(tab) == "No listed word of 3 letters begins _FG."
+}
+
+test "the advice counts the letters of the route that's dull, where routes differ in length" {
+  tab = open_tab("/")
+  tab.click("Trail")
+  tab.click("River Landing")
+  tab.press_in(bar(2), "r")
+  tab.press_in(bar(3), "t")
+  expect routes(tab) == [".RT.", ".RT.", "RT.", "RT."]
+  expect advice(tab) == "No listed word of 3 letters begins RT."
+  tab.press_in(bar(1), "b")
+  expect advice(tab) == "No listed word of 4 letters begins BRT."
+}
+
 test "the keyboard moves between bars, fills them and rubs them out" {
   tab = open_tab("/")
   type_letters(tab, "fq")
