@@ -15,6 +15,8 @@ pub type Board { pub readonly puzzle: Puzzle, pub readonly letters: List<Letter?
   }
 
 pub fn Board.new(take puzzle: Puzzle) -> Board {
+  claim identical(result.puzzle, puzzle) and every letter in result.letters { letter is none }
+
   letters: List<Letter?> = List.filled(puzzle.staircase.bars.size, none)
   Board { puzzle, letters }
 }
@@ -50,6 +52,7 @@ pub fn Board.place(edit self, tile: Letter, bar: Int) {
 
 pub fn Board.take_off(edit self, bar: Int) {
   require 0 <= bar < @letters.size
+  claim identical(@puzzle, old @puzzle)
   claim every other, letter in @letters {
     letter == if other == bar { none } else { (old @letters)[other] }
   }
@@ -59,6 +62,7 @@ pub fn Board.take_off(edit self, bar: Int) {
 
 pub fn Board.spelling(self, route: [Int]) -> List<Letter?> {
   require every bar in route { 0 <= bar < @letters.size }
+  claim result.size == route.size and every at, bar in route { result[at] == @letters[bar] }
 
   route.map(bar => @letters[bar])
 }

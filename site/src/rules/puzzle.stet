@@ -38,8 +38,18 @@ pub spec fn completes(letters: [Letter], routes: [Route]) -> Bool {
   }
 }
 
+// Whether these letters, one for each bar and no two alike, make every route a listed word.
+pub spec fn solves(letters: [Letter], staircase: Staircase) -> Bool {
+  letters.size == staircase.bars.size
+    and are_distinct(letters)
+    and completes(letters, staircase.routes())
+}
+
 // Returns none unless `answer`, which has a letter for each bar, solves the staircase.
 pub fn Puzzle.of(take staircase: Staircase, take answer: List<Letter>) -> Puzzle? {
+  claim (result is not none) == solves(answer, staircase)
+  claim if result is some(puzzle) { puzzle.staircase == staircase and puzzle.answer == answer }
+
   if answer.size != staircase.bars.size { return none }
   for at, letter in answer {
     if answer[..at].has(letter) { return none }

@@ -13,10 +13,11 @@ pub fn words_in(text: Str) -> List<Text> { text.words().list().map(word => Text(
 
 pub fn capital(letter: Letter) -> Text { "{Char(letter)}".upper_ascii() }
 
-// Whether the word is as long as the route, and agrees with its first `count` bars.
+// Whether the word is as long as the route, and agrees with its first `count` bars. This doesn't
+// call `agrees`, so that a slip there can't change the claims too.
 spec fn continues(word: Str, spelling: [Letter?], count: Int) -> Bool {
   word.size == spelling.size and every at in 0..spelling.size {
-    if at < count { agrees(spelling[at], word[at]) }
+    if at < count and spelling[at] is some(letter) { letter == word[at] }
   }
 }
 
@@ -43,7 +44,7 @@ pub fn clear_length(spelling: [Letter?], list: [Text]) -> Int {
 fn shared_length(word: Str, spelling: [Letter?]) -> Int {
   require word.size == spelling.size
   claim 0 <= result <= spelling.size and continues(word, spelling, result)
-  claim result == spelling.size or not agrees(spelling[result], word[result])
+  claim result == spelling.size or not continues(word, spelling, result + 1)
 
   for at, letter in spelling {
     if not agrees(letter, word[at]) { return at }
