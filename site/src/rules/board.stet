@@ -99,19 +99,46 @@ pub proof fn the_answer_solves(board: Board) {
   claim board.is_solved()
 }
 
-// Writes the bars in order, with a dot for a bare one, as in "f.o.".
-pub fn Board.saved(self) -> Text { as_text(@letters) }
+// Whether the text has the bars in order, with a dot for a bare one, as in "f.o.".
+spec fn writes(text: [u8], letters: [Letter?]) -> Bool {
+  text.size == letters.size and every bar, letter in letters { text[bar] == (letter else '.') }
+}
 
-pub fn as_text(letters: [Letter?]) -> Text {
-  letters.map(letter => "{Char(letter else '.')}").join("")
+pub fn Board.saved(self) -> Text {
+  claim writes(result, @letters)
+
+  as_text(@letters)
+}
+
+pub fn as_text(letters: [Letter?]) -> Text { letters.map(letter => letter else '.').utf8_lossy() }
+
+// A bar gets the letter that the text has for it, if that's a tile which no later bar asks for.
+spec fn kept_at(bar: Int, saved: [u8], puzzle: Puzzle) -> Letter? {
+  tile = try saved.get(bar)
+  is_last = every later in bar + 1..min(saved.size, puzzle.answer.size) { saved[later] != tile }
+  if puzzle.tiles.has(tile) and is_last { tile } else { none }
 }
 
 // Saved text may have been edited, or be for another puzzle, so this skips whatever doesn't fit.
 pub fn Board.restored(take puzzle: Puzzle, saved: Str) -> Board {
+  claim identical(result.puzzle, puzzle)
+
+  claim every bar, letter in result.letters { letter == kept_at(bar, saved, puzzle) }
+
   var board = Board(puzzle)
   for bar, tile in saved.bytes {
+    invariant identical(board.puzzle, old puzzle)
+    invariant every at, letter in board.letters {
+      letter == kept_at(at, saved.bytes[..bar], board.puzzle)
+    }
+
     if bar < board.letters.size and board.puzzle.tiles.has(tile) { board.place(tile, bar) }
   }
 
   board
+}
+
+// A saved board is restored just as it was.
+pub proof fn survives_saving(board: Board) {
+  claim Board.restored(board.puzzle, board.saved()) == board
 }

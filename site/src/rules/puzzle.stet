@@ -16,6 +16,8 @@ pub type Puzzle {
   claim completes(@answer, @routes)
   // Each tile has a note of its own, so with no two tiles alike, no two routes can sound alike.
   claim are_distinct(@answer)
+  // So any tile can be typed, and is saved as one byte that can't be taken for a bare bar's dot.
+  claim are_small_letters(@answer)
 
 pub spec fn are_routes_over(routes: [Route], bar_count: Int) -> Bool {
   every route in routes {
@@ -27,6 +29,10 @@ pub spec fn are_distinct(letters: [Letter]) -> Bool {
   every later in 0..letters.size {
     every earlier in 0..later { letters[earlier] != letters[later] }
   }
+}
+
+pub spec fn are_small_letters(letters: [Letter]) -> Bool {
+  every letter in letters { 'a' <= letter <= 'z' }
 }
 
 // Whether every route reads as a listed word, with these letters on the bars.
@@ -42,6 +48,7 @@ pub spec fn completes(letters: [Letter], routes: [Route]) -> Bool {
 pub spec fn solves(letters: [Letter], staircase: Staircase) -> Bool {
   letters.size == staircase.bars.size
     and are_distinct(letters)
+    and are_small_letters(letters)
     and completes(letters, staircase.routes())
 }
 
@@ -52,7 +59,7 @@ pub fn Puzzle.of(take staircase: Staircase, take answer: List<Letter>) -> Puzzle
 
   if answer.size != staircase.bars.size { return none }
   for at, letter in answer {
-    if answer[..at].has(letter) { return none }
+    if letter is not 'a'..='z' or answer[..at].has(letter) { return none }
   }
 
   routes = staircase.routes()

@@ -11,3 +11,9 @@ test "there's no puzzle whose answer misses a word, or has two tiles alike" {
   expect lettered("x", "f") is none
   expect lettered("f", "f") is none
 }
+
+// No track leads to the last bar, so no word has a say in what's on it.
+test "a tile is a small letter, even on a bar that no route crosses" {
+  (mark, is_allowed) = each(("z", true), (".", false), ("Z", false))
+  expect (Puzzle.drawn("*\n|\nf\n|\no\n|\ng {mark}") is not none) == is_allowed
+}
