@@ -198,6 +198,14 @@ proof fn has_own_route(staircase: Staircase, stop: Int, turn: Int) {
 pub fn Staircase.pointed_at(self, stop: Int, turn: Int) -> Int? {
   require @has_stop(stop)
 
+  // A switch points left until it has counted a ball for each route on its left.
+  claim result == match @stop(stop).exit {
+    :bowl => none
+    :track(next) => some(next)
+    :fork(left, right) =>
+      some(if @counted(stop, hopper, turn) < @ways(left) { left } else { right })
+  }
+
   @step(stop, @tally(stop, hopper, turn)).map(((bar, _)) => bar)
 }
 
@@ -205,8 +213,95 @@ pub fn Staircase.pointed_at(self, stop: Int, turn: Int) -> Int? {
 // over.
 fn Staircase.tally(self, stop: Int, from: Int, turn: Int) -> Int {
   require @has_stop(from)
+  claim result == @counted(stop, from, turn)
 
   if from == stop { return turn }
   (next, next_turn) = @step(from, turn) else return 0
   @tally(stop, next, next_turn)
+}
+
+spec fn Staircase.counted(self, stop: Int, from: Int, turn: Int) -> Int {
+  require @has_stop(from)
+  decreases @bars.size - from
+  claim if turn == 0 { result == 0 }
+
+  match @stop(from).exit {
+    _ if from == stop => turn
+    :bowl => 0
+    :track(next) => @counted(stop, next, turn)
+    :fork(left, _) if turn < @ways(left) => @counted(stop, left, turn)
+    :fork(left, right) => @counted(stop, right, turn - @ways(left))
+  }
+}
+
+// A ball never goes against a switch. Each one that it meets points to its next bar, and none
+// points on from its last.
+pub proof fn balls_follow_the_switches(staircase: Staircase, turn: Int, at: Int) {
+  require 0 <= turn < staircase.routes().size
+
+  spec route = staircase.routes()[turn]
+
+  require 0 <= at <= route.size
+
+  claim staircase.pointed_at(if at == 0 { hopper } else { route[at - 1] }, turn) == route.get(at)
+
+  goes_by_the_count(staircase, hopper, turn, at)
+}
+
+proof fn goes_by_the_count(staircase: Staircase, from: Int, turn: Int, at: Int) {
+  require staircase.has_stop(from)
+
+  spec route = staircase.way(from, turn)
+
+  require 0 <= at <= route.size
+  decreases at
+
+  spec stop = if at == 0 { from } else { route[at - 1] }
+  claim staircase.has_stop(stop) and stop >= from
+  claim staircase.way(stop, staircase.counted(stop, from, turn)) == route[at..]
+
+  match staircase.stop(from).exit {
+    _ if at == 0 => {}
+    :bowl => {}
+    :track(next) => goes_by_the_count(staircase, next, turn, at - 1)
+    :fork(left, _) if turn < staircase.ways(left) =>
+      goes_by_the_count(staircase, left, turn, at - 1)
+    :fork(left, right) => goes_by_the_count(staircase, right, turn - staircase.ways(left), at - 1)
+  }
+}
+
+spec fn one_more(count: Int, cycle: Int) -> Int {
+  if count + 1 == cycle { 0 } else { count + 1 }
+}
+
+// A switch is moved by the balls that pass it, and by no others. It starts at 0, counts each ball,
+// and starts over once it has counted one for each route below it. That goes on into the next
+// round.
+pub proof fn switches_count_their_own_balls(staircase: Staircase, stop: Int, turn: Int) {
+  require staircase.has_stop(stop) and 0 <= turn < staircase.routes().size
+
+  spec before = staircase.counted(stop, hopper, turn)
+  spec is_passed = stop == hopper or staircase.routes()[turn].has(stop)
+  claim staircase.counted(stop, hopper, 0) == 0
+  claim staircase.counted(stop, hopper, one_more(turn, staircase.routes().size))
+    == if is_passed { one_more(before, staircase.ways(stop)) } else { before }
+
+  counts_balls_from(staircase, stop, hopper, turn)
+}
+
+proof fn counts_balls_from(staircase: Staircase, stop: Int, from: Int, turn: Int) {
+  require staircase.has_stop(stop) and staircase.has_stop(from) and 0 <= turn < staircase.ways(from)
+  decreases staircase.bars.size - from
+
+  spec before = staircase.counted(stop, from, turn)
+  spec is_passed = stop == from or staircase.way(from, turn).has(stop)
+  claim staircase.counted(stop, from, one_more(turn, staircase.ways(from)))
+    == if is_passed { one_more(before, staircase.ways(stop)) } else { before }
+
+  match staircase.stop(from).exit {
+    :bowl => {}
+    :track(next) => counts_balls_from(staircase, stop, next, turn)
+    :fork(left, _) if turn < staircase.ways(left) => counts_balls_from(staircase, stop, left, turn)
+    :fork(left, right) => counts_balls_from(staircase, stop, right, turn - staircase.ways(left))
+  }
 }
