@@ -54,6 +54,12 @@ pub fn Staircase.stop(self, stop: Int) -> Stop {
 // A route is the list of bars that a ball crosses.
 pub type Route = List<Int>
 
+pub spec fn runs_downhill(route: [Int]) -> Bool {
+  every later in 0..route.size {
+    every earlier in 0..later { route[earlier] < route[later] }
+  }
+}
+
 // Whether a ball could take this way from `stop` to a bowl, if its switches were set to suit it.
 pub spec fn Staircase.is_route(self, stop: Int, route: [Int]) -> Bool {
   require @has_stop(stop)
@@ -122,6 +128,7 @@ fn Staircase.route_from(self, stop: Int, turn: Int) -> Route {
   require @has_stop(stop)
   claim result == @way(stop, turn) and @is_route(stop, result)
   claim every bar in result { stop < bar < @bars.size }
+  claim runs_downhill(result)
 
   (next, next_turn) = @step(stop, turn) else return []
   [next] + @route_from(next, next_turn)
@@ -134,6 +141,8 @@ pub fn Staircase.routes(self) -> List<Route> {
   claim every route in result {
     route.size > 0 and every bar in route { 0 <= bar < @bars.size }
   }
+
+  claim every route in result { runs_downhill(route) }
 
   List.filled_by(@route_count(), turn => @route_from(hopper, turn))
 }
