@@ -84,11 +84,7 @@ pub fn clear() {
 }
 
 // Marks the next hint on its bar, and leaves the caller to move the tile.
-pub fn draw_hint() -> Hint? {
-  hint = try hints.next_hint(@board, @hinted)
-  @hinted.place(hint.tile, hint.bar)
-  hint
-}
+pub fn draw_hint() -> Hint? { hints.give(@board, edit @hinted) }
 
 pub fn take_back() {
   if @history.undo(edit @board) { save() }

@@ -6,15 +6,37 @@ import ./words { Letter }
 
 pub data Hint { tile: Letter, bar: Int }
 
-// Returns the same puzzle, with the answer that suits the player best.
-fn closest_answer(board: Board, given: Board) -> Puzzle {
-  claim result.tiles == board.puzzle.tiles and result.staircase == board.puzzle.staircase
+// Whether this puts the puzzle's tiles on its bars so that every route is a listed word.
+spec fn is_answer(letters: [Letter], puzzle: Puzzle) -> Bool {
+  search.is_lettering(letters, puzzle.staircase, puzzle.tiles, words.listed)
+}
 
-  own = board.puzzle
-  answers = search.letterings(own.staircase, own.tiles, words.listed)
-  best = answers.max_by(answer => appeal(answer, board, given)) else return own
-  checked = Puzzle.of(own.staircase, best) else return own
-  if checked.tiles == own.tiles { checked } else { own }
+// Whether the answer has each tile that's on this board just where it is.
+spec fn keeps_to(answer: [Letter], board: Board) -> Bool {
+  answer.size == board.letters.size
+    and every bar, letter in board.letters { letter is none or letter == answer[bar] }
+}
+
+// Whether the board could be solved without moving any tile that's on it.
+spec fn can_be_finished(board: Board) -> Bool {
+  any answer: List<Letter> { is_answer(answer, board.puzzle) and keeps_to(answer, board) }
+}
+
+// Returns the answer that suits the player best.
+fn closest_answer(board: Board, given: Board) -> List<Letter> {
+  require given.puzzle == board.puzzle
+  claim is_answer(result, board.puzzle)
+  claim if can_be_finished(given) { keeps_to(result, given) }
+
+  puzzle = board.puzzle
+  answers = search.letterings(puzzle.staircase, puzzle.tiles, words.listed)
+
+  // The search misses nothing, so the panic below is never reached.
+  prove is_answer(puzzle.answer, puzzle) and answers.has(puzzle.answer)
+  best = answers.max_by(answer => appeal(answer, board, given))
+    else panic("the puzzle's own answer is always found")
+  prove every answer in answers { agreement(given, answer) <= agreement(given, best) }
+  best
 }
 
 // Earlier hints matter most. After that the owl keeps to the words that the clue was written for,
@@ -30,23 +52,83 @@ fn words_of(puzzle: Puzzle, answer: [Letter]) -> List<List<Letter>> {
   puzzle.routes.map(route => route.map(bar => answer[bar])).sorted()
 }
 
+// How many of the board's tiles are where the answer has them.
 fn agreement(board: Board, answer: [Letter]) -> Int {
-  answer.count(tile => board.bar_of(tile) == answer.find(tile))
+  require answer.size == board.letters.size
+  claim result <= board.letters.count(letter => letter is not none)
+  claim (result == board.letters.count(letter => letter is not none)) == keeps_to(answer, board)
+
+  var count = 0
+  for bar, letter in board.letters {
+    invariant count <= board.letters[..bar].count(other => other is not none)
+    invariant (count == board.letters[..bar].count(other => other is not none))
+      == every at in 0..bar { board.letters[at] is none or board.letters[at] == answer[at] }
+
+    if letter == answer[bar] { count += 1 }
+  }
+
+  count
 }
 
-// Returns none if the puzzle is solved. `given` is a second board, with just the earlier hints on
-// it.
+// `given` is a second board, with just the earlier hints on it.
 pub fn next_hint(board: Board, given: Board) -> Hint? {
+  require given.puzzle == board.puzzle
+  claim (result is none) == board.is_solved()
+
   // A hint always changes the board, and is part of a lettering that completes every route.
   claim if result is some(hint) {
-    board.letters[hint.bar] != hint.tile
-      and closest_answer(board, given).answer[hint.bar] == hint.tile
+    board.letters[hint.bar] != hint.tile and closest_answer(board, given)[hint.bar] == hint.tile
   }
 
   if board.is_solved() { return none }
-  for bar, tile in closest_answer(board, given).answer {
+  answer = closest_answer(board, given)
+  for bar, tile in answer {
     if board.letters[bar] != tile { return Hint { tile, bar } }
   }
 
+  proof any_answer_solves(board, answer)
   none
+}
+
+proof fn any_answer_solves(board: Board, answer: [Letter]) {
+  require is_answer(answer, board.puzzle)
+  require every bar, tile in answer { board.letters[bar] == tile }
+  claim board.is_solved()
+
+  prove every route in board.puzzle.routes {
+    board.spelling(route) == route.map(bar => some(answer[bar]))
+  }
+}
+
+// Marks the next hint on `given`, and leaves the caller to move the tile.
+pub fn give(board: Board, edit given: Board) -> Hint? {
+  require given.puzzle == board.puzzle
+  claim identical(given.puzzle, old given.puzzle)
+  claim (result is none) == board.is_solved()
+  claim if result is some(hint) {
+    given.letters[hint.bar] == hint.tile
+  } else {
+    identical(given, old given)
+  }
+
+  // The owl never takes back a hint, or gives one that can't be followed along with the others.
+  claim if can_be_finished(old given) {
+    can_be_finished(given)
+      and every bar, letter in old given.letters { letter is none or given.letters[bar] == letter }
+  }
+
+  hint = try next_hint(board, given)
+  spec answer = closest_answer(board, given)
+  spec was_sound = can_be_finished(given)
+  prove is_answer(answer, given.puzzle)
+  given.place(hint.tile, hint.bar)
+  prove if was_sound { is_answer(answer, given.puzzle) and keeps_to(answer, given) }
+  hint
+}
+
+// Before any hint has been given, there's an answer to keep to.
+pub proof fn a_bare_board_can_be_finished(puzzle: Puzzle) {
+  claim can_be_finished(Board(puzzle))
+
+  prove is_answer(puzzle.answer, puzzle) and keeps_to(puzzle.answer, Board(puzzle))
 }

@@ -1,5 +1,6 @@
 import random
 import ./levels
+import ./shapes
 import ./trail
 
 test "a hint follows the answer that the player has begun" {
@@ -30,10 +31,57 @@ test "hints alone finish a puzzle from a muddle, within one for each bar" {
   expect board.is_solved()
 }
 
+// Each pair picks a tile and a bar.
+fn muddled(puzzle: Puzzle, moves: [(u8, u8)]) -> Board {
+  var board = Board(puzzle)
+  for (tile, bar) in moves {
+    board.place(puzzle.tiles[Int(tile) % puzzle.tiles.size], Int(bar) % puzzle.tiles.size)
+  }
+
+  board
+}
+
+fn follow_hints(edit board: Board, edit given: Board, count: Int) {
+  for _ in 0..count {
+    hint = give(board, edit given) else return
+    board.place(hint.tile, hint.bar)
+  }
+}
+
+fn any_puzzle(choice: u8) -> Puzzle {
+  levels.level(1 + Int(choice) % (trail.clearings.size + shapes.drawings.size)).puzzle
+}
+
+test "hints finish any shape, though the player has undone the first of them" (
+  choice: u8,
+  before: [(u8, u8); 9],
+  after: [(u8, u8); 9],
+) {
+  puzzle = any_puzzle(choice)
+  var board = muddled(puzzle, before), given = Board(puzzle)
+  follow_hints(edit board, edit given, 2)
+  board = muddled(puzzle, after)
+  follow_hints(edit board, edit given, puzzle.tiles.size)
+  expect board.is_solved()
+}
+
+// The claims say nothing of marks that fit no answer, which only an edited save can have.
+test "hints finish a puzzle whose earlier marks make no sense" (choice: u8, marks: [(u8, u8); 9]) {
+  puzzle = any_puzzle(choice)
+  var board = Board(puzzle), given = muddled(puzzle, marks)
+  follow_hints(edit board, edit given, puzzle.tiles.size)
+  expect board.is_solved()
+}
+
 // Lantern Path's clue is for MOTH and SNAKE, but its tiles also make MONK, MOTS and HEARS.
 test "hints lead to the clue's words, unless the player is halfway to others" {
   puzzle = levels.level(10).puzzle
-  expect closest_answer(Board.restored(puzzle, "h"), Board(puzzle)).answer == "smnoatrkhe".bytes
-  expect closest_answer(Board.restored(puzzle, "hmeoan"), Board(puzzle)).answer[..6]
-    == "hmeoan".bytes
+  expect closest_answer(Board.restored(puzzle, "h"), Board(puzzle)) == "smnoatrkhe".bytes
+  expect closest_answer(Board.restored(puzzle, "hmeoan"), Board(puzzle))[..6] == "hmeoan".bytes
+}
+
+test "halfway is five tiles of ten, and not four" {
+  puzzle = levels.level(10).puzzle
+  expect closest_answer(Board.restored(puzzle, "hmeo"), Board(puzzle)) == "smnoatrkhe".bytes
+  expect closest_answer(Board.restored(puzzle, "hmeoa"), Board(puzzle)) == "hmeoantrks".bytes
 }

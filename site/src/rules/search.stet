@@ -82,7 +82,7 @@ pub fn letterings(
   staircase: Staircase,
   alphabet: [Letter],
   list: [Text],
-  limit: Int = 1000,
+  limit: Int = Int.max_value(),
 ) -> List<List<Letter>> {
   claim every letters in result { is_lettering(letters, staircase, alphabet, list) }
 
