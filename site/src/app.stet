@@ -14,6 +14,9 @@ import ./views/stage { Stage }
 
 with Speaker = BrowserSpeaker {}
 
+// Every sound goes through the one function that looks at the mute button.
+claim never uses Speaker.play except [rolling.play]
+
 fn press_key(event: KeyEvent) {
   if event.key == "Escape" {
     hand.let_go()

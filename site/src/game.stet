@@ -23,6 +23,9 @@ pub var board = saved_board(@level)
 pub var hinted = saved_hints(@level)
 var history = undo.History<Board>.new()
 
+// The tiles and the owl's marks always belong to the puzzle that's open.
+tested claim @board.puzzle == @level.puzzle and @hinted.puzzle == @level.puzzle
+
 pub live puzzle = @board.puzzle
 pub live staircase = @puzzle.staircase
 pub live readings = @board.readings()

@@ -1,3 +1,4 @@
+import random
 import test_tabs { BrowserTab, css, open_blank_tab, open_tab, wait }
 import ./player { Listener, advice, bar, bars, rack, routes, type_letters }
 import ./speaker { Speaker }
@@ -166,6 +167,123 @@ test "a wildwood puzzle that was saved as solved still is" {
   expect advice(tab) == "Every route rings!"
   expect tab.texts(css("hgroup > *, .clue"))
     == ["Puzzle 14 · solved", "Bramble Dell", "Try words that begin with T or W."]
+}
+
+test "the wildwood opens past a run of solved puzzles, at the first gap" {
+  solved = [13, 14, 16].map(number => "[{number}," + `{"was_solved":true}]`).join(",")
+  tab = open_with(`{"attempts":[` + solved + "]}")
+  tab.click("Trail")
+  tab.click("Into the wildwood")
+  expect tab.is_visible("Puzzle 15")
+}
+
+test "a new tab opens the puzzle that was last played in any of them" {
+  (first, second) = (open_tab("/"), open_tab("/"))
+  second.click("Next puzzle")
+  expect open_tab("/").is_visible("Puzzle 2")
+  type_letters(first, "f")
+  expect open_tab("/").is_visible("Puzzle 1")
+}
+
+type Move =
+  | typed(tile: Int, bar: Int)
+  | tapped(tile: Int, bar: Int)
+  | rubbed_out(bar: Int)
+  | undo
+  | clear
+  | other_puzzle
+  | reload
+
+fn draw_move(edit rng: random.Rng) -> Move {
+  match rng.below(12) {
+    0..=2 => :typed(rng.below(5), rng.below(5))
+    3..=5 => :tapped(rng.below(5), rng.below(5))
+    6 => :rubbed_out(rng.below(5))
+    7 | 8 => :undo
+    9 => :clear
+    10 => :other_puzzle
+    else => :reload
+  }
+}
+
+// The second and third puzzles have five bars each, and share two tiles.
+const model_tiles = ["BFGOX", "ABORT"]
+
+const model_routes = [
+  [[0, 2, 3][..], [0, 2, 4], [1, 2, 3], [1, 2, 4]],
+  [[0, 1, 2, 3][..], [0, 1, 2, 4], [1, 2, 3], [1, 2, 4]],
+]
+
+fn with_tile(letters: [u8], tile: u8, at: Int) -> List<u8> {
+  List.filled_by(letters.size, other => {
+    if other == at { tile } else if letters[other] == tile { letters[at] } else { letters[other] }
+  })
+}
+
+// A page is too slow for hundreds of generated runs, so this plays a few long ones.
+test "the page agrees with a plain list of letters for each puzzle" {
+  set_time_limit(120s)
+  tab = open_with(`{"last_opened":2}`)
+  var boards: List<List<u8>> = [".....".bytes, ".....".bytes]
+  var current = 0, earlier = List<List<u8>>()
+  var rng = random.new(each(1..=4))
+  for _ in 0..50 {
+    move = draw_move(edit rng)
+    before = copy boards[current]
+    tiles = model_tiles[current]
+    match move {
+      :typed(tile, at) => {
+        tab.press_in(bar(at + 1), tiles[tile..tile + 1].lower_ascii())
+        boards[current] = with_tile(before, tiles[tile], at)
+      }
+      :tapped(tile, at) => {
+        from = before.find(tiles[tile])
+        tab.click(from.map(it => bar(it + 1)) else "Tile {Char(tiles[tile])}")
+        tab.click(bar(at + 1))
+        boards[current] = with_tile(before, tiles[tile], at)
+      }
+      :rubbed_out(at) => {
+        tab.press_in(bar(at + 1), "delete")
+        boards[current][at] = '.'
+      }
+      :undo => {
+        tab.press("ctrl+z")
+        if earlier.pop() is some(letters) { boards[current] = letters }
+      }
+      :clear => if before != ".....".bytes {
+        tab.click("Clear")
+        boards[current].fill('.')
+      }
+      :other_puzzle => {
+        tab.click(if current == 0 { "Next puzzle" } else { "Previous puzzle" })
+        current = 1 - current
+      }
+      :reload => tab.reload()
+    }
+
+    if move is :other_puzzle | :reload {
+      earlier.clear()
+    } else if move != :undo and boards[current] != before {
+      earlier.push(before)
+    }
+
+    letters = boards[current]
+    expect bars(tab).bytes == letters and tab.is_disabled("Undo") == earlier.is_empty()
+    expect rack(tab).bytes == model_tiles[current].bytes.filter(tile => not letters.has(tile))
+    expect routes(tab)
+      == model_routes[current].map(route => route.map(at => letters[at]).utf8_lossy())
+  }
+
+  tab.reload()
+  expect bars(tab).bytes == boards[current]
+}
+
+test "what Undo brings back is saved" {
+  tab = open_tab("/")
+  type_letters(tab, "fl")
+  tab.click("Undo")
+  tab.reload()
+  expect bars(tab) == "F..."
 }
 
 test "the game goes on when nothing can be saved" {
