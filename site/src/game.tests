@@ -1,6 +1,6 @@
 import random
-import test_tabs { BrowserTab, css, open_blank_tab, open_tab, wait }
-import ./player { Listener, advice, bar, bars, rack, routes, type_letters }
+import test_tabs { css, open_tab, wait }
+import ./player { Listener, advice, bar, bars, open_with, rack, routes, save_key, type_letters }
 import ./speaker { Speaker }
 
 with test_tabs, Speaker = Listener {}
@@ -56,15 +56,6 @@ test "two tabs play different puzzles without losing each other's tiles" {
   first.click("Next puzzle")
   second.click("Previous puzzle")
   expect bars(first) == "B...." and bars(second) == "FL.."
-}
-
-const save_key = "forest-xylophone"
-
-fn open_with(saved: Str) -> BrowserTab {
-  tab = open_blank_tab()
-  tab.store(:local, save_key, saved)
-  tab.visit("/")
-  tab
 }
 
 test "a save that can't be read opens the first puzzle" {

@@ -1,5 +1,5 @@
 // What the page tests share: how a player makes moves, and reads the page.
-import test_tabs { BrowserTab, css, role }
+import test_tabs { BrowserTab, css, open_blank_tab, role }
 import ./rules/music { Sound }
 import ./speaker { Speaker }
 
@@ -8,6 +8,20 @@ pub data Listener {}
 
 pub Listener is Speaker {
   fn play(self, _sound: Sound, _delay: F64, _volume: F64, _pan: F64) {}
+}
+
+pub const save_key = "forest-xylophone"
+
+pub fn open_with(saved: Str) -> BrowserTab {
+  tab = open_blank_tab()
+  tab.store(:local, save_key, saved)
+  tab.visit("/")
+  tab
+}
+
+// Opens a puzzle with these letters on its bars, as in "f.o.".
+pub fn open_puzzle(number: Int, letters: Str = "") -> BrowserTab {
+  open_with("\{\"last_opened\":{number},\"attempts\":[[{number},\{\"letters\":\"{letters}\"}]]}")
 }
 
 // Bars are numbered from 1, in reading order.

@@ -1,5 +1,9 @@
 import test_tabs { BrowserTab, css, open_tab, wait }
-import ./player { Listener, bar, type_letters }
+import ./player { Listener, bar, open_puzzle, type_letters }
+import ./rules/levels
+import ./rules/shapes
+import ./rules/staircase { hopper }
+import ./rules/trail
 
 with test_tabs, Speaker = Listener {}
 
@@ -145,4 +149,112 @@ test "a ball lands in its own bowl, to a chord for a word and a tick for anythin
   expect tab.attribute(css(".landed .ball"), "cx") == "270"
   expect Speaker.play.calls.filter(call => call.args.volume == 0.6).map(call => call.args.sound)
     == landing
+}
+
+// Picks out a switch's blade, if it leans toward a bar that's this many columns to the right.
+fn blade_leaning(stop: Int, columns: Int) -> Text {
+  side = if columns < 0 {
+    ".left"
+  } else if columns > 0 {
+    ".right"
+  } else {
+    ".blade:not(.left, .right)"
+  }
+
+  css("#switch-{stop + 1} {side}")
+}
+
+test "on every shape, a round follows the switches down each route, and plays it to its own bowl" {
+  set_time_limit(120s)
+  number = each(1..=trail.clearings.size + shapes.drawings.size)
+  puzzle = levels.level(number).puzzle
+  stairs = puzzle.staircase
+  tab = open_puzzle(number, puzzle.answer.utf8_lossy())
+  tab.set_frame_rate(20)
+  tab.click("Roll the balls")
+
+  // The page is read halfway through each beat, when the ball is between a bar and its switch.
+  wait(210ms)
+  var heard = List<Sound>()
+  for turn, route in puzzle.routes {
+    stops = [hopper] + route
+    for row in 0..=layout.last_row(stairs) {
+      if stops.find_where(stop => stairs.stop(stop).row == row) is some(at) {
+        here = stairs.stop(stops[at])
+        if at > 0 {
+          heard.push(:ring(music.pitch_of(puzzle, puzzle.answer[stops[at]])))
+        }
+
+        if here.exit is :fork(_, _) {
+          expect tab.count(blade_leaning(stops[at], stairs.bars[route[at]].column - here.column))
+            == 1
+        }
+      }
+
+      expect struck() == heard
+      wait(360ms)
+    }
+
+    bowl = layout.center(stairs, route[route.size - 1])
+    word = route.map(bar => puzzle.answer[bar]).utf8_lossy().upper_ascii()
+    expect tab.texts(css(".caption[x='{bowl.x}']")) == [word]
+    expect tab.count(css(".landed .ball")) == turn + 1
+  }
+
+  expect tab.count(css(".rolling, .waiting .ball")) == 0
+}
+
+// The Crossing has a switch below the hopper, and another below its middle bar.
+fn leanings(tab: BrowserTab) -> Text {
+  [0, 3].map(id => if tab.count(css("#switch-{id} .left")) == 1 { "L" } else { "R" }).join("")
+}
+
+test "the top switch flips at every second ball, and the lower one as each ball passes it" {
+  tab = open_puzzle(2)
+  tab.click("Roll the balls")
+  wait(180ms)
+  var seen = List<Text>()
+  for _ in 0..16 {
+    seen.push(leanings(tab))
+    wait(360ms)
+  }
+
+  expect seen.chunks(4).list().map(beats => beats.join(" "))
+    == ["LL LL LL LR", "LR RR RR RL", "RL RL RL RR", "RR LR LR LL"]
+}
+
+// River Landing's third route skips the top row, and strikes its bars at beats 2, 3 and 4.
+test "a ball that skips a row goes gray, and raises dust, at the very bar where its route fails" {
+  tab = open_puzzle(3, "artob")
+  tab.click("Route 3: R T O, dull from letter 2")
+  wait(900ms)
+  expect tab.count(css(".rolling.dull, .dust")) == 0 and tab.count(css(".note")) == 1
+  wait(360ms)
+  expect tab.count(css(".rolling.dull")) == 1
+  place = tab.attribute(bar(3), "transform") else panic("every bar has a place")
+  expect tab.count(css("[transform='{place}'] > .dust")) == 1
+  wait(1400ms)
+  expect tab.count(css(".landed .dull")) == 1 and tab.count(css(".caption, .note, .dust")) == 0
+}
+
+test "the hopper sets the balls rolling, and one route of a solved puzzle gets no flourish" {
+  tab = open_puzzle(1, "flog")
+  tab.click("Route 2: L O G, a word")
+  wait(5s)
+  expect struck() == [:ring(66), :ring(69), :ring(64)] and heard_at(0.4) == 1
+
+  // The last route's chord is the key's own.
+  expect Speaker.play.calls.filter(call => call.args.volume == 0.6).map(call => call.args.sound)
+    == [:ring(50), :ring(57)]
+  tab.click(css(".hopper"))
+  wait(5s)
+  expect struck().size == 9
+}
+
+test "a tile sounds its own note when it's picked up, and again when it's put down" {
+  tab = open_tab("/")
+  tab.click("Tile O")
+  tab.click(bar(1))
+  type_letters(tab, "f")
+  expect Speaker.play.calls.map(call => call.args.sound) == [:ring(69), :ring(69), :ring(62)]
 }
