@@ -1,5 +1,5 @@
 import test_tabs { css, open_tab }
-import ./player { Listener, advice, bar, bars, rack, routes, type_letters }
+import ./player { Listener, advice, bar, bars, open_puzzle, rack, routes, type_letters }
 
 with test_tabs, Speaker = Listener {}
 
@@ -99,6 +99,55 @@ test "the keyboard moves between bars, fills them and rubs them out" {
   expect bars(tab) == "O..G"
   tab.press("delete")
   expect bars(tab) == "...G"
+}
+
+// The Burrows has rows of two, three, two and one.
+test "an arrow key goes to the next bar or the nearest in the next row, and stops at the ends" {
+  tab = open_puzzle(8)
+  (from, key, to) = each(
+    (5, "left", 4),
+    (1, "left", 1),
+    (8, "right", 8),
+    (5, "down", 7),
+    (5, "up", 2),
+    (2, "up", 2),
+    (8, "down", 8),
+  )
+  tab.press_in(bar(from), key)
+  expect tab.is_focused(bar(to))
+}
+
+test "a capital is typed like a small letter, on the bar that's picked, and Space is a tap" {
+  tab = open_tab("/")
+  tab.press_in(bar(3), "space")
+  tab.press_in("Roll the balls", "shift+o")
+  expect bars(tab) == "..O."
+}
+
+test "a key that's held down, or pressed with Alt, Ctrl or Command, places no more tiles" {
+  tab = open_tab("/")
+  tab.key_down("f")
+  tab.key_repeat("f")
+  tab.key_up("f")
+  for key in ["alt+l", "ctrl+l", "meta+l"] { tab.press(key) }
+  expect bars(tab) == "F..."
+  tab.press("meta+z")
+  expect bars(tab) == "...."
+}
+
+test "a bar's label has its row, its tile and its hint" {
+  tab = open_puzzle(2, "bf")
+  tab.click("Hint")
+  expect advice(tab) == "The owl puts O in row 2."
+  expect [2, 3, 4].map(number => tab.name_of(bar(number)))
+    == ["Bar 2, row 1: F", "Bar 3, row 2: O, hinted O", "Bar 4, row 3: bare"]
+}
+
+test "a route is shown as dull to its end, and only the bar where it fails is cracked" {
+  tab = open_puzzle(6, "skterna")
+  expect routes(tab) == ["SKERA", "SKENA", "STERA", "STENA"]
+  expect tab.texts(css(".route .dull")).join("") == "RANAAA"
+  expect tab.texts(css(".broken")) == ["R", "N", "A"]
 }
 
 test "Undo takes back a move or a Clear, and lets go of what was picked" {

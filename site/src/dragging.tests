@@ -69,3 +69,15 @@ test "a tile that's carried off and brought back stays put, and isn't left picke
   tab.pointer_up()
   expect bars(tab) == "F..." and tab.attribute(bar(1), "aria-pressed") == "false"
 }
+
+test "a press that strays a little is still a tap, and a drag lets go of what was picked" {
+  tab = open_tab("/")
+  tab.point_at("Tile F", 20.0, 20.0)
+  tab.pointer_down()
+  tab.point_at("Tile F", 24.0, 23.0)
+  tab.pointer_up()
+  expect advice(tab) == "Now choose a bar for F."
+  tab.drag("Tile O", css("h1"))
+  tab.click(bar(1))
+  expect bars(tab) == "...."
+}

@@ -33,3 +33,9 @@ test "every sound can be heard, doesn't clip, and starts and ends in silence" {
   expect 0.1 < peak(samples) < 1.0
   expect samples.first() == 0.0 and samples.last() == 0.0
 }
+
+// This note's highest overtone is 14,652 Hz, which would fold back to 7,398 Hz at this rate.
+test "an overtone that's too high for the sample rate is left out" {
+  samples = samples_of(:ring(90), 22_050.0)
+  expect strength(samples, 22_050.0 - hertz_of(90) * 9.9, 22_050.0) < 2.0
+}

@@ -38,3 +38,10 @@ test "the rack rises in pitch, and the accompaniment keeps to the same five note
 
   expect notes.size == 5
 }
+
+// The Crossing's tiles add up to 534, and River Landing's to 536.
+test "the rack is a major or a minor pentatonic scale" {
+  (at, scale) = each((1, [60, 63, 65, 67, 70]), (2, [62, 64, 66, 69, 71]))
+  puzzle = clearing(at)
+  expect puzzle.tiles.map(tile => pitch_of(puzzle, tile)) == scale[..]
+}
