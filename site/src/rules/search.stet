@@ -170,3 +170,18 @@ fn Search.choices_after(self, so_far: [Letter]) -> List<Letter> {
 
   choices
 }
+
+// The order of the alphabet has no say in whether a lettering is found.
+pub proof fn any_order_will_do(
+  staircase: Staircase,
+  alphabet: [Letter],
+  shuffled: [Letter],
+  list: [Text],
+) {
+  require is_permutation(shuffled, alphabet)
+
+  spec found = letterings(staircase, alphabet, list, limit: 1)
+  claim if found.size > 0 { letterings(staircase, shuffled, list, limit: 1).size > 0 }
+
+  prove if found.size > 0 { is_lettering(found[0], staircase, shuffled, list) }
+}
