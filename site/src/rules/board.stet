@@ -127,7 +127,6 @@ pub fn Board.restored(take puzzle: Puzzle, saved: Str) -> Board {
 
   var board = Board(puzzle)
   for bar, tile in saved.bytes {
-    invariant identical(board.puzzle, old puzzle)
     invariant every at, letter in board.letters {
       letter == kept_at(at, saved.bytes[..bar], board.puzzle)
     }

@@ -62,7 +62,6 @@ pub proof fn each_word_has_its_own_melody(board: Board, one: Int, other: Int) {
 
   // The two routes differ, each rings its own bars, and no two bars have the same note.
   staircase.plays_every_route_once(board.puzzle.staircase, first.route)
-  prove first.route != second.route
   word_rings_its_bars(board, first)
   word_rings_its_bars(board, second)
   notes_tell_routes_apart(board, first.route, second.route)

@@ -37,9 +37,7 @@ fn continuations_of(list: [Text], alphabet: [Letter]) -> Continuations {
   claim describes(result, list, alphabet)
 
   var continuations: Continuations = Map()
-  for done, word in list {
-    invariant describes(continuations, list[..done], alphabet)
-
+  for word in list {
     if word.bytes.all(letter => alphabet.has(letter)) { add_word(edit continuations, word.bytes) }
   }
 
@@ -130,8 +128,6 @@ fn Search.extend(self, so_far: [Letter], edit found: List<List<Letter>>) {
 
   choices = @choices_after(so_far)
   for done, letter in choices {
-    invariant (old found).is_prefix_of(found)
-    invariant every letters in found { letters.size == @bar_count and @fits(letters) }
     invariant found.size >= @limit or every letters: List<Letter> {
       if letters.size == @bar_count
           and @fits(letters)

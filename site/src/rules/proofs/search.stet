@@ -56,17 +56,10 @@ proof fn fits_exactly_the_words(search: Search, list: [Text], letters: [Letter])
     prove every route in search.routes { reads_as_word(letters, route, list) } by {
       last_letter_ends_a_word(search, list, letters, route)
     }
-  } else if are_distinct(letters)
-      and is_within(letters, search.alphabet)
-      and every route in search.routes { reads_as_word(letters, route, list) } {
-    prove every bar, letter in letters {
-      every route in search.routes { search.suits(route, letters[..bar], letter) }
-    } by {
-      word_suits_each_bar(search, list, letters, route, bar)
-    }
   }
 }
 
+// Only a word of the route's length, with all of its other letters, can have allowed its last one.
 proof fn last_letter_ends_a_word(search: Search, list: [Text], letters: [Letter], route: Route) {
   require describes(search.continuations, list, search.alphabet)
     and letters.size == search.bar_count
@@ -76,38 +69,4 @@ proof fn last_letter_ends_a_word(search: Search, list: [Text], letters: [Letter]
   spec at = route.size - 1
   spec last = route[at]
   prove search.can_follow(letters[..last], letters[last])
-  prove route.find(last) == at
-  spec opening = route[..at].map(bar => letters[..last][bar])
-  prove allows(search.continuations, (route.size, opening), letters[last])
-  prove every word in list {
-    if goes_on(word.bytes, (route.size, opening), letters[last]) {
-      words.spells(route.map(bar => some(letters[bar])), word)
-    }
-  }
-}
-
-proof fn word_suits_each_bar(
-  search: Search,
-  list: [Text],
-  letters: [Letter],
-  route: Route,
-  bar: Int,
-) {
-  require describes(search.continuations, list, search.alphabet)
-    and letters.size == search.bar_count
-  require search.routes.has(route) and 0 <= bar < letters.size
-  require is_within(letters, search.alphabet) and reads_as_word(letters, route, list)
-  claim search.suits(route, letters[..bar], letters[bar])
-
-  if route.find(bar) is some(at) {
-    spec opening = route[..at].map(above => letters[..bar][above])
-    prove every word in list {
-      if words.spells(route.map(each => some(letters[each])), word) {
-        is_within(word.bytes, search.alphabet)
-          and goes_on(word.bytes, (route.size, opening), letters[bar])
-      }
-    }
-
-    prove allows(search.continuations, (route.size, opening), letters[bar])
-  }
 }
