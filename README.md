@@ -9,10 +9,10 @@ numbers. The page synthesizes all of its sound, and keeps your progress in the b
 
 It's written in Stet, whose pages are experimental. It has only been tried in Chromium.
 
-    stet run --watch    # serves it at http://127.0.0.1:8080
-    stet test           # needs Node 22.15 or later, and Chromium
+    stet run --watch       # serves it at http://127.0.0.1:8080
+    stet test --scripts    # needs Node 22.15 or later, and Chromium on PATH or at CHROME_PATH
     stet prove
-    stet release        # writes the site to site/dist
+    stet release           # writes the site to site/dist
 
 ## Playing
 
@@ -32,32 +32,59 @@ It's written in Stet, whose pages are experimental. It has only been tried in Ch
 - **The list** has 8,338 words of three to five letters. It was taken from the US English spelling
   dictionary that comes with Vim, with abbreviations, slurs and obscenities struck out by hand and a
   few words added. Wildwood puzzles can always be solved from a shorter list of familiar words.
+- **A number always means the same puzzle,** since a save has only the number and the letters. So
+  adding a clearing or a shape, or changing the familiar words, needs a plan for existing saves.
+- **Two tabs on one puzzle** each keep their own tiles and hints, and the latest move's are saved. A
+  solved mark is never lost that way.
 
 ## The rules that it keeps
 
-These are proved, for calls that return:
+These are proved, for calls that return. The proofs are about the files in rules/, and stop where the
+page takes their answers to draw, play or store.
 
 - A bar holds one letter, which every route over it reads. Only the puzzle's own tiles are ever on
   the bars, and none is on two. Placing a tile moves nothing but that tile and the one it displaces.
 - A route's melody is dull from the first letter that no listed word of its length could continue
   with, and nowhere before that. Every lettered bar before it rings.
 - A puzzle counts as solved exactly when every route is a listed word, whichever words they are.
-- Every puzzle's tiles can complete all its routes together. This is checked whenever a puzzle is
-  made, and the proof is that no puzzle can exist without passing. That the trail's and the wildwood's
-  puzzles do pass is only tested, for every clearing and every shape.
 - A round of balls has every route of the staircase once, and nothing else.
+- Each switch that a ball meets points to that ball's next bar. A switch counts the balls that pass
+  it and no others, and starts over when it has counted one for each route below it.
 - No two routes that spell words have the same notes.
-- Any hint that's given changes the board, and is part of a lettering that completes every route.
+- The search finds every lettering, up to any limit that it's given, and nothing else. The order in
+  which it tries letters, which a wildwood puzzle's number chooses, can't stop it from finding one.
+- There's a hint exactly when the puzzle is unsolved. It changes the board, and is part of a
+  lettering that completes every route. If the earlier hints fit some answer, as is so when there
+  are none, they all stay where they are and still fit one along with the new hint.
+- A board that's saved as text is restored just as it was. From any other text, a tile comes back
+  only on a bar where the text has it.
+
+These are checked as the page runs:
+
+- Every puzzle's tiles can complete all its routes together. This is checked whenever a puzzle is
+  made. It's proved that no puzzle can exist without passing, and that the check accepts just the
+  answers that work and have small letters, no two alike. That the trail's and the wildwood's
+  puzzles do pass is only tested, for every clearing and every shape.
+- The rules are only asked about bars and tiles that exist, and hints about their own puzzle.
 
 These are only tested:
 
-- The switches point where the next ball goes, and move just as real counting switches would.
-- The ball follows its route, and the page plays each bar's sound as the ball strikes it.
-- The marimba is in tune, no single sound clips, and a dull bar dies quickly. The sound has been
-  measured, but nobody has listened to it.
-- The search finds every answer, on the four smallest puzzles, and hints alone finish each clearing.
-- Reading a staircase from its drawing, and all that the page shows and does: taps, keys, drags that
-  are interrupted, Undo, saving, two tabs, and fitting small screens.
+- On every clearing and shape, the page leans each switch the ball's way, plays each bar's note on
+  its beat, and lands the ball in its own bowl.
+- The sound reaches the speakers. site/test/sound.mjs records the built page through Chromium's
+  offline Web Audio, and measures its notes, dull bars, rhythm, stereo and echo, and that the largest
+  puzzle's tune doesn't clip. No real sound card is involved, and nobody has listened to it.
+- The marimba is in tune, no single sound clips, and a dull bar dies quickly.
+- Muting silences the page. The compiler checks that only one function calls the speaker.
+- Puzzles don't change under a save. The first 200 and two far ones are compared with a record, and
+  so is the list of familiar words.
+- Hints alone finish a puzzle within one for each bar, even if an edited save has marks that fit no
+  answer, and they keep to the clue's words.
+- The page saves each move under the right puzzle, reads a known save, and copes with a damaged one.
+  Runs of moves, Undo and reloads are compared with a plain list of letters.
+- Reading the word list, and a staircase from its drawing.
+- All else that the page shows and does: advice, taps, keys, drags that are interrupted, two tabs,
+  and fitting small screens.
 
 ## The code
 
@@ -66,6 +93,7 @@ These are only tested:
 | rules/words, staircase, puzzle, board | The rules above, with their claims |
 | rules/trail, shapes, drawing | The puzzles, drawn as text, and their reader |
 | rules/search, hints, wildwood, levels | The search behind both hints and new puzzles |
+| rules/proofs/ | The lemmas for the search |
 | rules/music, marimba, layout | The notes, the synthesizer, and the picture's geometry |
 | game, hand, dragging, rolling, speaker | The page's state, its input, the balls, and Web Audio |
 | views/ | What's drawn, each with its own styles |
