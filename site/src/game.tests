@@ -113,6 +113,22 @@ test "a puzzle that one tab solves stays solved when another moves a tile in it"
   expect first.is_visible("Puzzle 1 · solved") and bars(first) == "L..."
 }
 
+test "a key in a tab that was left open doesn't wipe out what was played in another" {
+  (forgotten, played) = (open_tab("/"), open_tab("/"))
+  type_letters(played, "fl")
+  played.click("Hint")
+  forgotten.press_in(bar(4), "delete")
+  played.reload()
+  expect bars(played) == "FLO." and played.texts(css(".hint")) == ["O"]
+}
+
+test "Turn the sound off does so, though a tab that this one didn't hear from already has" {
+  tab = open_tab("/")
+  tab.store(:local, save_key, `{"is_muted":true}`, is_heard: false)
+  tab.click("Turn the sound off")
+  expect tab.is_visible("Turn the sound on")
+}
+
 test "keys that are pressed in a dialog don't place tiles" {
   tab = open_tab("/")
   tab.click("How to play")
