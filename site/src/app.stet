@@ -17,6 +17,9 @@ with Speaker = BrowserSpeaker {}
 // Every sound goes through the one function that looks at the mute button.
 claim never uses Speaker.play except [rolling.play]
 
+// Another tab may have played this puzzle, so no move is saved over a board that it hasn't read.
+claim before game.save() { game.saved_board called }
+
 fn press_key(event: KeyEvent) {
   if event.key == "Escape" {
     hand.let_go()

@@ -1,5 +1,5 @@
 import random
-import test_tabs { css, open_tab, wait }
+import test_tabs { BrowserTab, css, open_tab, wait }
 import ./player { Listener, advice, bar, bars, open_with, rack, routes, save_key, type_letters }
 import ./speaker { Speaker }
 
@@ -127,6 +127,36 @@ test "Turn the sound off does so, though a tab that this one didn't hear from al
   tab.store(:local, save_key, `{"is_muted":true}`, is_heard: false)
   tab.click("Turn the sound off")
   expect tab.is_visible("Turn the sound on")
+}
+
+// Between them, these keys reach every way to change a puzzle.
+const moves = [
+  (bar(1), "g"),
+  (bar(2), "delete"),
+  (bar(4), "delete"),
+  (bar(1), "ctrl+z"),
+  (css("button", text: "Hint"), "enter"),
+  (css("button", text: "Clear"), "enter"),
+]
+
+fn shown(tab: BrowserTab) -> (Text, List<Text>) { (bars(tab), tab.texts(css(".hint"))) }
+
+// A tab that's frozen, or in the back/forward cache, isn't told of another's saves.
+test "a move in a tab that has fallen behind does what it would in a tab that has just opened" {
+  (target, key) = each(moves)
+  attempt = each(`{"letters":"lfo.","hints":".f.."}`, `{"letters":"f...","hints":"f.o."}`)
+  newer = `{"attempts":[[1,` + attempt + `],[2,{"letters":"b...."}]]}`
+  behind = open_tab("/", browser: "another")
+  type_letters(behind, "f")
+  behind.store(:local, save_key, newer, is_heard: each(true, false))
+  fresh = open_with(newer)
+  for tab in [behind, fresh] {
+    tab.press_in(target, key)
+    tab.click("Turn the sound off")
+  }
+
+  expect shown(behind) == shown(fresh)
+  expect behind.stored(:local, save_key) == fresh.stored(:local, save_key)
 }
 
 test "keys that are pressed in a dialog don't place tiles" {
