@@ -34,8 +34,7 @@ It's written in Stet, whose pages are experimental. It has only been tried in Ch
   few words added. Wildwood puzzles can always be solved from a shorter list of familiar words.
 - **A number always means the same puzzle,** since a save has only the number and the letters. So
   adding a clearing or a shape, or changing the familiar words, needs a plan for existing saves.
-- **Two tabs on one puzzle** each keep their own tiles and hints, and the latest move's are saved. A
-  solved mark is never lost that way.
+- **Two tabs on one puzzle** share its tiles and hints. A move in one ends the other's Undo.
 
 ## The rules that it keeps
 

@@ -15,9 +15,9 @@ Attempt is Json
 data Progress { last_opened: Int = 1, attempts: Map<Int, Attempt> = Map(), is_muted: Bool = false }
 Progress is Json
 
-live progress = storage.slot("forest-xylophone", Progress {})
+live progress = storage.slot("forest-xylophone", Progress {}, on.outside_change: catch_up())
 
-// Each tab keeps its own puzzle open, so these don't follow what another tab saves.
+// Each tab keeps its own puzzle open, and tabs that have the same one share its tiles and hints.
 pub var level = levels.level(Number.of(@progress.value.last_opened) else 1)
 pub var board = saved_board(@level)
 pub var hinted = saved_hints(@level)
@@ -61,6 +61,16 @@ pub fn open(number: Number) {
   @progress.change(it => it.last_opened = number)
 }
 
+// Takes in what another tab has done to this puzzle. Undo would erase that, so it starts over.
+fn catch_up() {
+  @progress.read_again()
+  (latest_board, latest_hints) = (saved_board(@level), saved_hints(@level))
+  if latest_board == @board and latest_hints == @hinted { return }
+  @board = latest_board
+  @hinted = latest_hints
+  @history.clear()
+}
+
 fn save() {
   number = @level.number
   latest = Attempt { letters: @board.saved(), hints: @hinted.saved(), was_solved: @is_solved }
@@ -72,6 +82,7 @@ fn save() {
 }
 
 fn change(make_change: fn(edit Board)) {
+  catch_up()
   @history.change(edit @board, make_change)
   save()
 }
@@ -82,15 +93,23 @@ pub fn take_off(bar: Int) { change(it => it.take_off(bar)) }
 
 // The owl's marks stay until the puzzle is done, and then it can be played afresh.
 pub fn clear() {
+  catch_up()
   if @is_solved { @hinted = Board(@puzzle) }
-  change(it => it = Board(it.puzzle))
+  @history.change(edit @board, it => it = Board(it.puzzle))
+  save()
 }
 
 // Marks the next hint on its bar, and leaves the caller to move the tile.
-pub fn draw_hint() -> Hint? { hints.give(@board, edit @hinted) }
+pub fn draw_hint() -> Hint? {
+  catch_up()
+  hint = try hints.give(@board, edit @hinted)
+  save()
+  hint
+}
 
 pub fn take_back() {
+  catch_up()
   if @history.undo(edit @board) { save() }
 }
 
-pub fn toggle_mute() { @progress.change(it => it.is_muted = not it.is_muted) }
+pub fn set_muted(is_silent: Bool) { @progress.change(it => it.is_muted = is_silent) }

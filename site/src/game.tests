@@ -107,10 +107,21 @@ test "the moves that made the known save still make it" {
 test "a puzzle that one tab solves stays solved when another moves a tile in it" {
   (first, second) = (open_tab("/"), open_tab("/"))
   type_letters(first, "flog")
-  type_letters(second, "l")
-  expect bars(first) == "FLOG" and bars(second) == "L..."
+  second.press_in(bar(1), "o")
+  expect bars(first) == "OLFG" and bars(second) == "OLFG"
   first.reload()
-  expect first.is_visible("Puzzle 1 · solved") and bars(first) == "L..."
+  expect first.is_visible("Puzzle 1 · solved") and bars(first) == "OLFG"
+}
+
+test "Undo never erases another tab's move, and outlasts its moves in another puzzle" {
+  (first, second) = (open_tab("/"), open_tab("/"))
+  type_letters(first, "f")
+  type_letters(second, "l")
+  expect bars(first) == "FL.." and first.is_disabled("Undo")
+  first.click("Next puzzle")
+  type_letters(first, "b")
+  second.click("Undo")
+  expect bars(second) == "F..." and bars(first) == "B...."
 }
 
 test "a key in a tab that was left open doesn't wipe out what was played in another" {
@@ -330,4 +341,8 @@ test "the game goes on when nothing can be saved" {
   expect advice(tab) == "Every route rings!"
   tab.click("Turn the sound off")
   expect tab.is_visible("Turn the sound on")
+  tab.click("Undo")
+  tab.click("Next puzzle")
+  tab.click("Previous puzzle")
+  expect bars(tab) == "FLO."
 }

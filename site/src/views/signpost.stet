@@ -58,7 +58,12 @@ view Step(label: Str, offset: Int) {
 view MuteButton() {
   live label = if game.is_muted { "Turn the sound on" } else { "Turn the sound off" }
 
-  <button class="ghost icon" aria-label={@label} data-tip={@label} on.click={game.toggle_mute()}>
+  <button
+    class="ghost icon"
+    aria-label={@label}
+    data-tip={@label}
+    on.click={game.set_muted(not game.is_muted)}
+  >
     <Icon name={if game.is_muted { icons.volume_x } else { icons.volume_2 }}/>
   </button>
 }
