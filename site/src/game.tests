@@ -46,6 +46,16 @@ test "leaving a puzzle stops its ball, and leaves nothing picked or to undo" {
   expect tab.is_disabled("Undo") and tab.count(css("[aria-pressed=true]")) == 0
 }
 
+test "a Clear can still be undone after choosing the open puzzle on the map" {
+  tab = open_tab("/")
+  type_letters(tab, "flo")
+  tab.click("Clear")
+  tab.click("Trail")
+  tab.click("First Light")
+  tab.press("ctrl+z")
+  expect bars(tab) == "FLO."
+}
+
 test "two tabs play different puzzles without losing each other's tiles" {
   (first, second) = (open_tab("/"), open_tab("/"))
   second.click("Next puzzle")
