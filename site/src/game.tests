@@ -250,16 +250,18 @@ type Move =
   | undo
   | clear
   | other_puzzle
+  | look_around(way: Int)
   | reload
 
 fn draw_move(edit rng: random.Rng) -> Move {
-  match rng.below(12) {
+  match rng.below(14) {
     0..=2 => :typed(rng.below(5), rng.below(5))
     3..=5 => :tapped(rng.below(5), rng.below(5))
     6 => :rubbed_out(rng.below(5))
     7 | 8 => :undo
     9 => :clear
     10 => :other_puzzle
+    11 | 12 => :look_around(rng.below(3))
     else => :reload
   }
 }
@@ -278,6 +280,12 @@ fn with_tile(letters: [u8], tile: u8, at: Int) -> List<u8> {
   })
 }
 
+// None of these leaves the puzzle, so none may change its tiles or what can be undone.
+fn look_around(tab: BrowserTab, way: Int) {
+  tab.click(if way == 0 { "How to play" } else { "Trail" })
+  tab.click(["Back to the forest", "Close", css(".clearing[aria-current]")][way])
+}
+
 // A page is too slow for hundreds of generated runs, so this plays a few long ones.
 test "the page agrees with a plain list of letters for each puzzle" {
   set_time_limit(120s)
@@ -285,7 +293,7 @@ test "the page agrees with a plain list of letters for each puzzle" {
   var boards: List<List<u8>> = [".....".bytes, ".....".bytes]
   var current = 0, earlier = List<List<u8>>()
   var rng = random.new(each(1..=4))
-  for _ in 0..50 {
+  for _ in 0..60 {
     move = draw_move(edit rng)
     before = copy boards[current]
     tiles = model_tiles[current]
@@ -316,6 +324,7 @@ test "the page agrees with a plain list of letters for each puzzle" {
         tab.click(if current == 0 { "Next puzzle" } else { "Previous puzzle" })
         current = 1 - current
       }
+      :look_around(way) => look_around(tab, way)
       :reload => tab.reload()
     }
 
