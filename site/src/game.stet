@@ -54,10 +54,13 @@ pub fn next_wild() -> Number {
 }
 
 pub fn open(number: Number) {
-  @level = levels.level(number)
-  @board = saved_board(@level)
-  @hinted = saved_hints(@level)
-  @history.clear()
+  if number != @level.number {
+    @level = levels.level(number)
+    @board = saved_board(@level)
+    @hinted = saved_hints(@level)
+    @history.clear()
+  }
+
   @progress.change(it => it.last_opened = number)
 }
 
