@@ -124,3 +124,27 @@ test("nothing is heard with the sound off", async () => {
 
   assert.equal(peak(ears.left) + peak(ears.right), 0);
 });
+
+// The first puzzle's last ball lands after 2.9 seconds, and its flourish begins a beat later.
+test("the sound goes off at once, even just before the closing flourish", async () => {
+  const samples = mono(await record(6, async page => {
+    await page.type("flog");
+    await page.wait(3);
+    await page.click("Turn the sound off");
+    await page.wait(3);
+  }));
+
+  assert.ok(peak(clip(samples, 2.9, 3)) > 0.1);
+  assert.ok(peak(clip(samples, 3.1, 6)) < 0.001, `the peak is ${peak(clip(samples, 3.1, 6))}`);
+});
+
+test("Stop calls off the closing flourish", async () => {
+  const samples = mono(await record(6, async page => {
+    await page.type("flog");
+    await page.wait(3);
+    await page.click("Stop");
+    await page.wait(3);
+  }));
+
+  assert.ok(peak(clip(samples, 3.3, 6)) < peak(clip(samples, 3.1, 3.3)), "it grows louder");
+});
