@@ -1,13 +1,13 @@
 // What the page tests share: how a player makes moves, and reads the page.
 import test_tabs { BrowserTab, css, open_blank_tab, role }
 import ./rules/music { Sound }
-import ./speaker { Speaker }
+import ./speaker { Delay, Speaker }
 
 // This takes the real speaker's place, so that a test can read back what was played.
 pub data Listener {}
 
 pub Listener is Speaker {
-  fn play(self, _sound: Sound, _delay: F64, _volume: F64, _pan: F64) {}
+  fn play(self, _sound: Sound, _delay: Delay, _volume: F64, _pan: F64) {}
 }
 
 pub const save_key = "forest-xylophone"

@@ -6,13 +6,13 @@ import ./game
 import ./rules/layout
 import ./rules/music { Sound }
 import ./rules/words { Letter, Verdict }
-import ./speaker { Speaker }
+import ./speaker { Delay, Speaker }
 
 const beat_seconds = 0.36
 
 // Frames never fall right on a beat. Every sound is put off to this long after its beat, which
 // keeps the rhythm even.
-const sound_lag = 0.03
+const sound_lag = speaker.longest_delay
 
 pub data Ball { turn: Int, beat: F64 }
 pub data Strike { key id: Int, bar: Int, sound: Sound }
@@ -81,7 +81,7 @@ action roll(first: Int, end: Int) {
   gather_balls()
 }
 
-fn delay_after(beats_late: F64) -> F64 { max(sound_lag - beats_late * beat_seconds, 0.0) }
+fn delay_after(beats_late: F64) -> Delay { max(sound_lag - beats_late * beat_seconds, 0.0) }
 
 // The route is read afresh at each strike, so a tile that's moved is heard at once.
 fn play_between(current: Int, before: F64, now: F64) {
@@ -101,7 +101,7 @@ fn play_between(current: Int, before: F64, now: F64) {
   }
 }
 
-fn strike(bar: Int, sound: Sound, delay: F64) {
+fn strike(bar: Int, sound: Sound, delay: Delay) {
   pan = layout.center(game.staircase, bar).x / layout.width * 2.0 - 1.0
   play(sound, delay, pan: pan)
   @strike_count += 1
@@ -116,7 +116,7 @@ action fade_strike(id: Int) {
   @strikes.retain(other => other.id != id)
 }
 
-fn land(current: Int, delay: F64) {
+fn land(current: Int, delay: Delay) {
   reading = game.readings[current]
   bar = reading.route[reading.route.size - 1]
   @landings.push(Landing {
@@ -144,6 +144,6 @@ pub fn chime(tile: Letter) {
   play(:ring(music.pitch_of(game.puzzle, tile)), 0.0, volume: 0.55)
 }
 
-fn play(sound: Sound, delay: F64, volume: F64 = 1.0, pan: F64 = 0.0) {
+fn play(sound: Sound, delay: Delay, volume: F64 = 1.0, pan: F64 = 0.0) {
   if not game.is_muted { Speaker.play(sound, delay, volume, pan) }
 }

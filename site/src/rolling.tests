@@ -76,6 +76,17 @@ test "Stop silences the balls, and puts them back in the hopper" {
   expect tab.count(css(".rolling")) == 0 and tab.count(css(".waiting .ball")) == 2
 }
 
+test "no sound is sent after Stop, muting or leaving, at any point of a solved round" {
+  tab = open_puzzle(1, "flog")
+  tab.set_frame_rate(20)
+  tab.click("Roll the balls")
+  wait(400ms * each(0..10))
+  tab.click(each("Stop", "Turn the sound off", "Next puzzle"))
+  sent = Speaker.play.calls.size
+  wait(5s)
+  expect sent > 0 and Speaker.play.calls.size == sent
+}
+
 test "a tile that's taken off ahead of a ball isn't heard" {
   tab = open_tab("/")
   type_letters(tab, "flog")

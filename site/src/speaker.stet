@@ -3,9 +3,14 @@ import browser
 import ./rules/marimba
 import ./rules/music { Sound }
 
+pub const longest_delay = 0.03
+
+// This is in seconds. A sound can't be called back once it's been sent, so none is sent far ahead.
+pub type Delay = F64 where 0.0 <= it <= longest_delay
+
 pub port Speaker {
-  // `delay` is in seconds, `volume` is from 0 to 1, and `pan` is from -1 (left) to 1 (right).
-  play(sound: Sound, delay: F64, volume: F64, pan: F64)
+  // `volume` is from 0 to 1, and `pan` is from -1 (left) to 1 (right).
+  play(sound: Sound, delay: Delay, volume: F64, pan: F64)
 }
 
 data Output { context: AudioContext, mixer: GainNode }
@@ -17,12 +22,12 @@ var buffers = Map<Sound, AudioBuffer>()
 pub data BrowserSpeaker {}
 
 pub BrowserSpeaker is Speaker {
-  fn play(self, sound: Sound, delay: F64, volume: F64, pan: F64) {
+  fn play(self, sound: Sound, delay: Delay, volume: F64, pan: F64) {
     start(sound, delay, volume, pan)
   }
 }
 
-fn start(sound: Sound, delay: F64, volume: F64, pan: F64) {
+fn start(sound: Sound, delay: Delay, volume: F64, pan: F64) {
   if @output is none and window.supports("AudioContext") { @output = open_output() }
   Output { context, mixer } = @output else return
   if not @buffers.has(sound) {

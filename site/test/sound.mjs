@@ -126,17 +126,20 @@ test("nothing is heard with the sound off", async () => {
 });
 
 // The first puzzle's last ball lands after 2.9 seconds, and its flourish begins a beat later.
-test("the sound goes off at once, even just before the closing flourish", async () => {
-  const samples = mono(await record(6, async page => {
-    await page.type("flog");
-    await page.wait(3);
-    await page.click("Turn the sound off");
-    await page.wait(3);
-  }));
+for (const time of [0.1, 0.8, 1.5, 3, 3.6, 4.2]) {
+  test(`the sound goes off at once, ${time} seconds into a round`, async () => {
+    const samples = mono(await record(6, async page => {
+      await page.type("flog");
+      await page.wait(time);
+      await page.click("Turn the sound off");
+      await page.wait(6 - time);
+    }));
 
-  assert.ok(peak(clip(samples, 2.9, 3)) > 0.1);
-  assert.ok(peak(clip(samples, 3.1, 6)) < 0.001, `the peak is ${peak(clip(samples, 3.1, 6))}`);
-});
+    const after = peak(clip(samples, time + 0.1, 6));
+    assert.ok(peak(clip(samples, time - 0.1, time)) > 0.05, "there was something to turn off");
+    assert.ok(after < 0.001, `the peak is ${after}`);
+  });
+}
 
 test("Stop calls off the closing flourish", async () => {
   const samples = mono(await record(6, async page => {
