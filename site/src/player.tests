@@ -8,6 +8,8 @@ pub data Listener {}
 
 pub Listener is Speaker {
   fn play(self, _sound: Sound, _delay: Delay, _volume: F64, _pan: F64) {}
+
+  fn set_muted(self, _is_muted: Bool) {}
 }
 
 pub const save_key = "forest-xylophone"

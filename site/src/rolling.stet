@@ -10,6 +10,9 @@ import ./speaker { Delay, Speaker }
 
 const beat_seconds = 0.36
 
+// The balls lie in their bowls for this long after the last one lands.
+const closing_beats = 3.3
+
 // Frames never fall right on a beat. Every sound is put off to this long after its beat, which
 // keeps the rhythm even.
 const sound_lag = speaker.longest_delay
@@ -49,35 +52,45 @@ fn gather_balls() {
   @landings = []
 }
 
+// How far into the music a frame is. `frame` is the browser's time for it, in milliseconds.
+data Time { beat: F64, frame: F64 }
+
+// A hidden tab gets no frames, so a long gap counts as a short one and no beat is skipped.
+fn next_time(last: Time) -> Time {
+  frame = await Window.next_frame()
+  Time { beat: last.beat + (frame - last.frame).clamp(0.0, 100.0) / 1000.0 / beat_seconds, frame }
+}
+
 action roll(first: Int, end: Int) {
   restart if running
 
   // This first sound comes straight from the player's press, which is what some browsers insist on.
   play(:tick, 0.0, volume: 0.4)
   gather_balls()
-  var next = first, beat = 0.0
-  @ball = Ball { turn: next, beat }
+  var next = first
+  @ball = Ball { turn: next, beat: 0.0 }
   length = F64(layout.last_row(game.staircase) + 1)
-  var last_frame = await Window.next_frame()
+  var now = Time { beat: 0.0, frame: await Window.next_frame() }
   while next < end {
-    now = await Window.next_frame()
-
-    // A hidden tab gets no frames, so a long gap counts as a short one and no beat is skipped.
-    before = beat
-    beat += (now - last_frame).clamp(0.0, 100.0) / 1000.0 / beat_seconds
-    last_frame = now
-    play_between(next, before, beat)
-    if beat >= length {
-      beat -= length
-      land(next, delay_after(beat))
+    before = now.beat
+    now = await next_time(now)
+    play_between(next, before, now.beat)
+    if now.beat >= length {
+      now.beat -= length
+      land(next, delay_after(now.beat))
       next += 1
     }
 
-    @ball = if next < end { Ball { turn: next, beat } } else { none }
+    @ball = if next < end { Ball { turn: next, beat: now.beat } } else { none }
   }
 
-  if game.is_solved and end - first == game.readings.size { play_flourish() }
-  await sleep(1200ms)
+  has_flourish = game.is_solved and end - first == game.readings.size
+  while now.beat < closing_beats {
+    before = now.beat
+    now = await next_time(now)
+    if has_flourish { play_flourish_between(before, now.beat) }
+  }
+
   gather_balls()
 }
 
@@ -133,9 +146,12 @@ fn land(current: Int, delay: Delay) {
   }
 }
 
-fn play_flourish() {
+fn play_flourish_between(before: F64, now: F64) {
   for at, sound in music.flourish(game.puzzle) {
-    play(sound, beat_seconds + F64(at) * 0.055, volume: 0.4, pan: F64(at) / 8.0 - 0.6)
+    due = 1.0 + F64(at) * 0.15
+    if before < due <= now {
+      play(sound, delay_after(now - due), volume: 0.4, pan: F64(at) / 8.0 - 0.6)
+    }
   }
 }
 
@@ -146,4 +162,11 @@ pub fn chime(tile: Letter) {
 
 fn play(sound: Sound, delay: Delay, volume: F64 = 1.0, pan: F64 = 0.0) {
   if not game.is_muted { Speaker.play(sound, delay, volume, pan) }
+}
+
+// The mute button may be this tab's or another's.
+task follow_mute {
+  restart on game.is_muted
+
+  Speaker.set_muted(game.is_muted)
 }

@@ -141,6 +141,19 @@ for (const time of [0.1, 0.8, 1.5, 3, 3.6, 4.2]) {
   });
 }
 
+test("the sound can be turned on again", async () => {
+  const samples = mono(await record(2, async page => {
+    await page.type("f");
+    await page.click("Turn the sound off");
+    await page.wait(1);
+    await page.click("Turn the sound on");
+    await page.type("l");
+    await page.wait(1);
+  }));
+
+  assert.equal(soundAt(samples, 1), 66);
+});
+
 test("Stop calls off the closing flourish", async () => {
   const samples = mono(await record(6, async page => {
     await page.type("flog");
