@@ -1,4 +1,4 @@
-// Opens the built site in Chromium, and records what it sends to the speakers.
+// Opens the built site in Chromium, to send it raw input or record what it sends to the speakers.
 import { spawn } from "node:child_process";
 import { once } from "node:events";
 import { mkdtemp, readFile, rm } from "node:fs/promises";
@@ -87,8 +87,8 @@ export async function openStudio(site) {
   const call = connect(chromium), server = serve(site);
   await once(server, "listening");
 
-  // Lets `play` use a new page, and returns each ear's samples from the first sound on.
-  async function record(seconds, play) {
+  // Lets `play` use a new page, which has room for this many seconds of sound, and returns its result.
+  async function visit(play, seconds = 1) {
     const { browserContextId } = await call("Target.createBrowserContext");
     const { targetId } = await call("Target.createTarget", { url: "about:blank", browserContextId });
     const { sessionId } = await call("Target.attachToTarget", { targetId, flatten: true });
@@ -104,7 +104,8 @@ export async function openStudio(site) {
     await send("Page.navigate", { url: `http://127.0.0.1:${server.address().port}/` });
     while (!await run(`document.querySelector(".bar") !== null`)) await run("window.studio?.pass(0.1)");
 
-    await play({
+    const result = await play({
+      run,
       wait: seconds => run(`studio.pass(${seconds})`),
       suspendSound: () => run("studio.suspend()"),
       click: label => run(`[...document.querySelectorAll("button")]
@@ -112,12 +113,19 @@ export async function openStudio(site) {
       async type(letters) {
         for (const key of letters) await send("Input.dispatchKeyEvent", { type: "keyDown", key });
       },
+      press: (key, modifiers) => send("Input.dispatchKeyEvent", { type: "keyDown", key, modifiers }),
     });
 
-    const [left, right] = await run("studio.ears()");
     await call("Target.disposeBrowserContext", { browserContextId });
-    return { left, right };
+    return result;
   }
+
+  // Returns each ear's samples from the first sound on.
+  const record = (seconds, play) => visit(async page => {
+    await play(page);
+    const [left, right] = await page.run("studio.ears()");
+    return { left, right };
+  }, seconds);
 
   async function close() {
     server.close();
@@ -126,5 +134,5 @@ export async function openStudio(site) {
     await rm(profile, { recursive: true, force: true, maxRetries: 5 });
   }
 
-  return { record, close };
+  return { visit, record, close };
 }
