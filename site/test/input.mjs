@@ -8,7 +8,7 @@ const { visit, close } = await openStudio(process.env.SITE);
 after(close);
 
 // These are the DevTools protocol's bits for the modifier keys.
-const ctrl = 2, meta = 4, shift = 8;
+const alt = 1, ctrl = 2, meta = 4, shift = 8;
 
 // The letters on the bars, in order, with a dot for a bare one.
 async function bars(page) {
@@ -28,4 +28,24 @@ test("a Mac's keys for Redo don't undo another move", () => visit(async page => 
   await page.type("fl");
   await page.press("z", meta | shift);
   assert.equal(await bars(page), "FL..");
+}));
+
+// A key that the page doesn't use is left to the browser, and one that it does use is kept from it.
+test("a letter's case never matters, whichever keys are held with it", () => visit(async page => {
+  await page.run(`addEventListener("keydown", event => window.lastKey = event, true)`);
+  for (let held = 0; held < 16; held++) {
+    const isTyping = !(held & (alt | ctrl | meta));
+    const isShortcut = !isTyping && !(held & (alt | shift));
+    for (const key of "oOzZ") {
+      await page.click("Clear");
+      await page.run(`document.querySelector("#bar-1").focus()`);
+      await page.type("fl");
+      await page.press(key, held);
+      const undoes = isShortcut && "zZ".includes(key), places = isTyping && "oO".includes(key);
+      assert.deepEqual(
+        [key, held, await bars(page), await page.run("lastKey.defaultPrevented")],
+        [key, held, undoes ? "F..." : places ? "FLO." : "FL..", isTyping || undoes],
+      );
+    }
+  }
 }));
