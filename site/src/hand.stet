@@ -98,7 +98,7 @@ pub fn bar_id(bar: Int) -> HtmlName { "bar-{bar + 1}" }
 pub fn press(event: KeyEvent, focused: Int?) {
   if event.alt { return }
   if event.ctrl or event.meta {
-    if event.key != "z" { return }
+    if event.shift or letter_of(event.key) != 'z' { return }
     game.take_back()
   } else if letter_of(event.key) is some(letter) {
     if not event.repeat { type_letter(letter, focused) }
