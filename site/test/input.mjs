@@ -49,3 +49,13 @@ test("a letter's case never matters, whichever keys are held with it", () => vis
     }
   }
 }));
+
+// That happens if a menu opens over the press, as it does for Ctrl and a click on a Mac.
+test("a tile stays on its bar if the page never hears the button go up", () => visit(async page => {
+  await page.type("f");
+  await page.mouse("mousePressed", "#bar-1", "left");
+  await page.mouse("mouseMoved", "#bar-2");
+  await page.mouse("mousePressed", "h1", "left");
+  await page.mouse("mouseReleased", "h1", "left");
+  assert.equal(await bars(page), "F...");
+}));

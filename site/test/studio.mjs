@@ -114,6 +114,14 @@ export async function openStudio(site) {
         for (const key of letters) await send("Input.dispatchKeyEvent", { type: "keyDown", key });
       },
       press: (key, modifiers) => send("Input.dispatchKeyEvent", { type: "keyDown", key, modifiers }),
+
+      // `button` is the one that's going down or up, or else the one that's held.
+      async mouse(type, selector, button = "none") {
+        const [x, y] = await run(`(box => [box.x + box.width / 2, box.y + box.height / 2])(
+          document.querySelector("${selector}").getBoundingClientRect())`);
+        const clickCount = type === "mouseMoved" ? 0 : 1;
+        await send("Input.dispatchMouseEvent", { type, x, y, button, clickCount });
+      },
     });
 
     await call("Target.disposeBrowserContext", { browserContextId });
