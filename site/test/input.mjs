@@ -59,3 +59,30 @@ test("a tile stays on its bar if the page never hears the button go up", () => v
   await page.mouse("mouseReleased", "h1", "left");
   assert.equal(await bars(page), "F...");
 }));
+
+// The F is on the first bar, and the L is in the rack.
+const drags = [
+  { from: "#bar-1", to: "#bar-2", dropped: ".F.." },
+  { from: "#bar-1", to: "h1", dropped: "...." },
+  { from: "[aria-label='Tile L']", to: "#bar-2", dropped: "FL.." },
+];
+
+test("the mouse moves a tile only if its main button is held all the way", async () => {
+  for (const { from, to, dropped } of drags) {
+    for (const button of ["left", "middle", "right"]) {
+      // It's held for none of the two moves, for the first, or for both.
+      for (const heldFor of [0, 1, 2]) await visit(async page => {
+        await page.type("f");
+        await page.mouse("mousePressed", from, button);
+        await page.mouse("mouseMoved", "#bar-3", heldFor > 0 ? button : "none");
+        await page.mouse("mouseMoved", to, heldFor > 1 ? button : "none");
+        if (heldFor < 2) await page.mouse("mousePressed", to, button);
+        await page.mouse("mouseReleased", to, button);
+        assert.deepEqual(
+          [from, to, button, heldFor, await bars(page)],
+          [from, to, button, heldFor, button === "left" && heldFor === 2 ? dropped : "F..."],
+        );
+      });
+    }
+  }
+});
