@@ -35,6 +35,7 @@ view Page() {
   <main
     class="dark"
     on.keydown={press_key(event)}
+    on.pointermove={dragging.follow(event)}
     on.pointerup={dragging.finish(event)}
     on.pointercancel={dragging.cancel()}
   >

@@ -1,4 +1,5 @@
 // Carries a tile under the pointer, from the rack or from a bar.
+import browser
 import page
 import ./game
 import ./hand
@@ -33,7 +34,8 @@ pub fn cancel() {
   @carried = none
 }
 
-// `tile` is none for a press on a bare bar or an empty slot.
+// `tile` is none for a press on a bare bar or an empty slot. What's pressed also needs an empty
+// on.pointermove, so that it keeps the pointer even outside the window.
 pub fn begin(event: PointerEvent, tile: Letter?) {
   if @carried is not none { return }
   @has_dragged = false
@@ -46,6 +48,11 @@ pub fn begin(event: PointerEvent, tile: Letter?) {
 pub fn follow(event: PointerEvent) {
   Press { pointer, tile, start } = @press else return
   if event.id != pointer { return }
+  if was_let_go(event) {
+    cancel()
+    return
+  }
+
   at = point_of(event)
   if @carried is none {
     if (at.x - start.x).hypot(at.y - start.y) < slack { return }
@@ -72,6 +79,11 @@ pub fn finish(event: PointerEvent) {
 
 // A click that the keyboard makes has no count, and never follows a drag.
 pub fn is_tap(event: PointerEvent) -> Bool { not @has_dragged or event.click_count == 0 }
+
+// The page doesn't hear a button go up under a menu, such as a Mac's for Ctrl and a click.
+fn was_let_go(event: PointerEvent) -> Bool {
+  not event.touch and browser.event_of(event.handle)?.as<browser.MouseEvent>()?.buttons == 0
+}
 
 fn point_of(event: PointerEvent) -> Point { Point { x: event.client_x, y: event.client_y } }
 

@@ -37,7 +37,7 @@ pub view Bar(bar: Int) {
     aria-label={label(bar)}
     aria-pressed={@is_picked}
     on.pointerdown={dragging.begin(event, @letter)}
-    on.pointermove={dragging.follow(event)}
+    on.pointermove={}
     on.click={if dragging.is_tap(event) { hand.tap_bar(bar) }}
     on.keydown={hand.press(event, bar)}
   >

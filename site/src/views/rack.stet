@@ -59,7 +59,7 @@ view Slot(tile: Letter) {
     aria-label={if @is_away { "Take back {capital(tile)}" } else { "Tile {capital(tile)}" }}
     aria-pressed={not @is_away and hand.picked == :tile(tile)}
     on.pointerdown={dragging.begin(event, if @is_away { none } else { tile })}
-    on.pointermove={dragging.follow(event)}
+    on.pointermove={}
     on.click={if dragging.is_tap(event) { hand.tap_slot(tile) }}
   >
     if @is_away { {capital(tile)} } else { <LooseTile tile={tile}/> }
