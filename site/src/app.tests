@@ -183,6 +183,13 @@ test "the largest puzzle fits a phone, a tablet and a laptop, with nothing to sc
   }
 }
 
+// This is a window of 1280 by 800, zoomed to 300%.
+test "the staircase is still there when the page is zoomed in" {
+  tab = open_tab("/")
+  tab.resize(426, 266)
+  expect tab.bounding_box(css(".scene")).width >= 180.0 and tab.bounding_box("Tile F").width >= 16.0
+}
+
 test "random play never breaks the page" {
   set_time_limit(120s)
   open_tab("/").run_random_steps(80)
