@@ -190,6 +190,23 @@ test "the staircase is still there when the page is zoomed in" {
   expect tab.bounding_box(css(".scene")).width >= 180.0 and tab.bounding_box("Tile F").width >= 16.0
 }
 
+// The sizes go down to a laptop's at 400% zoom, and straddle those at which the layout changes.
+test "in any window, the largest puzzle is big enough to play, and nothing covers it" {
+  set_time_limit(120s)
+  tab = open_puzzle(12, each("", "sbtoanrcek"))
+  for width in [320, 426, 500, 568, 639, 640, 667, 844, 992, 993, 1280] {
+    for height in [256, 320, 400, 544, 545, 800, 1200] {
+      tab.resize(width, height)
+      page = tab.bounding_box(css("main"))
+      parts = tab.bounding_boxes(css(".panel, .scene, .slots, .advice > *"))
+      expect parts.all(box => box.x >= 0.0 and box.x + box.width <= F64(width))
+      expect parts.all(box => box.y >= page.y and box.y + box.height <= page.y + page.height)
+      expect parts.all(box => parts.count(other => box.overlaps(other)) == 1)
+      expect tab.bounding_boxes(css(".bar, .slot")).all(box => min(box.width, box.height) >= 15.0)
+    }
+  }
+}
+
 test "random play never breaks the page" {
   set_time_limit(120s)
   open_tab("/").run_random_steps(80)
