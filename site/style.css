@@ -23,6 +23,7 @@ main {
     / minmax(15rem, 19rem) minmax(0, 1fr) minmax(15rem, 19rem);
   gap: 0.5rem 1rem;
   height: 100dvh;
+  min-height: 19rem;
   padding: 1rem max(1.5rem, 50vw - 44rem);
   overflow: clip;
   background: none;
@@ -52,11 +53,13 @@ main {
 
 dialog { border-color: #ffffff1f; background: #0f2926; color: var(--cream); }
 
-@media (max-width: 62rem) and (orientation: portrait) {
+/* Under 40rem there's no room between the panels, whichever way up the window is. The staircase is
+   never as tall as the window, since a finger on it can't scroll the page. */
+@media (max-width: 62rem) and (orientation: portrait), (width < 40rem) {
   main {
     grid-template:
       "title" auto
-      "scene" minmax(20rem, 1fr)
+      "scene" minmax(min(20rem, 70svh), 1fr)
       "rack" auto
       "routes" auto
       / minmax(0, 1fr);
@@ -73,7 +76,7 @@ dialog { border-color: #ffffff1f; background: #0f2926; color: var(--cream); }
   .tools .primary { flex: 2.4; min-height: 0; font-size: inherit; }
 }
 
-@media (max-width: 62rem) and (orientation: landscape), (max-height: 34rem) and (orientation: landscape) {
+@media (40rem <= width <= 62rem) and (orientation: landscape), (width >= 40rem) and (max-height: 34rem) {
   main {
     grid-template-columns: 12.5rem minmax(0, 1fr) 13.5rem;
     gap: 0 0.5rem;

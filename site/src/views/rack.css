@@ -9,7 +9,7 @@
 }
 
 /* Its height is fixed, so that the staircase doesn't move under the player's hand. */
-.advice { display: flex; align-items: center; gap: 1rem; height: 2.6rem; }
+.advice { display: flex; align-items: center; gap: 1rem; height: 2.7rem; }
 .won p { color: var(--gold); font: 700 1.3rem / 1 var(--font-heading); }
 
 p {
@@ -71,4 +71,11 @@ p {
   rotate: -6deg;
   filter: drop-shadow(0 8px 8px #04100eaa);
   pointer-events: none;
+}
+
+/* Between the panels of a narrow window, the advice can take three lines, and the tiles close up. */
+@media (40rem <= width < 44rem) and (orientation: landscape) {
+  .advice { gap: 0.5rem; height: 3.3rem; }
+  .won p { font-size: 1rem; }
+  .slots { gap: 1px; padding: 4px; }
 }

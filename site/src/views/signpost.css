@@ -35,7 +35,7 @@ nav {
 
 nav button { padding-inline: 0.5rem; }
 
-@media (max-width: 62rem) and (orientation: portrait) {
+@media (max-width: 62rem) and (orientation: portrait), (width < 40rem) {
   header {
     grid-template-columns: 1fr auto;
     align-items: center;
@@ -49,7 +49,7 @@ nav button { padding-inline: 0.5rem; }
   nav span { display: none; }
 }
 
-@media (max-height: 34rem) and (orientation: landscape) {
+@media (width >= 40rem) and (max-height: 34rem) {
   header { gap: 0.4rem; }
   h1 { font-size: 1.5rem; }
   h2, .clue { font-size: 1rem; }
