@@ -32,3 +32,7 @@ test "the built-in list has everyday words of three to five small letters, once 
   expect verdict(each("owl", "moss", "trees", "zebra"), listed) == :word
   expect verdict("owx", listed) == :dull(2)
 }
+
+test "the dictionary's obscenities and abbreviations don't count as words" {
+  expect verdict(each("clit", "clits", "qty", "contd", "foll", "supp", "terr"), listed) != :word
+}
