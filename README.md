@@ -29,7 +29,7 @@ It's written in Stet, whose pages are experimental. It has only been tried in Ch
 - **A bare bar could be any letter.** It only ticks, and the letters after it are still judged.
 - **No puzzle has two tiles alike,** and each tile has its own note of a pentatonic scale. That's
   what gives each route its own melody.
-- **The list** has 8,338 words of three to five letters. It was taken from the US English spelling
+- **The list** has 8,331 words of three to five letters. It was taken from the US English spelling
   dictionary that comes with Vim, with abbreviations, slurs and obscenities struck out by hand and a
   few words added. Wildwood puzzles can always be solved from a shorter list of familiar words.
 - **A number always means the same puzzle,** since a save has only the number and the letters. So

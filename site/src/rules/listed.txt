@@ -17,7 +17,7 @@ mow mud mug mum mun mus nab nae nag nah nap nay nee net new nib nil nip nit nix 
 not now nth nub nun nus nut oaf oak oar oat obi och odd ode off oft ohm oho ohs oik oil old ole oms
 one oof ooh ope ops opt orb orc ore our out ova owe owl own pad pah pal pan pap par pas pat paw pay
 pea pee peg pen pep per pet pew phi pic pie pig pin pip pit pix ply pod poi pol pom poo pop pot pow
-pox pro pry psi pub pud pug pun pup pus put pyx qty qua rad rag rah ram ran rap rat raw ray rec red
+pox pro pry psi pub pud pug pun pup pus put pyx qua rad rag rah ram ran rap rat raw ray rec red
 ref reg rem rep res rev rho rib rid rig rim rip rob rod roe rot row rub rue rug rum run rut rye sac
 sad sag sap sat saw sax say sea sec see sen set sew sex she shh shy sic sim sin sip sir sis sit six
 ska ski sky sly sob soc sod sol son sop sot sou sow soy spa spy sty sub sue sum sun sup tab tad tag
@@ -44,7 +44,7 @@ bulb bulk bull bumf bump bums bung bunk buns bunt buoy burg burl burn burp burr 
 buss bust busy buts butt buys buzz byes byre byte cabs cads cafe caff cage cake calf calk call calm
 came camp cams cane cans cant cape capo caps card care carp cars cart case cash cask cast cats cave
 caws cays ceca cede cell cent cert chad chai chap char chat chef chew chic chin chip chis chit choc
-chop chow chub chug chum ciao cine cite city clad clam clan clap claw clay clef clew clip clit clod
+chop chow chub chug chum ciao cine cite city clad clam clan clap claw clay clef clew clip clod
 clog clop clot cloy club clue coal coat coax cobs coca coco coda code cods coed cogs coho coif coil
 coin coir coke cola cold cols colt coma comb come comp cone conk cons cony cook cool coop coos coot
 cope cops copy cord core cork corm corn cosh cost cosy cote cots coup cove cowl cows cozy crab crag
@@ -65,7 +65,7 @@ farm faro fart fast fate fats faun faux fave fawn fays faze fear feat feds feed 
 felt fend fens fern fess fest feta fete feud fiat fibs fief fife figs file fill film filo find fine
 fink fins fire firm firs fish fist fits five fizz flab flag flak flan flap flat flaw flax flay flea
 fled flee flew flex flip flit floe flog flop flow flub flue flux foal foam fobs foes fogs fogy foil
-fold folk foll fond font food fool foot fops fora ford fore fork form fort foul four fowl foxy frag
+fold folk fond font food fool foot fops fora ford fore fork form fort foul four fowl foxy frag
 frat fray free fret frig frog from fuel full fume fums fumy fund funk furl furn furs fury fuse fuss
 futz fuzz gabs gads gaff gaga gags gain gait gala gale gall gals game gamy gang gaol gape gaps garb
 gars gash gasp gate gave gawd gawk gawp gays gaze gear geed geek gees geld gels gems gene gens gent
@@ -134,10 +134,10 @@ smog smug smut snag snap snip snit snob snog snot snow snub snug soak soap soar 
 sofa soft soil sold sole solo sols some song sons soon soot sops sore sort sots souk soul soup sour
 sous sown sows spam span spar spas spat spay spec sped spew spin spit spiv spot spry spud spun spur
 stab stag star stat stay stem step stet stew stir stop stow stub stud stun subs such suck suds sued
-sues suet suit sulk sumo sump sums sung sunk suns supp sups sure surf suss swab swag swam swan swap
+sues suet suit sulk sumo sump sums sung sunk suns sups sure surf suss swab swag swam swan swap
 swat sway swig swim swiz swot swum sync tabs tack taco tact tads tags tail take talc tale tali talk
 tall tame tamp tams tang tank tans tape taps tare tarn taro tarp tars tart task tats taus taut taxi
-teak teal team tear teas teat tech teds teed teem teen tees tell temp tend tens tent term tern terr
+teak teal team tear teas teat tech teds teed teem teen tees tell temp tend tens tent term tern
 test text than that thaw thee them then thew they thin this thou thru thud thug thus tick tics tide
 tidy tied tier ties tiff tile till tilt time tine ting tins tint tiny tips tire tizz toad toed toes
 toff tofu toga togs toil toke told tole toll tomb tome toms tone tong tons tony took tool toot topi
@@ -209,11 +209,11 @@ china chine chink chino chins chips chirp chits chive chivy chock chocs choir ch
 chord chore chose chows chubs chuck chugs chump chums chunk churl churn chute chyme ciaos cider
 cigar cilia cinch circa cirri cited cites civet civic civil clack claim clamp clams clang clank
 clans claps clash clasp class claws clean clear cleat clefs cleft clerk clews click cliff climb
-clime cling clink clips clits cloak clock clods clogs clomp clone clonk clops close cloth clots
+clime cling clink clips cloak clock clods clogs clomp clone clonk clops close cloth clots
 cloud clout clove clown cloys clubs cluck clued clues clump clung clunk coach coals coast coats
 cobra cocci cocky cocoa cocos codas coded coder codes codex coeds cohos coifs coils coins coked
 cokes colas colds coley colic colon color colts comas combo combs comer comes comet comfy comic
-comma compo comps conch condo coned cones conga conic conks contd cooed cooks cools coops coots
+comma compo comps conch condo coned cones conga conic conks cooed cooks cools coops coots
 copay coped copes copra copse coral cords cored corer cores corgi corks corms corns corny costs
 cotes couch cough could count coupe coups court coven cover coves covet covey cowed cower cowls
 coxed coxes coyer coyly coypu cozen crabs crack craft crags cramp crams crane crank crape craps

@@ -28,7 +28,7 @@ test "a bare bar could be any letter, and the letters after it still count" {
 
 test "the built-in list has everyday words of three to five small letters, once each" {
   expect listed.all(word => 3 <= word.size <= 5 and word.bytes.all(byte => byte is 'a'..='z'))
-  expect Set.of(listed).size == listed.size and listed.size == 8338
+  expect Set.of(listed).size == listed.size and listed.size == 8331
   expect verdict(each("owl", "moss", "trees", "zebra"), listed) == :word
   expect verdict("owx", listed) == :dull(2)
 }
