@@ -111,6 +111,17 @@ pub fn give(board: Board, edit given: Board) -> Hint? {
     identical(given, old given)
   }
 
+  // The hint is news to the player, and gives away just one bar of a real answer.
+  claim if result is some(hint) {
+    board.letters[hint.bar] != hint.tile
+      and (any answer: List<Letter> {
+        is_answer(answer, board.puzzle) and answer[hint.bar] == hint.tile
+      })
+      and every bar, letter in given.letters {
+        bar == hint.bar or letter is none or (old given.letters).has(letter)
+      }
+  }
+
   // The owl never takes back a hint, or gives one that can't be followed along with the others.
   claim if can_be_finished(old given) {
     can_be_finished(given)
