@@ -19,15 +19,17 @@ pub fn Point.translation(self) -> Text { "translate({@x} {@y})" }
 
 fn Point.lowered(self, drop: F64) -> Point { Point { x: @x, y: @y + drop } }
 
-pub fn last_row(staircase: Staircase) -> Int { staircase.bars.map(bar => bar.row).max() else 0 }
+pub fn last_row(staircase: Staircase) -> Int {
+  staircase.bars.map(bar => bar.row).max() else panic("the hopper leads to a bar")
+}
 
 pub fn ground_y(staircase: Staircase) -> F64 {
   hopper_y + F64(last_row(staircase)) * row_height + bowl_drop
 }
 
 pub fn center(staircase: Staircase, stop: Int) -> Point {
-  columns = staircase.bars.map(bar => bar.column) + [staircase.top.column]
-  middle = F64((columns.min() else 0) + (columns.max() else 0)) / 2.0
+  columns = (staircase.bars.map(bar => bar.column) + [staircase.top.column]).sorted()
+  middle = F64(columns[0] + columns[columns.size - 1]) / 2.0
   place = staircase.stop(stop)
   Point {
     x: width / 2.0 + (F64(place.column) - middle) * column_width,

@@ -79,7 +79,9 @@ view Caption(landing: Landing) {
 
   if landing.verdict == :word {
     <text class="caption" x={@bowl.x} y={@bowl.y + 38.0}>
-      {landing.spelling.map(letter => capital(letter else ' ')).join("")}
+      {landing.spelling
+        .map(letter => capital(letter else panic("a word has no bare bar")))
+        .join("")}
     </text>
   }
 }
