@@ -14,6 +14,25 @@ It's written in Stet, whose pages are experimental. It has only been tried in Ch
     stet prove
     stet release           # writes the site to site/dist
 
+## Questions for the owner
+
+- **May the word list be shipped?** It comes from Vim's US English dictionary, whose licence hasn't
+  been checked, and the site has no notice for it. It still has oddities such as HIST and PIING, and
+  insults such as FATSO.
+- **Does it sound right?** Nobody has listened. A visit's first sound is faint, since Chromium's
+  limiter fades in: a tick peaks at a sixth of its level, and a tile's note at half.
+- **Will there be more puzzles?** Saves have no version, so a new clearing or shape would need one
+  first. So would ending the wildwood's repeats: puzzle 39 has the shape and tiles of 28, and 101
+  of the first 500 repeat an earlier one like that.
+- **Should the owl ever move a tile that's right?** It does if the player is less than halfway to
+  an answer that isn't the clue's, or has left an earlier hint. The other choice is to follow any
+  answer that their tiles fit, however rare its words.
+- **Should Undo bring back the owl's marks** after a solved puzzle is cleared? It only restores tiles.
+- **Should Backspace rub out the last letter typed?** On a bare bar it rubs out the bar before, as in
+  a crossword, even if typing had skipped over that one.
+- **Is progress worth more care?** A browser that's killed can lose the last minute of it. And one
+  unreadable entry in a save starts the whole game over, though the old text is kept in storage.
+
 ## Playing
 
 - **Place a tile** by dragging it, by tapping it and a bar, or by typing its letter. Tiles swap if
@@ -26,20 +45,22 @@ It's written in Stet, whose pages are experimental. It has only been tried in Ch
 
 - **Switches count.** If each one flipped at every ball, two in a row would stay in step and miss half
   of their routes. So a switch sends one ball to a side for each route on that side, and then flips.
-- **A bare bar could be any letter.** It only ticks, and the letters after it are still judged.
+- **A bare bar could be any letter.** It only ticks, unless its route has already gone dull, and
+  the letters after it are still judged.
 - **No puzzle has two tiles alike,** and each tile has its own note of a pentatonic scale. That's
   what gives each route its own melody.
 - **The list** has 8,331 words of three to five letters. It was taken from the US English spelling
-  dictionary that comes with Vim, with abbreviations, slurs and obscenities struck out by hand and a
-  few words added. Wildwood puzzles can always be solved from a shorter list of familiar words.
+  dictionary that comes with Vim, with a few words added. Abbreviations, slurs and obscenities were
+  struck out by hand, which can miss some. Wildwood puzzles can always be solved from a shorter list
+  of familiar words.
 - **A number always means the same puzzle,** since a save has only the number and the letters. So
   adding a clearing or a shape, or changing the familiar words, needs a plan for existing saves.
 - **Two tabs on one puzzle** share its tiles and hints. A move in one ends the other's Undo.
 
 ## The rules that it keeps
 
-These are proved, for calls that return. The proofs are about the files in rules/, and stop where the
-page takes their answers to draw, play or store.
+These are proved, for calls that return. All but the last are about the files in rules/, and stop
+where the page takes their answers to draw, play or store.
 
 - A bar holds one letter, which every route over it reads. Only the puzzle's own tiles are ever on
   the bars, and none is on two. Placing a tile moves nothing but that tile and the one it displaces.
@@ -57,6 +78,8 @@ page takes their answers to draw, play or store.
   are none, they all stay where they are and still fit one along with the new hint.
 - A board that's saved as text is restored just as it was. From any other text, a tile comes back
   only on a bar where the text has it.
+- Whatever saves a move has first read the saved board. That it reads the newest, and builds on it,
+  is only tested.
 
 These are checked as the page runs:
 
@@ -65,6 +88,7 @@ These are checked as the page runs:
   answers that work and have small letters, no two alike. That the trail's and the wildwood's
   puzzles do pass is only tested, for every clearing and every shape.
 - The rules are only asked about bars and tiles that exist, and hints about their own puzzle.
+- No sound is sent to the speaker more than 30 ms ahead, so none is left waiting after Stop.
 
 These are only tested:
 
@@ -74,16 +98,18 @@ These are only tested:
   offline Web Audio, and measures its notes, dull bars, rhythm, stereo and echo, and that the largest
   puzzle's tune doesn't clip. No real sound card is involved, and nobody has listened to it.
 - The marimba is in tune, no single sound clips, and a dull bar dies quickly.
-- Muting silences the page. The compiler checks that only one function calls the speaker.
+- Muting silences the page within a tenth of a second, ringing notes and echo included. The compiler
+  checks that only one function sends notes to the speaker.
 - Puzzles don't change under a save. The first 200 and two far ones are compared with a record, and
   so is the list of familiar words.
 - Hints alone finish a puzzle within one for each bar, even if an edited save has marks that fit no
   answer, and they keep to the clue's words.
 - The page saves each move under the right puzzle, reads a known save, and copes with a damaged one.
-  Runs of moves, Undo and reloads are compared with a plain list of letters.
+  Runs of moves, Undo and reloads are compared with a plain list of letters. A move in a tab that has
+  fallen behind another does what it would in a new one.
 - Reading the word list, and a staircase from its drawing.
-- All else that the page shows and does: advice, taps, keys, drags that are interrupted, two tabs,
-  and fitting small screens.
+- All else that the page shows and does: advice, taps, keys, drags that are interrupted, and fitting
+  windows from 320 by 256 up. site/test/input.mjs sends it Caps Lock and each mouse button.
 
 ## The code
 

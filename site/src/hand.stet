@@ -147,7 +147,7 @@ fn type_letter(letter: Letter, focused: Int?) {
   focus(game.board.next_bare(bar) else bar)
 }
 
-// On a bare bar, Backspace goes back to the one before, which undoes the last letter typed.
+// On a bare bar, Backspace goes back to the one before, even if typing had skipped over that one.
 fn rub_out(bar: Int) {
   target = if game.board.letters[bar] is none { max(bar - 1, 0) } else { bar }
   game.take_off(target)

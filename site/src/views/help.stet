@@ -21,7 +21,7 @@ pub view Help(on.close) {
       <li>
         <b>"A broken route goes dull "</b>
         "from the first letter that no word of its length could continue with."
-        " A bare bar just ticks."
+        " Until then, a bare bar just ticks."
       </li>
       <li>
         <b>"It can always be done, "</b>
