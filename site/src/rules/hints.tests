@@ -73,6 +73,15 @@ test "hints finish a puzzle whose earlier marks make no sense" (choice: u8, mark
   expect board.is_solved()
 }
 
+test "the owl doesn't take back its own hint, after marks that fit no answer" {
+  puzzle = levels.level(7).puzzle
+  var board = Board(puzzle), given = Board.restored(puzzle, "de....sg")
+  follow_hints(edit board, edit given, 1)
+  first = board.letters[0]
+  follow_hints(edit board, edit given, 7)
+  expect board.letters[0] == first and board.is_solved()
+}
+
 // Lantern Path's clue is for MOTH and SNAKE, but its tiles also make MONK, MOTS and HEARS.
 test "hints lead to the clue's words, unless the player is halfway to others" {
   puzzle = levels.level(10).puzzle
