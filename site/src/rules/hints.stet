@@ -122,6 +122,9 @@ pub fn give(board: Board, edit given: Board) -> Hint? {
       }
   }
 
+  // Whatever a save had marked, the marks that are showing after a hint can all be followed.
+  claim if result is not none { can_be_finished(given) }
+
   // The owl never takes back a hint, or gives one that can't be followed along with the others.
   claim if can_be_finished(old given) {
     can_be_finished(given)
