@@ -74,8 +74,8 @@ where the page takes their answers to draw, play or store.
 - The search finds every lettering, up to any limit that it's given, and nothing else. The order in
   which it tries letters, which a wildwood puzzle's number chooses, can't stop it from finding one.
 - There's a hint exactly when the puzzle is unsolved. It changes the board, and is part of a
-  lettering that completes every route. If the earlier hints fit some answer, as is so when there
-  are none, they all stay where they are and still fit one along with the new hint.
+  lettering that completes every route. After it, all the owl's marks fit one answer. If the earlier
+  ones did already, as is so when there are none, they all stay where they are.
 - A board that's saved as text is restored just as it was. From any other text, a tile comes back
   only on a bar where the text has it.
 - Whatever saves a move has first read the saved board. That it reads the newest, and builds on it,
@@ -102,7 +102,7 @@ These are only tested:
   checks that only one function sends notes to the speaker.
 - Puzzles don't change under a save. The first 200 and two far ones are compared with a record, and
   so is the list of familiar words.
-- Hints alone finish a puzzle within one for each bar, even if an edited save has marks that fit no
+- Hints alone finish a puzzle within one for each bar, even if a save has marks that fit no
   answer, and they keep to the clue's words.
 - The page saves each move under the right puzzle, reads a known save, and copes with a damaged one.
   Runs of moves, Undo and reloads are compared with a plain list of letters. A move in a tab that has

@@ -70,24 +70,17 @@ fn agreement(board: Board, answer: [Letter]) -> Int {
   count
 }
 
-// `given` is a second board, with just the earlier hints on it.
-pub fn next_hint(board: Board, given: Board) -> Hint? {
-  require given.puzzle == board.puzzle
-  claim (result is none) == board.is_solved()
+// The first bar that doesn't have the answer's tile yet.
+fn next_hint(board: Board, answer: [Letter]) -> Hint {
+  proved require is_answer(answer, board.puzzle) and not board.is_solved()
+  claim board.letters[result.bar] != result.tile and answer[result.bar] == result.tile
 
-  // A hint always changes the board, and is part of a lettering that completes every route.
-  claim if result is some(hint) {
-    board.letters[hint.bar] != hint.tile and closest_answer(board, given)[hint.bar] == hint.tile
-  }
-
-  if board.is_solved() { return none }
-  answer = closest_answer(board, given)
   for bar, tile in answer {
     if board.letters[bar] != tile { return Hint { tile, bar } }
   }
 
   proof any_answer_solves(board, answer)
-  none
+  panic("a board that has the whole answer is solved")
 }
 
 proof fn any_answer_solves(board: Board, answer: [Letter]) {
@@ -100,7 +93,8 @@ proof fn any_answer_solves(board: Board, answer: [Letter]) {
   }
 }
 
-// Marks the next hint on `given`, and leaves the caller to move the tile.
+// `given` is a second board, with just the earlier hints on it. This marks the next hint there, and
+// leaves the caller to move the tile.
 pub fn give(board: Board, edit given: Board) -> Hint? {
   require given.puzzle == board.puzzle
   claim identical(given.puzzle, old given.puzzle)
@@ -118,7 +112,7 @@ pub fn give(board: Board, edit given: Board) -> Hint? {
         is_answer(answer, board.puzzle) and answer[hint.bar] == hint.tile
       })
       and every bar, letter in given.letters {
-        bar == hint.bar or letter is none or (old given.letters).has(letter)
+        bar == hint.bar or letter is none or letter == (old given.letters)[bar]
       }
   }
 
@@ -131,12 +125,27 @@ pub fn give(board: Board, edit given: Board) -> Hint? {
       and every bar, letter in old given.letters { letter is none or given.letters[bar] == letter }
   }
 
-  hint = try next_hint(board, given)
+  if board.is_solved() { return none }
+  answer = closest_answer(board, given)
+  hint = next_hint(board, answer)
 
-  // The hint and the earlier ones are all part of this one answer, so it can't displace them.
-  prove if can_be_finished(given) { keeps_to(closest_answer(board, given), given) }
+  // Marks only fit no answer if the save was edited, or a word has left the list.
+  keep_only(answer, edit given)
   given.place(hint.tile, hint.bar)
+  prove keeps_to(answer, given)
   hint
+}
+
+fn keep_only(answer: [Letter], edit given: Board) {
+  require answer.size == given.letters.size
+  claim identical(given.puzzle, old given.puzzle)
+  claim every bar, letter in old given.letters {
+    given.letters[bar] == if letter == answer[bar] { letter } else { none }
+  }
+
+  for bar, tile in answer {
+    if given.letters[bar] != tile { given.take_off(bar) }
+  }
 }
 
 // Before any hint has been given, there's an answer to keep to.

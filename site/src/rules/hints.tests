@@ -3,17 +3,22 @@ import ./levels
 import ./shapes
 import ./trail
 
+fn hint_for(board: Board, earlier: Board) -> Hint? {
+  var given = copy earlier
+  give(board, edit given)
+}
+
 test "a hint follows the answer that the player has begun" {
   puzzle = levels.level(1).puzzle
-  expect next_hint(Board.restored(puzzle, "l..."), Board(puzzle)) == Hint { tile: 'f', bar: 1 }
-  expect next_hint(Board.restored(puzzle, "f..."), Board(puzzle)) == Hint { tile: 'l', bar: 1 }
-  expect next_hint(Board.restored(puzzle, "lfog"), Board(puzzle)) is none
+  expect hint_for(Board.restored(puzzle, "l..."), Board(puzzle)) == Hint { tile: 'f', bar: 1 }
+  expect hint_for(Board.restored(puzzle, "f..."), Board(puzzle)) == Hint { tile: 'l', bar: 1 }
+  expect hint_for(Board.restored(puzzle, "lfog"), Board(puzzle)) is none
 }
 
 test "a hint never goes back on an earlier one" {
   puzzle = levels.level(1).puzzle
   given = Board.restored(puzzle, "f...")
-  expect next_hint(Board.restored(puzzle, "lfo."), given) == Hint { tile: 'f', bar: 0 }
+  expect hint_for(Board.restored(puzzle, "lfo."), given) == Hint { tile: 'f', bar: 0 }
 }
 
 test "hints alone finish a puzzle from a muddle, within one for each bar" {
@@ -23,7 +28,7 @@ test "hints alone finish a puzzle from a muddle, within one for each bar" {
   rng.shuffle(edit muddle)
   var board = Board.restored(puzzle, muddle.utf8_lossy()), given = Board(puzzle)
   for _ in puzzle.tiles {
-    hint = next_hint(board, given) else break
+    hint = hint_for(board, given) else break
     board.place(hint.tile, hint.bar)
     given.place(hint.tile, hint.bar)
   }
@@ -65,7 +70,6 @@ test "hints finish any shape, though the player has undone the first of them" (
   expect board.is_solved()
 }
 
-// The claims say nothing of marks that fit no answer, which only an edited save can have.
 test "hints finish a puzzle whose earlier marks make no sense" (choice: u8, marks: [(u8, u8); 9]) {
   puzzle = any_puzzle(choice)
   var board = Board(puzzle), given = muddled(puzzle, marks)
