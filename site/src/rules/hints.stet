@@ -71,16 +71,20 @@ fn agreement(board: Board, answer: [Letter]) -> Int {
 }
 
 // The first bar that doesn't have the answer's tile yet.
-fn next_hint(board: Board, answer: [Letter]) -> Hint {
-  proved require is_answer(answer, board.puzzle) and not board.is_solved()
-  claim board.letters[result.bar] != result.tile and answer[result.bar] == result.tile
+fn next_hint(board: Board, answer: [Letter]) -> Hint? {
+  proved require is_answer(answer, board.puzzle)
+  claim if result is some(hint) {
+    board.letters[hint.bar] != hint.tile and answer[hint.bar] == hint.tile
+  } else {
+    board.is_solved()
+  }
 
   for bar, tile in answer {
     if board.letters[bar] != tile { return Hint { tile, bar } }
   }
 
   proof any_answer_solves(board, answer)
-  panic("a board that has the whole answer is solved")
+  none
 }
 
 proof fn any_answer_solves(board: Board, answer: [Letter]) {
@@ -127,7 +131,7 @@ pub fn give(board: Board, edit given: Board) -> Hint? {
 
   if board.is_solved() { return none }
   answer = closest_answer(board, given)
-  hint = next_hint(board, answer)
+  hint = try next_hint(board, answer)
 
   // Marks only fit no answer if the save was edited, or a word has left the list.
   keep_only(answer, edit given)
