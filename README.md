@@ -5,7 +5,8 @@ Put a letter tile on each bar, so that every route from top to bottom spells a w
 as a marimba phrase, and a broken route goes dull at the letter where it fails.
 
 There's a trail of twelve hand-made puzzles, and then a wildwood of puzzles that are grown from their
-numbers. The page synthesizes all of its sound, and keeps your progress in the browser.
+numbers. In the workshop you can make your own, and send it as a link. The page synthesizes all of
+its sound, and keeps your progress in the browser.
 
 It's written in Stet, whose pages are experimental. It has only been tried in Chromium.
 
@@ -14,24 +15,13 @@ It's written in Stet, whose pages are experimental. It has only been tried in Ch
     stet prove
     stet release           # writes the site to site/dist
 
-## Questions for the owner
+## To settle before release
 
 - **May the word list be shipped?** It comes from Vim's US English dictionary, whose licence hasn't
   been checked, and the site has no notice for it. It still has oddities such as HIST and PIING, and
   insults such as FATSO.
 - **Does it sound right?** Nobody has listened. A visit's first sound is faint, since Chromium's
   limiter fades in: a tick peaks at a sixth of its level, and a tile's note at half.
-- **Will there be more puzzles?** Saves have no version, so a new clearing or shape would need one
-  first. So would ending the wildwood's repeats: puzzle 39 has the shape and tiles of 28, and 101
-  of the first 500 repeat an earlier one like that.
-- **Should the owl ever move a tile that's right?** It does if the player is less than halfway to
-  an answer that isn't the clue's, or has left an earlier hint. The other choice is to follow any
-  answer that their tiles fit, however rare its words.
-- **Should Undo bring back the owl's marks** after a solved puzzle is cleared? It only restores tiles.
-- **Should Backspace rub out the last letter typed?** On a bare bar it rubs out the bar before, as in
-  a crossword, even if typing had skipped over that one.
-- **Is progress worth more care?** A browser that's killed can lose the last minute of it. And one
-  unreadable entry in a save starts the whole game over, though the old text is kept in storage.
 
 ## Playing
 
@@ -40,6 +30,34 @@ It's written in Stet, whose pages are experimental. It has only been tried in Ch
 - **Roll the balls** to hear every route in turn, or choose a route in the list to hear it alone.
 - **Hint** has the owl place a tile. It keeps to the clue's words, unless you're halfway to others.
 - The arrow keys move between bars, Enter picks up and puts down, Backspace rubs out, and Ctrl+Z undoes.
+
+## The workshop
+
+The trail map leads to it. There's one draft, which starts as The Crossing's staircase, bare.
+
+- **Tracks.** Under the hopper are rows of 2, 3, 2, 3 and 2 places. A track leads from the hopper or
+  a bar to the nearest place on either side in the next row, or straight down two rows. At most two
+  leave one spot. A place has a bar exactly when a ball can reach it, and a bar that goes takes its
+  letter and tracks along. A route ends at a bar that no track leaves.
+- **Letters.** Any letter can go on a bar, and none on two: one that's in use moves or swaps.
+- **Undo** takes back each change to tracks or letters. The draft survives a reload.
+- **Fill** letters the bare bars to make every route a listed word, with only familiar words if that
+  can be done. It never changes a letter that's there, and says that there's no way only when there's
+  none. A long search shows that it's working, and can be stopped.
+- **Sharing** needs two routes or more, each a listed word. The name has up to 24 characters, or else
+  is "A made puzzle", and the clue has up to 80. The link holds the whole puzzle, so it needs no server.
+
+## Made puzzles
+
+- A link opens just the puzzle that was made, with the maker's letters as its tiles. Any listed words
+  solve it, and the owl treats the maker's words as the clue's.
+- No ball seems to pass through a bar that isn't on its route.
+- The same tracks, lettering, name and clue are the same puzzle, and any difference makes another.
+- The map lists each one that's been opened, newest first, to play, copy or remove.
+- A link that's cut short, or holds what the workshop couldn't have shared, gets a sentence and the
+  player's usual puzzle. Nothing from it is kept.
+- Making, playing or removing a puzzle never changes another's progress, and nor does a kept puzzle
+  that no longer works.
 
 ## Where the brief was silent
 
@@ -53,8 +71,17 @@ It's written in Stet, whose pages are experimental. It has only been tried in Ch
   dictionary that comes with Vim, with a few words added. Abbreviations, slurs and obscenities were
   struck out by hand, which can miss some. Wildwood puzzles can always be solved from a shorter list
   of familiar words.
-- **A number always means the same puzzle,** since a save has only the number and the letters. So
-  adding a clearing or a shape, or changing the familiar words, needs a plan for existing saves.
+- **A number always means the same puzzle,** since a save has only the number and the letters, and no
+  version. No more numbered puzzles are planned, and the shapes and familiar words stay as they are.
+- **The wildwood repeats itself.** Puzzle 39 has the shape and tiles of 28, and 101 of the first 500
+  repeat an earlier one like that.
+- **The owl may move a tile that's right for another answer,** if the player is less than halfway to
+  one that isn't the clue's, or has left an earlier hint.
+- **Undo only restores tiles,** so the owl's marks don't come back after a solved puzzle is cleared.
+- **Backspace on a bare bar rubs out the bar before,** as in a crossword, even if typing had skipped
+  over that one.
+- **Saving is light.** A browser that's killed can lose the last minute of progress. One unreadable
+  entry in the numbered puzzles' save starts them all over, though the old text is kept in storage.
 - **Two tabs on one puzzle** share its tiles and hints. A move in one ends the other's Undo.
 
 ## The rules that it keeps
