@@ -183,6 +183,18 @@ test "the largest puzzle fits a phone, a tablet and a laptop, with nothing to sc
   }
 }
 
+test "on a phone, there's a clear gap between any two of The Old Oak's routes" {
+  tab = open_puzzle(12, each("", "sbtoanrcek"))
+  tab.resize(390, 800)
+  boxes = tab.bounding_boxes(css(".route"))
+  expect boxes.size == 9
+  for at, box in boxes {
+    for earlier in boxes[..at] {
+      expect box.x - earlier.x - earlier.width >= 9.0 or box.y - earlier.y - earlier.height >= 4.0
+    }
+  }
+}
+
 // This is a window of 1280 by 800, zoomed to 300%.
 test "the staircase is still there when the page is zoomed in" {
   tab = open_tab("/")

@@ -48,12 +48,14 @@ b {
   text-decoration: line-through 1.5px;
 }
 
-/* On a small screen the routes run across in rows, and their color tells how they stand. */
+/* On a small screen the routes run across in rows, and their color tells how they stand. Each has an
+   outline, and its letters lose their own boxes, so that it's plain where one ends. */
 @media (max-width: 62rem), (max-height: 34rem) {
   h2 { position: absolute; width: 1px; height: 1px; overflow: hidden; clip-path: inset(50%); }
-  ol { display: flex; flex-wrap: wrap; justify-content: center; gap: 2px 4px; }
-  .route { gap: 1px; padding: 3px; border-radius: 7px; }
+  ol { display: flex; flex-wrap: wrap; justify-content: center; gap: 5px 10px; }
+  .route { gap: 0; padding: 1px 6px; border: 1px solid #ffffff59; border-radius: 1rem; }
   .route :global(svg) { display: none; }
-  .word { background: #ffd96633; }
-  b { width: 0.95em; font-size: 1rem; }
+  .word { border-color: var(--gold); background: #ffd96633; }
+  b { width: 0.95em; background: none; font-size: 1rem; }
+  .bare { color: #ffffffaa; }
 }
