@@ -62,10 +62,5 @@ fn exit_from(start: Cell, lines: [Str], bar_cells: [Cell]) -> Exit? {
     targets.push(try bar_cells.find(cell))
   }
 
-  match targets {
-    [] => :bowl
-    [next] => :track(next)
-    [left, right] => :fork(left, right)
-    else => none
-  }
+  Exit.to(targets)
 }

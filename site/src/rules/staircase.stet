@@ -10,6 +10,16 @@ pub const hopper = -1
 
 pub type Exit = bowl | track(Int) | fork(left: Int, right: Int)
 
+// Returns none for more than two tracks.
+pub fn Exit.to(targets: [Int]) -> Exit? {
+  match targets {
+    [] => :bowl
+    [next] => :track(next)
+    [left, right] => :fork(left, right)
+    else => none
+  }
+}
+
 pub fn Exit.targets(self) -> List<Int> {
   match self {
     :bowl => []

@@ -1,0 +1,46 @@
+// What the tests of drafts share. They name a place as the ticket does: H, 1L, 2M or 5R.
+import ./draft { Draft }
+import ./grid { TrackNumber }
+
+pub const spot_names: List<Text> = [
+  "H", "1L", "1R", "2L", "2M", "2R", "3L", "3R", "4L", "4M", "4R", "5L", "5R",
+]
+
+pub const crossing = "H-1L H-1R 1L-2M 1R-2M 2M-3L 2M-3R"
+pub const two_chains = "H-1L 1L-2L 2L-3L H-1R 1R-2R 2R-3R"
+pub const owl_and_crane = "H-1L 1L-2L 2L-3L H-1R 1R-2M 1R-3R 2M-3R 3R-4M 4M-5L"
+
+pub const all_slants: Text = "H-1L H-1R 1L-2L 1L-2M 1R-2M 1R-2R 2L-3L 2M-3L 2M-3R 2R-3R"
+  + " 3L-4L 3L-4M 3R-4M 3R-4R 4L-5L 4M-5L 4M-5R 4R-5R"
+
+pub const benches: Text = all_slants.replace("2M-3R ", "").replace("4M-5L ", "")
+
+pub const track_names: List<Text> =
+  grid.tracks.map(track => "{spot_names[track.from + 1]}-{spot_names[track.to + 1]}")
+
+pub fn track_named(name: Str) -> TrackNumber { track_names.find(name) else panic("no such track") }
+
+// The letters go on the bars in reading order, with a dot for a bare one.
+pub fn sketch(tracks: Str, letters: Str = "") -> Draft {
+  is_on = track_names.map(name => tracks.contains(name))
+  var draft = Draft.of(is_on, List.filled(grid.place_count, none)) else panic("it's no staircase")
+  for bar, place in draft.bars() {
+    if letters.bytes.get(bar) is some(letter) and letter != '.' { draft.place(letter, place) }
+  }
+
+  draft
+}
+
+// Any staircase at all. Each number says whether to try turning a track on, as most do.
+pub fn grown(choices: [u8]) -> Draft {
+  var draft = sketch("")
+  for number, choice in choices {
+    if choice % 3 != 1 { _ = draft.turn_on(number) }
+  }
+
+  draft
+}
+
+pub fn spelled(draft: Draft) -> List<Text> {
+  draft.readings().map(reading => reading.spelling.map(letter => letter else '.').utf8_lossy())
+}
