@@ -1,4 +1,5 @@
 // Where things are in the picture of a staircase, in the picture's own units.
+import math { tau }
 import ./staircase { Staircase, hopper }
 
 pub const width = 540.0
@@ -8,6 +9,7 @@ const column_width = 46.0
 const row_height = 122.0
 const hopper_y = 76.0
 const bowl_drop = 92.0
+const hung_bowl_drop = 48.0
 
 // A ball strikes a bar's top edge, and hops over its tile to where the tracks begin.
 const strike_rise = 34.0
@@ -45,15 +47,24 @@ fn strike_point(staircase: Staircase, stop: Int) -> Point {
   center(staircase, stop).lowered(if stop == hopper { 0.0 } else { -strike_rise })
 }
 
+// A ball can't drop to the ground through another bar, so then its bowl hangs just under its last.
+fn has_hung_bowl(staircase: Staircase, bar: Int) -> Bool {
+  here = staircase.bars[bar]
+  staircase.bars.any(other => other.column == here.column and other.row > here.row)
+}
+
 pub fn bowl_point(staircase: Staircase, bar: Int) -> Point {
+  if has_hung_bowl(staircase, bar) { return center(staircase, bar).lowered(hung_bowl_drop) }
   Point { x: center(staircase, bar).x, y: ground_y(staircase) - 12.0 }
 }
 
-// The closest bar in the row above (-1) or below (1), or this same bar if there's no such row.
+// The closest bar in the next row above (-1) or below (1) that has any, or else this same bar.
 pub fn nearest_in_next_row(staircase: Staircase, bar: Int, direction: Int) -> Int {
   here = staircase.bars[bar]
-  in_row = staircase.bars.filter(other => other.row == here.row + direction)
-  nearest = in_row.min_by(other => (other.column - here.column).abs()) else here
+  beyond = staircase.bars.filter(other => (other.row - here.row) * direction > 0)
+  nearest = beyond.min_by(
+    other => ((other.row - here.row).abs(), (other.column - here.column).abs())
+  ) else here
   staircase.bars.find(nearest) else panic("it's one of the bars")
 }
 
@@ -125,6 +136,10 @@ pub fn ball_point(staircase: Staircase, route: [Int], beat: F64) -> Point {
   from_row = staircase.stop(track.from).row
   to_row = if track.to is some(bar) { staircase.bars[bar].row } else { last_row(staircase) + 1 }
   since = beat - F64(from_row)
+  if track.to is none and has_hung_bowl(staircase, track.from) and since >= hop_beats {
+    return rocked(curve, since, F64(to_row - from_row))
+  }
+
   if since >= hop_beats {
     return curve.at((since - hop_beats) / (F64(to_row - from_row) - hop_beats))
   }
@@ -132,4 +147,11 @@ pub fn ball_point(staircase: Staircase, route: [Int], beat: F64) -> Point {
   // This parabola rises a little before it falls.
   share = since / hop_beats
   strike_point(staircase, track.from).toward(curve.start, share * (2.0 * share - 1.0))
+}
+
+// A ball is in a hung bowl a beat after its last bar, and rocks there until it's due to land.
+fn rocked(curve: Curve, since: F64, due: F64) -> Point {
+  if since < 1.0 { return curve.at((since - hop_beats) / (1.0 - hop_beats)) }
+  swing = 26.0 * (due - since) / (due - 1.0)
+  Point { x: curve.end.x + swing * (tau * since).sin(), y: curve.end.y }
 }
