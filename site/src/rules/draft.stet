@@ -201,3 +201,7 @@ pub fn Draft.restored(tracks: Str, letters: Str) -> Draft? {
     letters.bytes.map(mark => if mark == '.' { none } else { some(mark) }),
   )
 }
+
+pub proof fn survives_saving(draft: Draft) {
+  claim Draft.restored(draft.saved_tracks(), draft.saved_letters()) == draft
+}

@@ -1,6 +1,7 @@
 // What the tests of drafts share. They name a place as the ticket does: H, 1L, 2M or 5R.
 import ./draft { Draft }
 import ./grid { TrackNumber }
+import ./link
 
 pub const spot_names: List<Text> = [
   "H", "1L", "1R", "2L", "2M", "2R", "3L", "3R", "4L", "4M", "4R", "5L", "5R",
@@ -44,3 +45,13 @@ pub fn grown(choices: [u8]) -> Draft {
 pub fn spelled(draft: Draft) -> List<Text> {
   draft.readings().map(reading => reading.spelling.map(letter => letter else '.').utf8_lossy())
 }
+
+pub const pets_name = "Pets & <b>hats</b>"
+pub const pets_clue = "Café for a 🐈? 100% #1"
+
+// What the workshop would share, if it asked nothing of the draft, the name or the clue.
+pub fn code_of(draft: Draft, name: Str = "Test", clue: Str = "") -> Text {
+  link.write((draft.saved_tracks(), draft.saved_letters(), name, clue))
+}
+
+pub fn pets_code() -> Text { code_of(sketch(crossing, "chatm"), name: pets_name, clue: pets_clue) }
