@@ -1,6 +1,7 @@
 // The Forest Xylophone. This file lays out the page, rules/ has the game's rules, and views/ draws
 // it.
 import icons { Icon }
+import ./address
 import ./dragging
 import ./game
 import ./hand
@@ -40,8 +41,8 @@ view Page() {
     on.pointercancel={dragging.cancel()}
   >
     <Forest is_sunny={game.is_solved}/>
-    <Signpost/>
-    <div class="scene"><Stage key={game.level.number} pointed_turn={@pointed_turn}/></div>
+    <Signpost key={address.links_followed}/>
+    <div class="scene"><Stage key={game.level.id} pointed_turn={@pointed_turn}/></div>
     <Rack/>
     <section class="panel desk">
       <Routes pointed_turn={edit @pointed_turn}/>

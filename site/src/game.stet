@@ -4,7 +4,8 @@ import storage
 import extra/undo
 import ./rules/board { Board }
 import ./rules/hints { Hint }
-import ./rules/levels { Level, Number }
+import ./rules/levels { Id, Level, Number }
+import ./rules/shelf { Shelf }
 import ./rules/trail
 import ./rules/words { Letter }
 
@@ -16,9 +17,10 @@ data Progress { last_opened: Int = 1, attempts: Map<Int, Attempt> = Map(), is_mu
 Progress is Json
 
 live progress = storage.slot("forest-xylophone", Progress {}, on.outside_change: catch_up())
+live shelf = storage.slot("forest-xylophone-made", Shelf {}, on.outside_change: catch_up())
 
 // Each tab keeps its own puzzle open, and tabs that have the same one share its tiles and hints.
-pub var level = levels.level(Number.of(@progress.value.last_opened) else 1)
+pub var level = last_made() else last_numbered()
 pub var board = saved_board(@level)
 pub var hinted = saved_hints(@level)
 var history = undo.History<Board>.new()
@@ -34,39 +36,55 @@ pub live can_undo = @history.can_undo()
 pub live is_bare = @board.letters.all(letter => letter is none)
 pub live is_muted = @progress.value.is_muted
 
-fn attempt_at(number: Int) -> Attempt { @progress.value.attempts.get(number) else Attempt {} }
+fn last_made() -> Level? { levels.from_code(try @shelf.value.last_opened) }
+
+fn last_numbered() -> Level { levels.level(Number.of(@progress.value.last_opened) else 1) }
+
+fn attempt_at(id: Id) -> Attempt {
+  match id {
+    :numbered(number) => @progress.value.attempts.get(number) else Attempt {}
+    :made(code) => attempt_on(@shelf.value, code)
+  }
+}
+
+// A made puzzle whose attempt can't be read starts over.
+fn attempt_on(kept: Shelf, code: Str) -> Attempt {
+  saved = kept.attempts.get(code) else return Attempt {}
+  json.try_decode<Attempt>(saved.text()) else Attempt {}
+}
 
 fn saved_board(opened: Level) -> Board {
-  Board.restored(opened.puzzle, attempt_at(opened.number).letters)
+  Board.restored(opened.puzzle, attempt_at(opened.id).letters)
 }
 
 fn saved_hints(opened: Level) -> Board {
-  Board.restored(opened.puzzle, attempt_at(opened.number).hints)
+  Board.restored(opened.puzzle, attempt_at(opened.id).hints)
 }
 
-pub fn was_solved(number: Int) -> Bool { attempt_at(number).was_solved }
+pub fn was_solved(id: Id) -> Bool { attempt_at(id).was_solved }
 
 // The first puzzle past the end of the trail that hasn't been solved.
 pub fn next_wild() -> Number {
   var number = trail.clearings.size + 1
-  while was_solved(number) { number += 1 }
+  while @progress.value.attempts.get(number)?.was_solved == true { number += 1 }
   Number.of(number) else 1
 }
 
-pub fn open(number: Number) {
-  if number != @level.number {
-    @level = levels.level(number)
+pub fn open(chosen: Level) {
+  if chosen.id != @level.id {
+    @level = chosen
     @board = saved_board(@level)
     @hinted = saved_hints(@level)
     @history.clear()
   }
 
-  @progress.change(it => it.last_opened = number)
+  record(none)
 }
 
 // Takes in what another tab has done to this puzzle. Undo would erase that, so it starts over.
 fn catch_up() {
   @progress.read_again()
+  @shelf.read_again()
   (latest_board, latest_hints) = (saved_board(@level), saved_hints(@level))
   if latest_board == @board and latest_hints == @hinted { return }
   @board = latest_board
@@ -75,13 +93,31 @@ fn catch_up() {
 }
 
 fn save() {
-  number = @level.number
   latest = Attempt { letters: @board.saved(), hints: @hinted.saved(), was_solved: @is_solved }
-  @progress.change(it => {
-    solved_before = it.attempts.get(number)?.was_solved else false
-    it.attempts[number] = Attempt { ..latest, was_solved: latest.was_solved or solved_before }
-    it.last_opened = number
-  })
+  record(latest)
+}
+
+fn Attempt.after(self, before: Attempt?) -> Attempt {
+  Attempt { ..self, was_solved: @was_solved or before?.was_solved == true }
+}
+
+// Saves which puzzle is open, and its attempt if there's a new one.
+fn record(latest: Attempt?) {
+  match @level.id {
+    :numbered(number) => {
+      @progress.change(it => {
+        if latest is some(attempt) { it.attempts[number] = attempt.after(it.attempts.get(number)) }
+        it.last_opened = number
+      })
+
+      @shelf.read_again()
+      if @shelf.value.last_opened is not none { @shelf.change(it => it.last_opened = none) }
+    }
+    :made(code) => @shelf.change(it => {
+      before = attempt_on(it, code)
+      it.record(code, json.encode_raw((latest else before).after(before)))
+    })
+  }
 }
 
 fn change(make_change: fn(edit Board)) {

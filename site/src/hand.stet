@@ -2,7 +2,7 @@
 import ./game
 import ./rolling
 import ./rules/layout
-import ./rules/levels { Number }
+import ./rules/levels { Level, Number }
 import ./rules/words { Letter }
 
 // A bar is only picked while it's bare. Otherwise it's the tile on it that's picked.
@@ -21,7 +21,7 @@ pub live remark: Text? = if @last_remark?.letters == game.board.letters {
   none
 }
 
-fn say(text: Str) { @last_remark = Remark { text, letters: game.board.letters } }
+pub fn say(text: Str) { @last_remark = Remark { text, letters: game.board.letters } }
 
 // What was picked may not be there after any change, whoever made it.
 task forget_pick {
@@ -36,11 +36,13 @@ pub fn let_go() {
   @last_remark = none
 }
 
-pub fn walk_to(number: Number) {
+pub fn visit(level: Level) {
   rolling.stop()
   let_go()
-  game.open(number)
+  game.open(level)
 }
+
+pub fn walk_to(number: Number) { visit(levels.level(number)) }
 
 // The balls set off by themselves when the last tile goes down, or the puzzle comes right.
 pub fn put(tile: Letter, bar: Int) {

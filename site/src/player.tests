@@ -49,3 +49,6 @@ pub fn routes(tab: BrowserTab) -> List<Text> {
 }
 
 pub fn advice(tab: BrowserTab) -> Text { tab.texts(role(:status)).join("") }
+
+// The line above the puzzle's name, the name, and any clue.
+pub fn heading(tab: BrowserTab) -> List<Text> { tab.texts(css("hgroup > *, .clue")) }

@@ -4,7 +4,6 @@ import ../dragging
 import ../game
 import ../hand
 import ../rules/board { Reading }
-import ../rules/levels { Number }
 import ../rules/words { Letter, capital }
 import ./tile { LooseTile }
 
@@ -37,7 +36,7 @@ pub view Rack() {
   <div class="rack">
     <div class="advice" class.won={game.is_solved}>
       <p role="status">{@advice}</p>
-      if game.is_solved and Number.of(game.level.number + 1) is some(next) {
+      if game.is_solved and game.level.neighbor(1) is some(next) {
         <button class="primary" on.click={hand.walk_to(next)}>
           "Walk on"<Icon name={icons.arrow_right}/>
         </button>

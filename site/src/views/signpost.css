@@ -25,6 +25,9 @@ h2 { font-size: 1.45rem; }
 
 .clue { font: italic 1.1rem / 1.35 var(--font-heading); text-wrap: balance; }
 
+/* A maker's words are shown as they were typed, however long one of them is. */
+h2, .clue { white-space-collapse: preserve; overflow-wrap: anywhere; }
+
 nav {
   display: flex;
   justify-content: space-between;

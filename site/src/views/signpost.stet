@@ -3,7 +3,6 @@ import icons { Icon }
 import widgets/tooltips
 import ../game
 import ../hand
-import ../rules/levels { Number }
 import ./help { Help }
 import ./trail_map { TrailMap }
 
@@ -18,14 +17,14 @@ pub view Signpost() {
       <Step label="Previous puzzle" offset={-1}/>
       <hgroup>
         <p>
-          "Puzzle {game.level.number}"
-          if game.was_solved(game.level.number) { " · solved" }
+          if game.level.id is :numbered(number) { "Puzzle {number}" } else { "From the workshop" }
+          if game.was_solved(game.level.id) { " · solved" }
         </p>
-        <h2>{game.level.name}</h2>
+        <h2 dir="auto">{game.level.name}</h2>
       </hgroup>
       <Step label="Next puzzle" offset={1}/>
     </div>
-    <p class="clue">{game.level.clue}</p>
+    if not game.level.clue.is_empty() { <p class="clue" dir="auto">{game.level.clue}</p> }
     <nav aria-label="Menu">
       <button class="ghost" aria-label="Trail" on.click={@overlay = :map}>
         <Icon name={icons.map}/><span>"Trail"</span>
@@ -42,7 +41,7 @@ pub view Signpost() {
 }
 
 view Step(label: Str, offset: Int) {
-  live target = Number.of(game.level.number + offset)
+  live target = game.level.neighbor(offset)
 
   <button
     class="ghost icon"

@@ -4,16 +4,16 @@ import widgets/dialog
 import ../game
 import ../hand
 import ../rules/layout
-import ../rules/levels { Level, Number }
+import ../rules/levels { Level }
 import ../rules/staircase { Staircase }
 import ../rules/trail
 
 pub view TrailMap(on.close) {
   live trail_levels = List.filled_by(trail.clearings.size, at => levels.level(at + 1))
-  live solved_count = @trail_levels.count(level => game.was_solved(level.number))
+  live solved_count = @trail_levels.count(level => game.was_solved(level.id))
 
-  fn choose(number: Number) {
-    hand.walk_to(number)
+  fn choose(level: Level) {
+    hand.visit(level)
     on.close()
   }
 
@@ -26,15 +26,15 @@ pub view TrailMap(on.close) {
       </button>
     </header>
     <ol>
-      for level in @trail_levels key level.number {
+      for level in @trail_levels key level.id {
         <li>
-          <Card level={level} on.choose={choose(level.number)}/>
+          <Card level={level} on.choose={choose(level)}/>
         </li>
       }
     </ol>
     <footer>
       <p>"Beyond the old oak, new staircases grow by themselves."</p>
-      <button on.click={choose(game.next_wild())}>
+      <button on.click={choose(levels.level(game.next_wild()))}>
         <Icon name={icons.trees}/>"Into the wildwood"
       </button>
     </footer>
@@ -42,17 +42,19 @@ pub view TrailMap(on.close) {
 }
 
 view Card(level: Level, on.choose) {
-  live is_solved = game.was_solved(level.number)
+  live is_solved = game.was_solved(level.id)
 
   <button
     class="plain clearing"
     class.solved={@is_solved}
     aria-label={if @is_solved { "{level.name}, solved" } else { level.name }}
-    aria-current={if level.number == game.level.number { "true" } else { none }}
+    aria-current={if level.id == game.level.id { "true" } else { none }}
     on.click={on.choose()}
   >
     <Sketch staircase={level.puzzle.staircase}/>
-    <strong>"{level.number}. {level.name}"</strong>
+    <strong dir="auto">
+      if level.id is :numbered(number) { "{number}. {level.name}" } else { {level.name} }
+    </strong>
     <small>
       if @is_solved { "♪ Solved" } else { "{level.puzzle.routes.size} routes" }
     </small>

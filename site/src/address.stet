@@ -1,0 +1,22 @@
+// Follows the page's address, which may be a made puzzle's link.
+import router
+import ./hand
+import ./rules/levels
+
+// This changes whenever a link is followed, so that no dialog is left over its puzzle.
+pub var links_followed = 0
+
+// The code is taken out of the address, or a reload would come back to it from any other puzzle.
+task follow_link {
+  restart on router.fragment()
+
+  code = router.fragment()
+  if code.is_empty() { return }
+  router.replace("/")
+  @links_followed += 1
+  if levels.from_code(code) is some(level) {
+    hand.visit(level)
+  } else {
+    hand.say("That link is cut short or damaged, so here's your usual puzzle.")
+  }
+}
