@@ -1,10 +1,15 @@
 // Follows the page's address, which may be a made puzzle's link.
+import browser
 import router
 import ./hand
 import ./rules/levels
 
 // This changes whenever a link is followed, so that no dialog is left over its puzzle.
 pub var links_followed = 0
+
+var origin = window.origin
+
+pub fn link_to(code: Str) -> Text { "{@origin}/#{code}" }
 
 // The code is taken out of the address, or a reload would come back to it from any other puzzle.
 task follow_link {

@@ -1,6 +1,6 @@
 import test_tabs { css, open_blank_tab, open_tab, wait }
 import ./player {
-  Listener, advice, bar, bars, heading, open_with, rack, routes, save_key, type_letters,
+  Listener, advice, bar, bars, heading, open_with, rack, routes, save_key, shelf_key, type_letters,
 }
 import ./rules/music { Sound }
 import ./rules/sketches {
@@ -10,7 +10,6 @@ import ./speaker { Speaker }
 
 with test_tabs, Speaker = Listener {}
 
-const shelf_key = "forest-xylophone-made"
 const bad_link = "That link is cut short or damaged, so here's your usual puzzle."
 
 const old_save: Text =
@@ -58,6 +57,8 @@ test "a bad link gets a sentence and the usual puzzle, and nothing is kept" {
   tab.visit("/#{code}")
   expect advice(tab) == bad_link and heading(tab)[0] == "Puzzle 2" and bars(tab) == "B...."
   expect tab.stored(:local, save_key) == old_save and tab.stored(:local, shelf_key) is none
+  tab.click("Trail")
+  expect tab.count(css(".made li")) == 0
   tab.reload()
   expect advice(tab) != bad_link
 }

@@ -1,6 +1,7 @@
 // The Forest Xylophone. This file lays out the page, rules/ has the game's rules, and views/ draws
 // it.
 import icons { Icon }
+import widgets/dialog
 import ./address
 import ./dragging
 import ./game
@@ -20,6 +21,9 @@ claim never uses Speaker.play except [rolling.play]
 
 // Another tab may have played this puzzle, so no move is saved over a board that it hasn't read.
 claim before game.save() { game.saved_board called }
+
+// A made puzzle and its progress only go once the player has said so.
+claim before game.remove(_) { dialog.confirm returned true }
 
 fn press_key(event: KeyEvent) {
   if event.key == "Escape" {
@@ -49,6 +53,7 @@ view Page() {
       <Tools/>
     </section>
     <CarriedTile/>
+    <dialog.ConfirmDialog/>
   </main>
 }
 

@@ -38,7 +38,7 @@ pub live is_muted = @progress.value.is_muted
 
 fn last_made() -> Level? { levels.from_code(try @shelf.value.last_opened) }
 
-fn last_numbered() -> Level { levels.level(Number.of(@progress.value.last_opened) else 1) }
+pub fn last_numbered() -> Level { levels.level(Number.of(@progress.value.last_opened) else 1) }
 
 fn attempt_at(id: Id) -> Attempt {
   match id {
@@ -80,6 +80,13 @@ pub fn open(chosen: Level) {
 
   record(none)
 }
+
+// Newest first. One that no longer works is left out, but stays in storage.
+pub fn made_levels() -> List<Level> {
+  @shelf.value.attempts.keys().reversed().filter_map(code => levels.from_code(code))
+}
+
+pub fn remove(code: Str) { @shelf.change(it => it.remove(code)) }
 
 // Takes in what another tab has done to this puzzle. Undo would erase that, so it starts over.
 fn catch_up() {

@@ -44,6 +44,11 @@ pub fn visit(level: Level) {
 
 pub fn walk_to(number: Number) { visit(levels.level(number)) }
 
+pub fn remove_puzzle(code: Str) {
+  if game.level.id == :made(code) { visit(game.last_numbered()) }
+  game.remove(code)
+}
+
 // The balls set off by themselves when the last tile goes down, or the puzzle comes right.
 pub fn put(tile: Letter, bar: Int) {
   was_full = game.board.rack().is_empty()

@@ -13,6 +13,7 @@ pub Listener is Speaker {
 }
 
 pub const save_key = "forest-xylophone"
+pub const shelf_key = "forest-xylophone-made"
 
 pub fn open_with(saved: Str) -> BrowserTab {
   tab = open_blank_tab()

@@ -42,3 +42,14 @@ rect { fill: #b9673a; }
 
 footer { display: flex; flex-wrap: wrap; align-items: center; justify-content: space-between; margin: 0; }
 footer p { margin: 0; color: var(--lichen); }
+
+section { margin-top: 1rem; padding-top: 1rem; border-top: 1px solid #ffffff1f; outline: none; }
+section header { justify-content: space-between; }
+section > p { margin: 0.5rem 0 0; color: var(--lichen); }
+
+.made { grid-template-columns: repeat(auto-fill, minmax(min(9.4rem, 45%), 1fr)); margin-bottom: 0; }
+.made:empty { display: none; }
+.made li { display: grid; grid-template: 1fr auto / minmax(0, 1fr); border-radius: 12px; background: #ffffff0d; }
+.made .clearing:not(:hover) { background: none; }
+.made strong { white-space-collapse: preserve; overflow-wrap: anywhere; }
+.errands { display: flex; flex-wrap: wrap; justify-content: space-between; padding: 0.25rem; }

@@ -1,4 +1,4 @@
-// A dialog that shows every puzzle on the trail, each with a sketch of its staircase.
+// A dialog that shows the trail's puzzles and the made ones, each with a sketch of its staircase.
 import icons { Icon }
 import widgets/dialog
 import ../game
@@ -7,6 +7,7 @@ import ../rules/layout
 import ../rules/levels { Level }
 import ../rules/staircase { Staircase }
 import ../rules/trail
+import ./copy_link { CopyLink }
 
 pub view TrailMap(on.close) {
   live trail_levels = List.filled_by(trail.clearings.size, at => levels.level(at + 1))
@@ -38,7 +39,50 @@ pub view TrailMap(on.close) {
         <Icon name={icons.trees}/>"Into the wildwood"
       </button>
     </footer>
+    <MadePuzzles on.choose={choose(value)}/>
   </dialog.Dialog>
+}
+
+view MadePuzzles(on.choose: Level) {
+  live made_levels = game.made_levels()
+
+  action ask_to_remove(code: Text, name: Text) {
+    skip if running
+
+    is_sure = await dialog.confirm(
+      "Remove “{name}”?",
+      detail: "Your progress in it goes too. Its link will still open it.",
+      accept: "Remove",
+      is_destructive: true,
+    )
+
+    if is_sure { hand.remove_puzzle(code) }
+  }
+
+  <section aria-label="Made puzzles" tabindex="-1">
+    <header><h2>"Made puzzles"</h2></header>
+    if @made_levels.is_empty() {
+      <p>"Puzzles that you make, or open from a link, are kept here."</p>
+    }
+    <ol class="made">
+      for level in @made_levels key level.id {
+        :made(code) = level.id else continue
+        <li>
+          <Card level={level} on.choose={on.choose(level)}/>
+          <div class="errands">
+            <CopyLink class="ghost small" aria-label="Copy link to {level.name}" code={code}/>
+            <button
+              class="ghost small icon"
+              aria-label="Remove {level.name}"
+              on.click={ask_to_remove(code, level.name)}
+            >
+              <Icon name={icons.trash_2}/>
+            </button>
+          </div>
+        </li>
+      }
+    </ol>
+  </section>
 }
 
 view Card(level: Level, on.choose) {
