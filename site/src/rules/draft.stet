@@ -1,5 +1,6 @@
 // The staircase that a maker is working on: which tracks are on, and the letters on its bars.
 import ./board { Reading }
+import ./fill
 import ./grid { Place, Spot, TrackNumber, place_count, track_count }
 import ./staircase { Exit, Route, Staircase, Stop, hopper }
 import ./words { Letter }
@@ -149,6 +150,8 @@ pub fn Draft.take_off(edit self, place: Place) {
 
 // The place of each of the staircase's bars.
 pub fn Draft.bars(self) -> List<Place> {
+  claim every place: Place { result.has(place) == is_entered(@is_on, place) }
+
   var bars = List<Place>()
   for place in 0..place_count {
     if @reaches(place) { bars.push(place) }
@@ -186,6 +189,22 @@ pub fn Draft.readings(self) -> List<Reading> {
     spelling = route.map(bar => letters[bar])
     Reading { route, spelling, verdict: words.judge(spelling, words.listed) }
   })
+}
+
+// Letters the bare bars to make every route a word. Returns none if there's no way, or no route.
+pub fn Draft.filled(self) -> Draft? {
+  claim if result is some(after) {
+    after.is_on == @is_on
+      and every place, letter in @letters { letter is none or after.letters[place] == letter }
+  }
+
+  answer = try fill.fill(try @staircase(), @on_bars())
+  bars = @bars()
+  letters = List.filled_by(place_count, place => {
+    if bars.find(place) is some(bar) { some(answer[bar]) } else { none }
+  })
+
+  Draft.of(copy @is_on, letters) else panic("Fill puts a different small letter on each bar")
 }
 
 // A 1 for each track that's on, and a 0 for each that's off.

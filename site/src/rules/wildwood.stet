@@ -8,7 +8,7 @@ import ./words
 
 // Any listed word is accepted, but a puzzle never needs one that's not among these.
 const familiar_text: Str = embed "familiar.txt"
-const familiar: List<Text> = words.words_in(familiar_text)
+pub const familiar: List<Text> = words.words_in(familiar_text)
 
 // The search tries every lettering if it has to, so the seed can't make it fail.
 pub fn puzzle(number: Int) -> Puzzle {
