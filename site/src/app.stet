@@ -49,7 +49,11 @@ view Page() {
     <div class="scene"><Stage key={game.level.id} pointed_turn={@pointed_turn}/></div>
     <Rack/>
     <section class="panel desk">
-      <Routes pointed_turn={edit @pointed_turn}/>
+      <Routes
+        pointed_turn={edit @pointed_turn}
+        current_turn={rolling.turn}
+        on.choose={rolling.roll_one(value)}
+      />
       <Tools/>
     </section>
     <CarriedTile/>

@@ -1,11 +1,11 @@
 // Carries a tile under the pointer, from the rack or from a bar.
 import browser
 import page
-import ./game
 import ./hand
 import ./rolling
 import ./rules/layout { Point }
 import ./rules/words { Letter }
+import ./scene
 
 // A press that strays by fewer pixels than this is still a tap.
 const slack = 8.0
@@ -24,7 +24,7 @@ pub live target = @carried?.over
 
 // A key may change the board, or open another puzzle, while a tile is in the air.
 task drop_on_change {
-  restart on game.board
+  restart on scene.arrangement
 
   cancel()
 }
@@ -72,8 +72,8 @@ pub fn finish(event: PointerEvent) {
   tile = dropped else return
   if bar_under(point_of(event)) is some(bar) {
     hand.put(tile, bar)
-  } else if game.board.bar_of(tile) is some(bar) {
-    game.take_off(bar)
+  } else if scene.bar_of(tile) is some(bar) {
+    scene.take_off(bar)
   }
 }
 
@@ -88,7 +88,7 @@ fn was_let_go(event: PointerEvent) -> Bool {
 fn point_of(event: PointerEvent) -> Point { Point { x: event.client_x, y: event.client_y } }
 
 fn bar_under(at: Point) -> Int? {
-  for bar in 0..game.board.letters.size {
+  for bar in 0..scene.letters.size {
     box = page.rect("#{hand.bar_id(bar)}") else continue
     if 0.0 <= at.x - box.x <= box.width and 0.0 <= at.y - box.y <= box.height { return bar }
   }

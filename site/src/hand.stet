@@ -4,6 +4,7 @@ import ./rolling
 import ./rules/layout
 import ./rules/levels { Level, Number }
 import ./rules/words { Letter }
+import ./scene { Arrangement }
 
 // A bar is only picked while it's bare. Otherwise it's the tile on it that's picked.
 pub type Pick = tile(Letter) | bar(Int)
@@ -11,21 +12,21 @@ pub type Pick = tile(Letter) | bar(Int)
 pub var picked: Pick? = none
 
 // Something to tell the player, for as long as the bars stay as they were.
-data Remark { text: Text, letters: List<Letter?> }
+data Remark { text: Text, about: Arrangement }
 
 var last_remark: Remark? = none
 
-pub live remark: Text? = if @last_remark?.letters == game.board.letters {
+pub live remark: Text? = if @last_remark?.about == scene.arrangement {
   @last_remark?.text
 } else {
   none
 }
 
-pub fn say(text: Str) { @last_remark = Remark { text, letters: game.board.letters } }
+pub fn say(text: Str) { @last_remark = Remark { text, about: scene.arrangement } }
 
 // What was picked may not be there after any change, whoever made it.
 task forget_pick {
-  restart on game.board
+  restart on scene.arrangement
 
   @picked = none
   if @remark is none { @last_remark = none }
@@ -53,7 +54,7 @@ pub fn remove_puzzle(code: Str) {
 pub fn put(tile: Letter, bar: Int) {
   was_full = game.board.rack().is_empty()
   was_solved = game.is_solved
-  game.place(tile, bar)
+  scene.place(tile, bar)
   rolling.chime(tile)
   has_filled = game.board.rack().is_empty() and not was_full
   if has_filled or (game.is_solved and not was_solved) { rolling.roll_all() }
@@ -75,7 +76,7 @@ fn toggle(pick: Pick) {
 }
 
 pub fn tap_bar(bar: Int) {
-  match (@picked, game.board.letters[bar]) {
+  match (@picked, scene.letters[bar]) {
     (some(:tile(tile)), on_bar) if on_bar != tile => put(tile, bar)
     (some(:bar(bare)), some(tile)) => put(tile, bare)
     (_, some(tile)) => toggle(:tile(tile))
@@ -85,8 +86,8 @@ pub fn tap_bar(bar: Int) {
 
 // A tile keeps its slot in the rack while it's on a bar, and a tap there calls it back.
 pub fn tap_slot(tile: Letter) {
-  match (game.board.bar_of(tile), picked_bar()) {
-    (some(bar), _) => game.take_off(bar)
+  match (scene.bar_of(tile), picked_bar()) {
+    (some(bar), _) => scene.take_off(bar)
     (none, some(bar)) => put(tile, bar)
     (none, none) => toggle(:tile(tile))
   }
@@ -95,7 +96,7 @@ pub fn tap_slot(tile: Letter) {
 fn picked_bar() -> Int? {
   match try @picked {
     :bar(bar) => bar
-    :tile(tile) => game.board.bar_of(tile)
+    :tile(tile) => scene.bar_of(tile)
   }
 }
 
@@ -106,7 +107,7 @@ pub fn press(event: KeyEvent, focused: Int?) {
   if event.alt { return }
   if event.ctrl or event.meta {
     if event.shift or letter_of(event.key) != 'z' { return }
-    game.take_back()
+    scene.take_back()
   } else if letter_of(event.key) is some(letter) {
     if not event.repeat { type_letter(letter, focused) }
   } else {
@@ -122,12 +123,12 @@ pub fn press(event: KeyEvent, focused: Int?) {
 fn press_on_bar(key: Str, bar: Int) -> Bool {
   match key {
     "Enter" | " " => tap_bar(bar)
-    "Delete" => game.take_off(bar)
+    "Delete" => scene.take_off(bar)
     "Backspace" => rub_out(bar)
     "ArrowLeft" => focus(max(bar - 1, 0))
-    "ArrowRight" => focus(min(bar + 1, game.board.letters.size - 1))
-    "ArrowUp" => focus(layout.nearest_in_next_row(game.staircase, bar, -1))
-    "ArrowDown" => focus(layout.nearest_in_next_row(game.staircase, bar, 1))
+    "ArrowRight" => focus(min(bar + 1, scene.letters.size - 1))
+    "ArrowUp" => focus_next_row(bar, -1)
+    "ArrowDown" => focus_next_row(bar, 1)
     else => return false
   }
 
@@ -136,6 +137,11 @@ fn press_on_bar(key: Str, bar: Int) -> Bool {
 
 fn focus(bar: Int) { Window.focus(bar_id(bar)) }
 
+fn focus_next_row(bar: Int, direction: Int) {
+  staircase = scene.staircase else panic("a bar is on a staircase")
+  focus(layout.nearest_in_next_row(staircase, bar, direction))
+}
+
 fn letter_of(key: Str) -> Letter? {
   [letter] = key.lower_ascii().into_bytes() else return none
   if letter is 'a'..='z' { letter } else { none }
@@ -143,20 +149,20 @@ fn letter_of(key: Str) -> Letter? {
 
 // As in a crossword, typing fills a bar and moves on to the next bare one.
 fn type_letter(letter: Letter, focused: Int?) {
-  if not game.puzzle.tiles.has(letter) {
+  if not scene.tiles.has(letter) {
     say("This puzzle has no {words.capital(letter)} tile.")
     return
   }
 
-  bar = focused else picked_bar() else game.board.next_bare(0) else return
+  bar = focused else picked_bar() else scene.next_bare(0) else return
   let_go()
   put(letter, bar)
-  focus(game.board.next_bare(bar) else bar)
+  focus(scene.next_bare(bar) else bar)
 }
 
 // On a bare bar, Backspace goes back to the one before, even if typing had skipped over that one.
 fn rub_out(bar: Int) {
-  target = if game.board.letters[bar] is none { max(bar - 1, 0) } else { bar }
-  game.take_off(target)
+  target = if scene.letters[bar] is none { max(bar - 1, 0) } else { bar }
+  scene.take_off(target)
   focus(target)
 }

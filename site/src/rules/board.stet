@@ -23,11 +23,6 @@ pub fn Board.new(take puzzle: Puzzle) -> Board {
 
 pub fn Board.bar_of(self, tile: Letter) -> Int? { @letters.find(some(tile)) }
 
-// The first bare bar at or after `from`, going round to the top if there's none below.
-pub fn Board.next_bare(self, from: Int) -> Int? {
-  @letters[from..].find(none).map(offset => from + offset) else @letters.find(none)
-}
-
 pub fn Board.rack(self) -> List<Letter> {
   claim every tile: Letter {
     result.has(tile) == (@puzzle.tiles.has(tile) and not @letters.has(some(tile)))

@@ -12,18 +12,18 @@ pub type Spot = Int where hopper <= it < place_count
 pub data Position { row: Int, column: Int }
 
 pub table position(spot: Spot) -> Position {
-  -1 => Position { row: 0, column: 0 }
-  0  => Position { row: 1, column: -2 }
-  1  => Position { row: 1, column: 2 }
-  2  => Position { row: 2, column: -4 }
-  3  => Position { row: 2, column: 0 }
-  4  => Position { row: 2, column: 4 }
-  5  => Position { row: 3, column: -2 }
-  6  => Position { row: 3, column: 2 }
-  7  => Position { row: 4, column: -4 }
-  8  => Position { row: 4, column: 0 }
-  9  => Position { row: 4, column: 4 }
-  10 => Position { row: 5, column: -2 }
+  -1   => Position { row: 0, column: 0 }
+  0    => Position { row: 1, column: -2 }
+  1    => Position { row: 1, column: 2 }
+  2    => Position { row: 2, column: -4 }
+  3    => Position { row: 2, column: 0 }
+  4    => Position { row: 2, column: 4 }
+  5    => Position { row: 3, column: -2 }
+  6    => Position { row: 3, column: 2 }
+  7    => Position { row: 4, column: -4 }
+  8    => Position { row: 4, column: 0 }
+  9    => Position { row: 4, column: 4 }
+  10   => Position { row: 5, column: -2 }
   else => Position { row: 5, column: 2 }
 }
 

@@ -24,6 +24,4 @@ pub fn read(code: Str) -> Contents? {
   if write(contents) == code { contents } else { none }
 }
 
-pub proof fn reads_back(contents: Contents) {
-  claim read(write(contents)) == contents
-}
+pub proof fn reads_back(contents: Contents) { claim read(write(contents)) == contents }

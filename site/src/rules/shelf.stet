@@ -9,7 +9,9 @@ pub Shelf is Json
 
 pub fn Shelf.record(edit self, code: Str, take attempt: RawJson) {
   claim @attempts.has(code) and @last_opened == code
-  claim every other: Text { other == code or identical(@attempts.get(other), (old @attempts).get(other)) }
+  claim every other: Text {
+    other == code or identical(@attempts.get(other), (old @attempts).get(other))
+  }
 
   @attempts[code] = attempt
   @last_opened = code
@@ -17,7 +19,9 @@ pub fn Shelf.record(edit self, code: Str, take attempt: RawJson) {
 
 pub fn Shelf.remove(edit self, code: Str) {
   claim not @attempts.has(code) and @last_opened != code
-  claim every other: Text { other == code or identical(@attempts.get(other), (old @attempts).get(other)) }
+  claim every other: Text {
+    other == code or identical(@attempts.get(other), (old @attempts).get(other))
+  }
 
   @attempts.retain((other, _) => other != code)
   if @last_opened == code { @last_opened = none }

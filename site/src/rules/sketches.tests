@@ -54,4 +54,6 @@ pub fn code_of(draft: Draft, name: Str = "Test", clue: Str = "") -> Text {
   link.write((draft.saved_tracks(), draft.saved_letters(), name, clue))
 }
 
-pub fn pets_code() -> Text { code_of(sketch(crossing, "chatm"), name: pets_name, clue: pets_clue) }
+pub fn pets_code() -> Text {
+  code_of(sketch(crossing, "chatm"), name: pets_name, clue: pets_clue)
+}

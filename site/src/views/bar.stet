@@ -1,25 +1,24 @@
 // One bar of the xylophone.
 import ../dragging
-import ../game
 import ../hand
-import ../rules/layout
+import ../rules/layout { Point }
 import ../rules/words { Letter }
+import ../scene
 import ./tile { Tile, height_of, hue_of }
 
-fn label(bar: Int) -> Text {
-  row = game.staircase.bars[bar].row
-  holding = if game.board.letters[bar] is some(tile) { words.capital(tile) } else { "bare" }
-  hint = game.hinted.letters[bar].map(tile => ", hinted {words.capital(tile)}") else ""
-  "Bar {bar + 1}, row {row}: {holding}{hint}"
+fn label(bar: Int, whereabouts: Str, hinted: Letter?) -> Text {
+  holding = if scene.letters[bar] is some(tile) { words.capital(tile) } else { "bare" }
+  hint = hinted.map(tile => ", hinted {words.capital(tile)}") else ""
+  "Bar {bar + 1}, {whereabouts}: {holding}{hint}"
 }
 
 // Whether some route goes dull at this very bar.
 fn breaks_a_route(bar: Int) -> Bool {
-  game.readings.any(reading => reading.verdict is :dull(from) and reading.route[from] == bar)
+  scene.readings.any(reading => reading.verdict is :dull(from) and reading.route[from] == bar)
 }
 
-pub view Bar(bar: Int) {
-  live letter = game.board.letters[bar]
+pub view Bar(bar: Int, center: Point, whereabouts: Str, hinted: Letter? = none) {
+  live letter = scene.letters[bar]
   live is_picked = hand.picked
     == if @letter is some(tile) { hand.Pick.tile(tile) } else { hand.Pick.bar(bar) }
 
@@ -31,10 +30,10 @@ pub view Bar(bar: Int) {
     class="bar"
     class.target={dragging.target == bar}
     class.broken={breaks_a_route(bar)}
-    transform={layout.center(game.staircase, bar).translation()}
+    transform={center.translation()}
     role="button"
     tabindex="0"
-    aria-label={label(bar)}
+    aria-label={label(bar, whereabouts, hinted)}
     aria-pressed={@is_picked}
     on.pointerdown={dragging.begin(event, @letter)}
     on.pointermove={}
@@ -63,7 +62,7 @@ pub view Bar(bar: Int) {
         <Tile tile={tile}/>
       </g>
     }
-    if game.hinted.letters[bar] is some(tile) { <HintTag tile={tile} x={@half - 8.0}/> }
+    if hinted is some(tile) { <HintTag tile={tile} x={@half - 8.0}/> }
   </g>
 }
 

@@ -21,7 +21,11 @@ pub view CopyLink(code: Str, is_shown: Bool = false, ...button) {
   }
   <button ... on.click={copy_link()}>
     <Icon name={if @was_copied == true { icons.check } else { icons.link }}/>
-    <span aria-live="polite">if @was_copied == true { "Copied" } else { "Copy link" }</span>
+    <span aria-live="polite">
+      if @was_copied == true { "Copied" } else { "Copy link" }
+    </span>
   </button>
-  if @was_copied == false { <small role="alert">"This browser wouldn't copy it, so copy it by hand."</small> }
+  if @was_copied == false {
+    <small role="alert">"This browser wouldn't copy it, so copy it by hand."</small>
+  }
 }

@@ -1,9 +1,8 @@
 // The list of routes, as they read now.
 import icons { Icon }
-import ../game
-import ../rolling
 import ../rules/board { Reading }
 import ../rules/words { capital }
+import ../scene
 import ./tile { hue_of }
 
 fn describe(turn: Int, reading: Reading) -> Text {
@@ -18,29 +17,34 @@ fn describe(turn: Int, reading: Reading) -> Text {
   "Route {turn + 1}: {letters.join(" ")}, {state}"
 }
 
-pub view Routes(edit pointed_turn: Int?) {
-  live ringing = game.readings.count(reading => reading.verdict == :word)
+pub view Routes(edit pointed_turn: Int?, current_turn: Int?, on.choose: Int) {
+  live ringing = scene.readings.count(reading => reading.verdict == :word)
 
-  <h2>"Routes" <small>"{@ringing} of {game.readings.size} ring"</small></h2>
+  <h2>"Routes" <small>"{@ringing} of {scene.readings.size} ring"</small></h2>
   <ol>
-    for turn, reading in game.readings key turn {
+    for turn, reading in scene.readings key turn {
       <li
         on.pointerenter={if not event.touch { @pointed_turn = turn }}
         on.pointerleave={@pointed_turn = none}
       >
-        <Route turn={turn} reading={reading}/>
+        <Route
+          turn={turn}
+          reading={reading}
+          is_current={turn == current_turn}
+          on.choose={on.choose(turn)}
+        />
       </li>
     }
   </ol>
 }
 
-view Route(turn: Int, reading: Reading) {
+view Route(turn: Int, reading: Reading, is_current: Bool, on.choose) {
   <button
     class="plain route"
     class.word={reading.verdict == :word}
     aria-label={describe(turn, reading)}
-    aria-current={if rolling.turn == turn { "true" } else { none }}
-    on.click={rolling.roll_one(turn)}
+    aria-current={if is_current { "true" } else { none }}
+    on.click={on.choose()}
   >
     for at, letter in reading.spelling key at {
       if letter is some(tile) {

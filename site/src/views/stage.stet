@@ -11,7 +11,7 @@ import ./wildlife { Owl, Toadstools }
 // `pointed_turn` is a route that the player is pointing at in the list.
 pub view Stage(pointed_turn: Int?) {
   live height = layout.ground_y(game.staircase) + 36.0
-  live tracks = layout.tracks(game.staircase)
+  live paths = layout.tracks(game.staircase).map(track => track.path(game.staircase))
 
   <svg
     class="stage"
@@ -22,35 +22,46 @@ pub view Stage(pointed_turn: Int?) {
   >
     <Paints/>
     <Owl/>
-    <Tree staircase={game.staircase}/>
+    <Tree ground={layout.ground_y(game.staircase)}/>
     <Toadstools/>
-    // Each layer is laid for all the tracks at once, so that they blend where they meet.
-    for layer in ["shadow", "rails", "groove"] {
-      for at, track in @tracks key at {
-        <path class="track track-{layer}" d={track.path(game.staircase)}/>
-      }
-    }
+    <Tracks paths={@paths}/>
     if (rolling.turn else pointed_turn) is some(turn) { <LitRoute turn={turn}/> }
     <RestingBalls/>
     for stop in hopper..game.staircase.bars.size {
       match game.staircase.stop(stop).exit {
         :fork(_, _) => <Switch stop={stop}/>
-        :bowl => <Bowl bar={stop}/>
+        :bowl => <Bowl transform={layout.bowl_point(game.staircase, stop).translation()}/>
         :track(_) => {}
       }
     }
-    for bar in 0..game.staircase.bars.size { <Bar bar={bar}/> }
+    for bar, stop in game.staircase.bars key bar {
+      <Bar
+        bar={bar}
+        center={layout.center(game.staircase, bar)}
+        whereabouts="row {stop.row}"
+        hinted={game.hinted.letters[bar]}
+      />
+    }
     <RollingBall/>
     <Hopper/>
     <Effects/>
   </svg>
 }
 
+// Each layer is laid for all the tracks at once, so that they blend where they meet.
+pub view Tracks(paths: [Text]) {
+  for layer in ["shadow", "rails", "groove"] {
+    for at, path in paths key at { <path class="track track-{layer}" d={path}/> }
+  }
+}
+
+pub view LitTrack(path: Str) { <path class="track lit" d={path}/> }
+
 view LitRoute(turn: Int) {
   reading = game.readings.get(turn) else return
 
   for at, track in layout.tracks_along(reading.route) key at {
-    <path class="track lit" d={track.path(game.staircase)}/>
+    <LitTrack path={track.path(game.staircase)}/>
   }
 }
 
@@ -61,13 +72,17 @@ view Hopper() {
     on.click={rolling.roll_all()}
     transform={layout.center(game.staircase, hopper).translation()}
   >
-    <path class="wood" d="M -62 -22 H 62 Q 54 14 18 20 v 8 h -36 v -8 Q -54 14 -62 -22 Z"/>
-    <rect class="rim" x="-68" y="-27" width="136" height="11" rx="5.5"/>
+    <Funnel/>
   </g>
 }
 
-view Bowl(bar: Int) {
-  <g transform={layout.bowl_point(game.staircase, bar).translation()}>
+pub view Funnel() {
+  <path class="wood" d="M -62 -22 H 62 Q 54 14 18 20 v 8 h -36 v -8 Q -54 14 -62 -22 Z"/>
+  <rect class="rim" x="-68" y="-27" width="136" height="11" rx="5.5"/>
+}
+
+pub view Bowl(...g) {
+  <g ...>
     <path class="wood" d="M -44 4 H 44 Q 42 32 0 32 Q -42 32 -44 4 Z"/>
     <rect class="rim" x="-48" y="0" width="96" height="9" rx="4.5"/>
   </g>

@@ -1,10 +1,11 @@
 // A letter tile, drawn around the origin. The rack runs through the rainbow as its notes rise.
-import ../game
 import ../rules/words { Letter }
+import ../scene
 
 // How far up the rack a tile is, from 0 to 1.
 pub fn height_of(tile: Letter) -> F64 {
-  F64(game.puzzle.rank(tile)) / F64(max(game.puzzle.tiles.size - 1, 1))
+  rank = scene.tiles.find(tile) else panic("only a tile from the rack is drawn")
+  F64(rank) / F64(max(scene.tiles.size - 1, 1))
 }
 
 pub fn hue_of(tile: Letter) -> F64 { (8.0 + height_of(tile) * 270.0).round() }

@@ -1,7 +1,6 @@
 // The old tree that the staircase is built on, and the paints that the picture uses.
 import random
 import ../rules/layout
-import ../rules/staircase { Staircase }
 import ./forest { leaf }
 
 const middle: F64 = layout.width / 2.0
@@ -71,15 +70,13 @@ fn furrows(ground: F64) -> Text {
   path
 }
 
-pub view Tree(staircase: Staircase) {
-  live ground = layout.ground_y(staircase)
-
+pub view Tree(ground: F64) {
   <g aria-hidden="true">
-    <g transform="translate({middle} {@ground})">
+    <g transform="translate({middle} {ground})">
       <path class="ferns" d={ferns}/>
       <path fill="url(#moss)" d={hill}/>
     </g>
-    <path fill="url(#bark)" d={trunk(@ground)}/>
-    <path class="furrows" d={furrows(@ground)}/>
+    <path fill="url(#bark)" d={trunk(ground)}/>
+    <path class="furrows" d={furrows(ground)}/>
   </g>
 }
