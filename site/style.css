@@ -30,6 +30,13 @@ main {
   color: var(--cream);
 }
 
+/* The workshop has more on it than a puzzle, so in a short window it scrolls. */
+main.workshop {
+  grid-template-areas: "title scene routes" "share scene routes" "share rack routes";
+  grid-template-rows: auto minmax(0, 1fr) auto;
+  min-height: 40rem;
+}
+
 .scene { grid-area: scene; position: relative; }
 
 .panel {
@@ -67,6 +74,12 @@ dialog { border-color: #ffffff1f; background: #0f2926; color: var(--cream); }
     height: auto;
     min-height: 100dvh;
     padding: 0.4rem;
+  }
+
+  main.workshop {
+    grid-template-areas: "title" "scene" "rack" "routes" "share";
+    grid-template-rows: auto minmax(clamp(24rem, 58svh, 125vw), 1fr) auto auto auto;
+    min-height: 100dvh;
   }
 
   .panel { padding: 0.4rem 0.5rem; border-radius: 14px; }

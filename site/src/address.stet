@@ -3,6 +3,7 @@ import browser
 import router
 import ./hand
 import ./rules/levels
+import ./workshop
 
 // This changes whenever a link is followed, so that no dialog is left over its puzzle.
 pub var links_followed = 0
@@ -16,7 +17,7 @@ task follow_link {
   restart on router.fragment()
 
   code = router.fragment()
-  if code.is_empty() { return }
+  if code.is_empty() or workshop.is_open { return }
   router.replace("/")
   @links_followed += 1
   if levels.from_code(code) is some(level) {

@@ -13,6 +13,8 @@ import ./views/rack { CarriedTile, Rack }
 import ./views/routes { Routes }
 import ./views/signpost { Signpost }
 import ./views/stage { Stage }
+import ./views/workroom { Workshop }
+import ./workshop
 
 with Speaker = BrowserSpeaker {}
 
@@ -21,6 +23,7 @@ claim never uses Speaker.play except [rolling.play]
 
 // Another tab may have played this puzzle, so no move is saved over a board that it hasn't read.
 claim before game.save() { game.saved_board called }
+claim before workshop.save() { workshop.saved_draft called }
 
 // A made puzzle and its progress only go once the player has said so.
 claim before game.remove(_) { dialog.confirm returned true }
@@ -35,30 +38,35 @@ fn press_key(event: KeyEvent) {
 }
 
 view Page() {
-  var pointed_turn: Int? = none
-
   <main
     class="dark"
+    class.workshop={workshop.is_open}
     on.keydown={press_key(event)}
     on.pointermove={dragging.follow(event)}
     on.pointerup={dragging.finish(event)}
     on.pointercancel={dragging.cancel()}
   >
-    <Forest is_sunny={game.is_solved}/>
-    <Signpost key={address.links_followed}/>
-    <div class="scene"><Stage key={game.level.id} pointed_turn={@pointed_turn}/></div>
-    <Rack/>
-    <section class="panel desk">
-      <Routes
-        pointed_turn={edit @pointed_turn}
-        current_turn={rolling.turn}
-        on.choose={rolling.roll_one(value)}
-      />
-      <Tools/>
-    </section>
+    <Forest is_sunny={game.is_solved and not workshop.is_open}/>
+    if workshop.is_open { <Workshop/> } else { <Clearing/> }
     <CarriedTile/>
     <dialog.ConfirmDialog/>
   </main>
+}
+
+view Clearing() {
+  var pointed_turn: Int? = none
+
+  <Signpost key={address.links_followed}/>
+  <div class="scene"><Stage key={game.level.id} pointed_turn={@pointed_turn}/></div>
+  <Rack/>
+  <section class="panel desk">
+    <Routes
+      pointed_turn={edit @pointed_turn}
+      current_turn={rolling.turn}
+      on.choose={rolling.roll_one(value)}
+    />
+    <Tools/>
+  </section>
 }
 
 view Tools() {

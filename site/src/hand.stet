@@ -1,10 +1,12 @@
 // Turns taps and keys into moves. A move takes two taps, on a tile and a bar in either order.
 import ./game
 import ./rolling
+import ./rules/grid { TrackNumber }
 import ./rules/layout
 import ./rules/levels { Level, Number }
 import ./rules/words { Letter }
 import ./scene { Arrangement }
+import ./workshop
 
 // A bar is only picked while it's bare. Otherwise it's the tile on it that's picked.
 pub type Pick = tile(Letter) | bar(Int)
@@ -58,6 +60,12 @@ pub fn put(tile: Letter, bar: Int) {
   rolling.chime(tile)
   has_filled = game.board.rack().is_empty() and not was_full
   if has_filled or (game.is_solved and not was_solved) { rolling.roll_all() }
+}
+
+pub fn flip(track: TrackNumber) {
+  if workshop.flip(track) { return }
+  let_go()
+  say("Two tracks already leave {grid.name(grid.tracks[track].from)}. Turn one of them off first.")
 }
 
 pub fn ask_owl() {

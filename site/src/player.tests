@@ -1,6 +1,8 @@
 // What the page tests share: how a player makes moves, and reads the page.
 import test_tabs { BrowserTab, css, open_blank_tab, role }
+import ./rules/grid
 import ./rules/music { Sound }
+import ./rules/sketches
 import ./speaker { Delay, Speaker }
 
 // This takes the real speaker's place, so that a test can read back what was played.
@@ -53,3 +55,19 @@ pub fn advice(tab: BrowserTab) -> Text { tab.texts(role(:status)).join("") }
 
 // The line above the puzzle's name, the name, and any clue.
 pub fn heading(tab: BrowserTab) -> List<Text> { tab.texts(css("hgroup > *, .clue")) }
+
+// Tracks are named as in rules/sketches.tests, such as "H-1L".
+pub fn knob(name: Str) -> Text {
+  track = grid.tracks[sketches.track_named(name)]
+  "Track from {grid.name(track.from)} to {grid.name(track.to)}"
+}
+
+pub fn turn_knobs(tab: BrowserTab, names: Str) {
+  for name in names.words() { tab.click(knob(name)) }
+}
+
+pub fn tracks_on(tab: BrowserTab) -> Text {
+  sketches.track_names
+    .filter(name => tab.count(css("[aria-label='{knob(name)}'][aria-checked=true]")) == 1)
+    .join(" ")
+}

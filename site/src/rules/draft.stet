@@ -91,6 +91,16 @@ pub fn Draft.first() -> Draft {
 // Whether a ball can get here, which for a place means that it has a bar.
 pub fn Draft.reaches(self, spot: Spot) -> Bool { is_reached(@is_on, spot) }
 
+// The tracks that leave the hopper or a bar, whether they're on or off.
+pub fn Draft.tracks_in_reach(self) -> List<TrackNumber> {
+  var numbers = List<TrackNumber>()
+  for number, track in grid.tracks {
+    if @reaches(track.from) { numbers.push(number) }
+  }
+
+  numbers
+}
+
 // Returns false, and changes nothing, if two others leave the same spot, or no ball gets there.
 pub fn Draft.turn_on(edit self, number: TrackNumber) -> Bool {
   claim @letters == old @letters

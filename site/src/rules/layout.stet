@@ -25,18 +25,20 @@ pub fn last_row(staircase: Staircase) -> Int {
   staircase.bars.map(bar => bar.row).max() else panic("the hopper leads to a bar")
 }
 
-pub fn ground_y(staircase: Staircase) -> F64 {
-  hopper_y + F64(last_row(staircase)) * row_height + bowl_drop
+pub fn ground_below(row: Int) -> F64 { hopper_y + F64(row) * row_height + bowl_drop }
+
+pub fn ground_y(staircase: Staircase) -> F64 { ground_below(last_row(staircase)) }
+
+// `column` is counted from the middle of the picture.
+pub fn point_at(row: Int, column: F64) -> Point {
+  Point { x: width / 2.0 + column * column_width, y: hopper_y + F64(row) * row_height }
 }
 
 pub fn center(staircase: Staircase, stop: Int) -> Point {
   columns = (staircase.bars.map(bar => bar.column) + [staircase.top.column]).sorted()
   middle = F64(columns[0] + columns[columns.size - 1]) / 2.0
   place = staircase.stop(stop)
-  Point {
-    x: width / 2.0 + (F64(place.column) - middle) * column_width,
-    y: hopper_y + F64(place.row) * row_height,
-  }
+  point_at(place.row, F64(place.column) - middle)
 }
 
 pub fn switch_point(staircase: Staircase, stop: Int) -> Point {
@@ -113,7 +115,14 @@ pub fn Track.path(self, staircase: Staircase) -> Text {
     + " C {pull_out.x} {pull_out.y} {pull_in.x} {pull_in.y} {end.x} {end.y} v 10"
 }
 
-fn Point.toward(self, other: Point, share: F64) -> Point {
+// The workshop has no switches, and its tracks pass halfway between the centers that they join.
+pub fn plain_path(top: Point, bottom: Point) -> Text {
+  middle_y = (top.y + bottom.y) / 2.0
+  "M {top.x} {top.y} v 22 C {top.x} {middle_y + 14.0} {bottom.x} {middle_y - 14.0}"
+    + " {bottom.x} {bottom.y - 22.0}"
+}
+
+pub fn Point.toward(self, other: Point, share: F64) -> Point {
   Point { x: @x + (other.x - @x) * share, y: @y + (other.y - @y) * share }
 }
 

@@ -5,6 +5,8 @@
 
 pub type Letter = u8
 
+pub const alphabet: List<Letter> = "abcdefghijklmnopqrstuvwxyz".bytes
+
 const listed_text: Str = embed "listed.txt"
 
 pub const listed: List<Text> = words_in(listed_text)

@@ -7,6 +7,7 @@ import ../rules/layout
 import ../rules/levels { Level }
 import ../rules/staircase { Staircase }
 import ../rules/trail
+import ../workshop
 import ./copy_link { CopyLink }
 
 pub view TrailMap(on.close) {
@@ -60,7 +61,10 @@ view MadePuzzles(on.choose: Level) {
   }
 
   <section aria-label="Made puzzles" tabindex="-1">
-    <header><h2>"Made puzzles"</h2></header>
+    <header>
+      <h2>"Made puzzles"</h2>
+      <button class="primary" on.click={workshop.enter()}><Icon name={icons.hammer}/>"Workshop"</button>
+    </header>
     if @made_levels.is_empty() {
       <p>"Puzzles that you make, or open from a link, are kept here."</p>
     }

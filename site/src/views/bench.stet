@@ -1,0 +1,85 @@
+// The picture of the draft, with a knob on each track that can be turned on or off.
+import ../hand
+import ../rules/grid { Spot, TrackNumber, place_count }
+import ../rules/layout { Point }
+import ../rules/staircase { hopper }
+import ../scene
+import ../workshop
+import ./bar { Bar }
+import ./stage { Bowl, Funnel, LitTrack, Tracks }
+import ./tree { Paints, Tree }
+
+const ground: F64 = layout.ground_below(grid.position(place_count - 1).row) - 30.0
+
+// The whole grid is always in the picture, so that nothing moves as bars come and go.
+fn center_of(spot: Spot) -> Point {
+  layout.point_at(grid.position(spot).row, F64(grid.position(spot).column))
+}
+
+fn path_between(from: Spot, to: Spot) -> Text { layout.plain_path(center_of(from), center_of(to)) }
+
+// `lit_turn` is a route that the maker is pointing at in the list.
+pub view Bench(lit_turn: Int?) {
+  live offered = workshop.draft.tracks_in_reach()
+  live laid = @offered.filter(number => workshop.draft.is_on[number]).map(number => grid.tracks[number])
+
+  <svg
+    class="bench"
+    preserveAspectRatio="xMidYMax meet"
+    viewBox="0 40 {layout.width} {ground - 30.0}"
+    role="group"
+    aria-label="The staircase"
+  >
+    <Paints/>
+    <Tree ground={ground}/>
+    for number in @offered {
+      track = grid.tracks[number]
+      <path class="plan" d={path_between(track.from, track.to)}/>
+    }
+    <Tracks paths={@laid.map(track => path_between(track.from, track.to))}/>
+    if lit_turn is some(turn) { <LitRoute turn={turn}/> }
+    for number in @offered {
+      track = grid.tracks[number]
+      <path class="along" role="presentation" d={path_between(track.from, track.to)} on.click={hand.flip(number)}/>
+    }
+    <g transform={center_of(hopper).translation()}><Funnel/></g>
+    for place in 0..place_count if not workshop.places.has(place) {
+      <rect class="vacant" transform={center_of(place).translation()} x="-62" y="-24" width="124" height="52" rx="11"/>
+    }
+    for bar, place in workshop.places key place {
+      if not @laid.any(track => track.from == place) {
+        <Bowl transform="{center_of(place).translation()} translate(0 40) scale(0.55)"/>
+      }
+      <Bar bar={bar} center={center_of(place)} whereabouts={grid.name(place)}/>
+    }
+    for number in @offered { <Knob number={number}/> }
+  </svg>
+}
+
+view LitRoute(turn: Int) {
+  reading = scene.readings.get(turn) else return
+  spots: List<Spot> = [hopper] + reading.route.map(bar => workshop.places[bar])
+
+  for at in 1..spots.size { <LitTrack path={path_between(spots[at - 1], spots[at])}/> }
+}
+
+view Knob(number: TrackNumber) {
+  live track = grid.tracks[number]
+  live is_on = workshop.draft.is_on[number]
+
+  <g
+    class="knob"
+    transform={center_of(@track.from).toward(center_of(@track.to), 0.5).translation()}
+    role="switch"
+    tabindex="0"
+    aria-label="Track from {grid.name(@track.from)} to {grid.name(@track.to)}"
+    aria-checked={@is_on}
+    on.click={hand.flip(number)}
+    on.keydown.enter.prevent={if not event.repeat { hand.flip(number) }}
+    on.keydown.space.prevent={if not event.repeat { hand.flip(number) }}
+  >
+    <circle class="reach" r="30"/>
+    <circle class="cap" r="15"/>
+    <path class="sign" d={if @is_on { "M -7 0 h 14" } else { "M -7 0 h 14 M 0 -7 v 14" }}/>
+  </g>
+}

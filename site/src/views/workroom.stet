@@ -1,0 +1,40 @@
+// Lays out the workshop.
+import icons { Icon }
+import ../hand
+import ../workshop
+import ./bench { Bench }
+import ./routes { Routes }
+
+pub view Workshop() {
+  var pointed_turn: Int? = none
+  var chosen_turn: Int? = none
+
+  // The routes are numbered afresh when a track changes.
+  task forget_route {
+    restart on workshop.draft.is_on
+
+    @chosen_turn = none
+  }
+
+  <header class="panel">
+    <button class="ghost" aria-label="Back to the forest" on.click={workshop.leave()}>
+      <Icon name={icons.chevron_left}/><span>"Back to the forest"</span>
+    </button>
+    <h1>"The Workshop"</h1>
+    <p>"Turn tracks on and off at their knobs, and letter the bars."</p>
+  </header>
+  <div class="scene"><Bench lit_turn={@pointed_turn else @chosen_turn}/></div>
+  <p role="status">{hand.remark else ""}</p>
+  <section class="panel desk">
+    <Routes
+      pointed_turn={edit @pointed_turn}
+      current_turn={@chosen_turn}
+      on.choose={@chosen_turn = if @chosen_turn == value { none } else { value }}
+    />
+    <div class="tools">
+      <button disabled={not workshop.can_undo} on.click={workshop.take_back()}>
+        <Icon name={icons.undo_2}/>"Undo"
+      </button>
+    </div>
+  </section>
+}

@@ -1,0 +1,112 @@
+import test_tabs { css, open_blank_tab, open_tab, wait }
+import ./player {
+  Listener, advice, bar, bars, heading, knob, routes, save_key, tracks_on, turn_knobs, type_letters,
+}
+import ./rules/sketches { all_slants, crossing }
+import ./speaker { Speaker }
+
+with test_tabs, Speaker = Listener {}
+
+const draft_key = "forest-xylophone-draft"
+
+test "the map leads to the workshop, whose first draft is The Crossing's staircase, bare" {
+  tab = open_tab("/")
+  type_letters(tab, "flog")
+  tab.click("Trail")
+  tab.click("Workshop")
+  expect tracks_on(tab) == crossing and bars(tab) == "....." and routes(tab).size == 4
+  expect tab.name_of(bar(3)) == "Bar 3, row 2 middle: bare" and tab.is_disabled("Undo")
+  (saved, sounds) = (tab.stored(:local, save_key), Speaker.play.calls.size)
+  type_letters(tab, "fz")
+  tab.press("ctrl+z")
+  wait(5s)
+  expect bars(tab) == "F...." and Speaker.play.calls.size == sounds
+  if each(true, false) { tab.click("Back to the forest") } else { tab.back() }
+  expect heading(tab)[1] == "First Light" and bars(tab) == "FLOG"
+  expect tab.stored(:local, save_key) == saved
+}
+
+test "letters swap, a third track is refused, bars go with their tracks, and Undo brings them back" {
+  tab = open_tab("/#workshop")
+  type_letters(tab, "chatm")
+  expect routes(tab) == ["CAT", "CAM", "HAT", "HAM"]
+  tab.press_in(bar(1), "t")
+  expect routes(tab) == ["TAC", "TAM", "HAC", "HAM"]
+  expect tab.is_visible("Route 1: T A C, dull from letter 3")
+  expect tab.is_visible("Route 3: H A C, dull from letter 3")
+  expect tab.texts(css(".route .dull")) == ["C", "C"] and tab.texts(css(".broken")) == ["C"]
+  tab.click("Undo")
+  turn_knobs(tab, "H-2M")
+  expect advice(tab) == "Two tracks already leave the hopper. Turn one of them off first."
+  expect tracks_on(tab) == crossing
+  turn_knobs(tab, "H-1L")
+  expect routes(tab) == ["HAT", "HAM"] and tracks_on(tab) == "H-1R 1R-2M 2M-3L 2M-3R"
+  expect not advice(tab).starts_with("Two tracks")
+  turn_knobs(tab, "2M-3R")
+  expect routes(tab) == ["HAT"]
+  tab.click("Undo")
+  tab.click("Undo")
+  expect routes(tab) == ["CAT", "CAM", "HAT", "HAM"]
+}
+
+test "a track is turned by Enter or Space, and a bar that comes back is bare" {
+  tab = open_tab("/#workshop")
+  type_letters(tab, "chatm")
+  tab.press_in(knob("H-1L"), "enter")
+  expect bars(tab) == "HATM" and tab.is_focused(knob("H-1L"))
+  tab.press("space")
+  expect bars(tab) == ".HATM" and routes(tab) == [".", "HAT", "HAM"]
+}
+
+test "a draft can lose every track, and be built up again" {
+  tab = open_tab("/#workshop")
+  turn_knobs(tab, "H-1L H-1R")
+  type_letters(tab, "a")
+  tab.reload()
+  expect bars(tab) == "" and routes(tab) == [] and tab.count(css(".knob")) == 3
+  turn_knobs(tab, all_slants)
+  expect bars(tab).size == 12 and routes(tab).size == 18 and tab.count(css(".knob")) == 26
+}
+
+test "choosing a route in the list lights its tracks" {
+  tab = open_tab("/#workshop")
+  tab.press_in("Route 4: blank blank blank, unfinished", "enter")
+  expect tab.count(css(".track.lit")) == 3 and tab.count(css(`.track.lit[d^="M 362 "]`)) == 1
+  tab.press_in(knob("2M-3L"), "enter")
+  expect tab.count(css(".track.lit")) == 0
+}
+
+test "the draft survives a reload, as Undo left it" {
+  tab = open_tab("/#workshop")
+  turn_knobs(tab, "3L-5L")
+  type_letters(tab, "cha")
+  tab.click("Undo")
+  tab.reload()
+  expect tracks_on(tab) == "{crossing} 3L-5L" and bars(tab) == "CH...."
+}
+
+test "a saved draft that makes no sense gives way to the first" {
+  tab = open_blank_tab()
+  tab.store(:local, draft_key, each("nonsense", `{"tracks":"111","letters":"zz"}`))
+  tab.visit("/#workshop")
+  expect tracks_on(tab) == crossing and bars(tab) == "....."
+}
+
+test "two tabs share the draft, and Undo never erases the other's change" {
+  (first, second) = (open_tab("/#workshop"), open_tab("/#workshop"))
+  type_letters(first, "c")
+  turn_knobs(second, "2M-3R")
+  expect bars(first) == "C..." and first.is_disabled("Undo")
+  second.click("Undo")
+  expect bars(first) == "C...." and second.is_disabled("Undo")
+}
+
+// The newer draft has only H-1R, with a Z on its bar.
+test "a change in a tab that has fallen behind builds on the newer draft" {
+  tab = open_tab("/#workshop")
+  newer = `{"tracks":"00100000000000000000000000","letters":".z.........."}`
+  tab.store(:local, draft_key, newer, is_heard: false)
+  (number, expected) = each((1, "Z"), (2, "Q"), (5, "Z"))
+  tab.press_in(bar(number), "q")
+  expect bars(tab) == expected and tracks_on(tab) == "H-1R"
+}
