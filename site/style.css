@@ -78,7 +78,7 @@ dialog { border-color: #ffffff1f; background: #0f2926; color: var(--cream); }
 
   main.workshop {
     grid-template-areas: "title" "scene" "rack" "routes" "share";
-    grid-template-rows: auto minmax(clamp(24rem, 58svh, 125vw), 1fr) auto auto auto;
+    grid-template-rows: auto minmax(clamp(24rem, 54svh, 125vw), 1fr) auto auto auto;
     min-height: 100dvh;
   }
 

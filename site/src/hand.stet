@@ -92,13 +92,20 @@ pub fn tap_bar(bar: Int) {
   }
 }
 
-// A tile keeps its slot in the rack while it's on a bar, and a tap there calls it back.
+// A tile keeps its slot in the rack while it's on a bar, and a tap there calls it back. But a maker
+// who taps a letter means to use it, wherever it is.
 pub fn tap_slot(tile: Letter) {
   match (scene.bar_of(tile), picked_bar()) {
-    (some(bar), _) => scene.take_off(bar)
-    (none, some(bar)) => put(tile, bar)
-    (none, none) => toggle(:tile(tile))
+    (some(bar), _) if not workshop.is_open => scene.take_off(bar)
+    (_, some(bar)) if @picked != :tile(tile) => put(tile, bar)
+    else => toggle(:tile(tile))
   }
+}
+
+pub fn tap_eraser() {
+  bar = picked_bar()
+  let_go()
+  if bar is some(chosen) { scene.take_off(chosen) } else { say("First choose a bar to rub out.") }
 }
 
 fn picked_bar() -> Int? {

@@ -18,6 +18,7 @@ var history = undo.History<Draft>.new()
 
 // It has an address, so that a reload stays in it and Back leaves it.
 pub live is_open = router.fragment() == "workshop"
+pub live is_bare = @draft.letters.all(letter => letter is none)
 pub live can_undo = @history.can_undo()
 
 // The place of each bar.
@@ -66,6 +67,12 @@ pub fn place(letter: Letter, bar: Int) {
 pub fn take_off(bar: Int) {
   target = @places[bar]
   change(it => it.take_off(target))
+}
+
+pub fn clear() {
+  change(it => {
+    for target in it.bars() { it.take_off(target) }
+  })
 }
 
 pub fn take_back() {

@@ -110,3 +110,61 @@ test "a change in a tab that has fallen behind builds on the newer draft" {
   tab.press_in(bar(number), "q")
   expect bars(tab) == expected and tracks_on(tab) == "H-1R"
 }
+
+test "a letter and a bar can be tapped in either order, and one that's in use moves or swaps" {
+  tab = open_tab("/#workshop")
+  for target in ["Tile C", bar(1), bar(4), "Tile T"] { tab.click(target) }
+  expect bars(tab) == "C..T." and advice(tab) == "No route is dull yet. 3 bars to go."
+  for target in [bar(1), "Move T"] { tab.click(target) }
+  expect bars(tab) == "T..C."
+  for target in ["Move C", bar(2), bar(1), "Tile Z"] { tab.click(target) }
+  expect bars(tab) == "ZC..."
+  for target in ["Move C", "Move C", bar(3)] { tab.click(target) }
+  expect bars(tab) == "ZC..." and advice(tab) == "Now choose a tile for this bar."
+}
+
+test "a letter can be rubbed out with no keyboard, and Clear is one step to undo" {
+  tab = open_tab("/#workshop")
+  type_letters(tab, "chatm")
+  expect advice(tab) == "Every route is a word."
+  tab.click("Rub out")
+  expect advice(tab) == "First choose a bar to rub out."
+  for target in [bar(3), "Rub out"] { tab.click(target) }
+  expect bars(tab) == "CH.TM"
+  tab.click("Clear")
+  expect bars(tab) == "....." and tracks_on(tab) == crossing and tab.is_disabled("Clear")
+  tab.click("Undo")
+  expect bars(tab) == "CH.TM"
+}
+
+test "letters can be dragged on, between and off the bars" {
+  tab = open_tab("/#workshop")
+  tab.drag("Tile Q", bar(1))
+  tab.drag("Tile Z", bar(5))
+  tab.drag(bar(1), bar(5))
+  expect bars(tab) == "Z...Q"
+  tab.drag("Move Z", bar(2))
+  tab.drag(bar(5), css("h1"))
+  expect bars(tab) == ".Z..."
+}
+
+test "a bar that was picked is let go when a track changes, or the workshop is left" {
+  tab = open_tab("/#workshop")
+  tab.click(bar(5))
+  turn_knobs(tab, "2M-3R")
+  tab.click("Tile Z")
+  expect bars(tab) == "...."
+  tab.click("Back to the forest")
+  tab.click(bar(1))
+  expect bars(tab) == "...."
+}
+
+test "the advice tells of a dull route, a short one, or none at all" {
+  tab = open_tab("/#workshop")
+  type_letters(tab, "thacm")
+  expect advice(tab) == "TAC isn't in the word list."
+  turn_knobs(tab, "1R-2R")
+  expect advice(tab) == "Route 5 is too short. A word needs at least three bars."
+  turn_knobs(tab, "H-1L H-1R")
+  expect advice(tab) == "Turn on a track from the hopper to begin."
+}

@@ -61,6 +61,14 @@ p {
   font: 700 1.15rem var(--font-heading);
 }
 
+.alphabet { display: grid; grid-template-columns: repeat(9, minmax(0, 2.5rem)); gap: 2px; padding: 6px; }
+.alphabet .slot { width: auto; }
+
+@media (width >= 75rem) {
+  .alphabet { grid-template-columns: repeat(14, minmax(0, 2.75rem)); }
+  .alphabet .slot:last-child { grid-column: span 2; aspect-ratio: auto; border-radius: 9px; }
+}
+
 .lifted { opacity: 0.25; }
 
 .carried {

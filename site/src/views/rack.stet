@@ -5,23 +5,40 @@ import ../game
 import ../hand
 import ../rules/board { Reading }
 import ../rules/words { Letter, capital }
+import ../scene
+import ../workshop
 import ./tile { LooseTile }
 
 live advice = match (hand.remark, hand.picked) {
   (some(text), _) => text
   (none, some(:tile(tile))) => "Now choose a bar for {capital(tile)}."
   (none, some(:bar(_))) => "Now choose a tile for this bar."
-  (none, none) => standing()
+  (none, none) => if workshop.is_open { draft_standing() } else { standing() }
 }
+
+live first_complaint = scene.readings.filter_map(reading => complaint(reading)).first()
 
 fn standing() -> Text {
   if game.is_solved { return "Every route rings!" }
-  if game.readings.filter_map(reading => complaint(reading)).first() is some(text) { return text }
+  if @first_complaint is some(text) { return text }
   if game.is_bare {
     return "Put a tile on each bar, so that every route down spells a word."
   }
 
   "No route is dull yet. {game.board.rack().size.with_noun("tile", "tiles")} to go."
+}
+
+fn draft_standing() -> Text {
+  if scene.readings.is_empty() { return "Turn on a track from the hopper to begin." }
+  if scene.readings.find_where(reading => reading.route.size < 3) is some(turn) {
+    return "Route {turn + 1} is too short. A word needs at least three bars."
+  }
+
+  if @first_complaint is some(text) { return text }
+  if workshop.is_bare { return "Put a letter on each bar, so that every route down spells a word." }
+  bare_count = scene.letters.count(letter => letter is none)
+  if bare_count == 0 { return "Every route is a word." }
+  "No route is dull yet. {bare_count.with_noun("bar", "bars")} to go."
 }
 
 fn complaint(reading: Reading) -> Text? {
@@ -48,16 +65,33 @@ pub view Rack() {
   </div>
 }
 
+// The workshop's rack has every letter.
+pub view Alphabet() {
+  <div class="rack">
+    <div class="advice"><p role="status">{@advice}</p></div>
+    <div class="slots alphabet" role="group" aria-label="Tiles">
+      for tile in words.alphabet { <Slot tile={tile}/> }
+      <button class="plain slot away" aria-label="Rub out" on.click={hand.tap_eraser()}>
+        <Icon name={icons.delete}/>
+      </button>
+    </div>
+  </div>
+}
+
 view Slot(tile: Letter) {
-  live is_away = game.board.bar_of(tile) is not none
+  live is_away = scene.bar_of(tile) is not none
+
+  // In a puzzle, an empty slot calls its tile back. In the workshop, it stands for the tile.
+  live recalls = @is_away and not workshop.is_open
+  live action_name = if @recalls { "Take back" } else if @is_away { "Move" } else { "Tile" }
 
   <button
     class="plain slot"
     class.lifted={dragging.carried_tile == tile}
     class.away={@is_away}
-    aria-label={if @is_away { "Take back {capital(tile)}" } else { "Tile {capital(tile)}" }}
-    aria-pressed={not @is_away and hand.picked == :tile(tile)}
-    on.pointerdown={dragging.begin(event, if @is_away { none } else { tile })}
+    aria-label="{@action_name} {capital(tile)}"
+    aria-pressed={not @recalls and hand.picked == :tile(tile)}
+    on.pointerdown={dragging.begin(event, if @recalls { none } else { tile })}
     on.pointermove={}
     on.click={if dragging.is_tap(event) { hand.tap_slot(tile) }}
   >

@@ -1,8 +1,8 @@
 // Lays out the workshop.
 import icons { Icon }
-import ../hand
 import ../workshop
 import ./bench { Bench }
+import ./rack { Alphabet }
 import ./routes { Routes }
 
 pub view Workshop() {
@@ -24,7 +24,7 @@ pub view Workshop() {
     <p>"Turn tracks on and off at their knobs, and letter the bars."</p>
   </header>
   <div class="scene"><Bench lit_turn={@pointed_turn else @chosen_turn}/></div>
-  <p role="status">{hand.remark else ""}</p>
+  <Alphabet/>
   <section class="panel desk">
     <Routes
       pointed_turn={edit @pointed_turn}
@@ -34,6 +34,9 @@ pub view Workshop() {
     <div class="tools">
       <button disabled={not workshop.can_undo} on.click={workshop.take_back()}>
         <Icon name={icons.undo_2}/>"Undo"
+      </button>
+      <button disabled={workshop.is_bare} on.click={workshop.clear()}>
+        <Icon name={icons.eraser}/>"Clear"
       </button>
     </div>
   </section>
