@@ -69,6 +69,11 @@ pub fn take_off(bar: Int) {
   change(it => it.take_off(target))
 }
 
+// Takes Fill's answer as one step, unless the draft has changed since it was asked.
+pub fn adopt(asked: Draft, filled: Draft) {
+  change(it => if it == asked { it = copy filled })
+}
+
 pub fn clear() {
   change(it => {
     for target in it.bars() { it.take_off(target) }

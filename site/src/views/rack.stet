@@ -1,6 +1,7 @@
 // The rack of tiles, and the line of advice above it.
 import icons { Icon }
 import ../dragging
+import ../filling
 import ../game
 import ../hand
 import ../rules/board { Reading }
@@ -29,13 +30,14 @@ fn standing() -> Text {
 }
 
 fn draft_standing() -> Text {
+  if filling.is_filling { return "Looking for words…" }
   if scene.readings.is_empty() { return "Turn on a track from the hopper to begin." }
   if scene.readings.find_where(reading => reading.route.size < 3) is some(turn) {
     return "Route {turn + 1} is too short. A word needs at least three bars."
   }
 
   if @first_complaint is some(text) { return text }
-  if workshop.is_bare { return "Put a letter on each bar, so that every route down spells a word." }
+  if workshop.is_bare { return "Put a letter on each bar, or let Fill find some words." }
   bare_count = scene.letters.count(letter => letter is none)
   if bare_count == 0 { return "Every route is a word." }
   "No route is dull yet. {bare_count.with_noun("bar", "bars")} to go."

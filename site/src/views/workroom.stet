@@ -1,5 +1,6 @@
 // Lays out the workshop.
 import icons { Icon }
+import ../filling
 import ../workshop
 import ./bench { Bench }
 import ./rack { Alphabet }
@@ -32,6 +33,9 @@ pub view Workshop() {
       on.choose={@chosen_turn = if @chosen_turn == value { none } else { value }}
     />
     <div class="tools">
+      <button class="primary" on.click={if filling.is_filling { filling.stop() } else { filling.fill() }}>
+        if filling.is_filling { <span class="spinner"></span>"Stop" } else { <Icon name={icons.wand_sparkles}/>"Fill" }
+      </button>
       <button disabled={not workshop.can_undo} on.click={workshop.take_back()}>
         <Icon name={icons.undo_2}/>"Undo"
       </button>
