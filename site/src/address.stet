@@ -12,6 +12,8 @@ var origin = window.origin
 
 pub fn link_to(code: Str) -> Text { "{@origin}/#{code}" }
 
+pub fn follow(code: Str) { router.push("/#{code}") }
+
 // The code is taken out of the address, or a reload would come back to it from any other puzzle.
 task follow_link {
   restart on router.fragment()

@@ -29,6 +29,7 @@ claim before workshop.save() { workshop.saved_draft called }
 claim before game.remove(_) { dialog.confirm returned true }
 
 fn press_key(event: KeyEvent) {
+  if event.in_text_field { return }
   if event.key == "Escape" {
     hand.let_go()
     dragging.cancel()

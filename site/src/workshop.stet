@@ -19,6 +19,8 @@ var history = undo.History<Draft>.new()
 // It has an address, so that a reload stays in it and Back leaves it.
 pub live is_open = router.fragment() == "workshop"
 pub live is_bare = @draft.letters.all(letter => letter is none)
+pub live name = @work.value.name
+pub live clue = @work.value.clue
 pub live can_undo = @history.can_undo()
 
 // The place of each bar.
@@ -79,6 +81,10 @@ pub fn clear() {
     for target in it.bars() { it.take_off(target) }
   })
 }
+
+pub fn set_name(text: Str) { @work.change(it => it.name = text) }
+
+pub fn set_clue(text: Str) { @work.change(it => it.clue = text) }
 
 pub fn take_back() {
   catch_up()

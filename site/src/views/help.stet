@@ -28,6 +28,10 @@ pub view Help(on.close) {
         "and any of the {word_count.with_commas()} listed words will do."
         " If you're stuck, ask the owl for a hint."
       </li>
+      <li>
+        <b>"Make your own "</b>
+        "in the workshop, which is on the trail map, and send it to a friend as a link."
+      </li>
     </ul>
     <p class="muted">
       "Drag a tile to a bar, or tap one and then the other. Tap its empty slot in the rack to take it back."

@@ -60,6 +60,9 @@ pub view Rack() {
           "Walk on"<Icon name={icons.arrow_right}/>
         </button>
       }
+      if game.is_solved and game.level.id is :made(_) {
+        <button class="primary" on.click={workshop.enter()}><Icon name={icons.hammer}/>"Make one"</button>
+      }
     </div>
     <div class="slots" role="group" aria-label="Tiles">
       for tile in game.puzzle.tiles { <Slot tile={tile}/> }

@@ -5,6 +5,7 @@ import ../workshop
 import ./bench { Bench }
 import ./rack { Alphabet }
 import ./routes { Routes }
+import ./sharing { Sharing }
 
 pub view Workshop() {
   var pointed_turn: Int? = none
@@ -44,4 +45,5 @@ pub view Workshop() {
       </button>
     </div>
   </section>
+  <Sharing/>
 }
