@@ -59,6 +59,7 @@ main.workshop {
 .tools .primary { flex-basis: 100%; min-height: 2.75rem; font-size: 1rem; }
 
 dialog { border-color: #ffffff1f; background: #0f2926; color: var(--cream); }
+dialog.confirm { overflow-wrap: anywhere; }
 
 /* Under 40rem there's no room between the panels, whichever way up the window is. The staircase is
    never as tall as the window, since a finger on it can't scroll the page. */
@@ -96,5 +97,6 @@ dialog { border-color: #ffffff1f; background: #0f2926; color: var(--cream); }
     padding: 0.5rem 0.5rem 0.75rem;
   }
 
+  main.workshop { gap: 0.5rem; }
   .panel { padding: 0.6rem; }
 }

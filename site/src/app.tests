@@ -1,5 +1,6 @@
-import test_tabs { css, open_tab }
-import ./player { Listener, advice, bar, bars, open_puzzle, rack, routes, type_letters }
+import test_tabs { BrowserTab, css, open_tab }
+import ./player { Listener, advice, bar, bars, open_puzzle, rack, routes, turn_knobs, type_letters }
+import ./rules/sketches { code_of, sketch }
 
 with test_tabs, Speaker = Listener {}
 
@@ -206,6 +207,25 @@ test "the staircase is still there when the page is zoomed in" {
 test "in any window, the largest puzzle is big enough to play, and nothing covers it" {
   set_time_limit(120s)
   tab = open_puzzle(12, each("", "sbtoanrcek"))
+  expect_room_in_any_window(tab)
+}
+
+test "so is the largest made puzzle, with the widest name and clue" {
+  set_time_limit(120s)
+  largest = sketch(sketches.fifteen_routes, "htuornibeasd")
+  tab = open_tab("/#{code_of(largest, name: "W".repeat(24), clue: "W".repeat(80))}")
+  expect routes(tab).size == 15
+  expect_room_in_any_window(tab)
+}
+
+test "so is the workshop, with its largest draft" {
+  set_time_limit(120s)
+  tab = open_tab("/#workshop")
+  turn_knobs(tab, more_slants)
+  expect_room_in_any_window(tab)
+}
+
+fn expect_room_in_any_window(tab: BrowserTab) {
   for width in [320, 426, 500, 568, 639, 640, 667, 844, 992, 993, 1280] {
     for height in [256, 320, 400, 544, 545, 800, 1200] {
       tab.resize(width, height)
@@ -222,4 +242,44 @@ test "in any window, the largest puzzle is big enough to play, and nothing cover
 test "random play never breaks the page" {
   set_time_limit(120s)
   open_tab("/").run_random_steps(80)
+}
+
+test "nor does random work in the workshop, or random play of a made puzzle" {
+  set_time_limit(120s)
+  open_tab("/#{each(Text("workshop"), sketches.pets_code())}").run_random_steps(60)
+}
+
+// These are the slanting tracks that the first draft doesn't have.
+const more_slants = "1L-2L 1R-2R 2L-3L 2R-3R 3L-4L 3L-4M 3R-4M 3R-4R 4L-5L 4M-5L 4M-5R 4R-5R"
+
+test "on a phone, the largest draft can be made by touch, and its puzzle played" {
+  set_time_limit(120s)
+  tab = open_tab("/#workshop")
+  tab.resize(390, 800)
+  for name in more_slants.words() { tab.tap(player.knob(name)) }
+  expect bars(tab).size == 12 and routes(tab).size == 18
+  for box in tab.bounding_boxes(css(".knob, .bar, .route, .slot")) {
+    expect box.x >= 0.0 and box.x + box.width <= 390.0 and min(box.width, box.height) >= 24.0
+  }
+
+  tab.tap("Route 18: blank blank blank blank blank, unfinished")
+  expect tab.count(css(".track.lit")) == 5
+  for name in ["2M-3R", "4M-5L"] { tab.tap(player.knob(name)) }
+  tap_in(tab, "BPEUANRCTKHS")
+  expect routes(tab).join(" ") == "BENCH BENTS BUNCH BUNTS PUNCH PUNTS PARTS PARKS"
+  tab.tap("Play it")
+  for box in tab.bounding_boxes(css(".bar, .slot, .route, .tools button")) {
+    expect box.x >= 0.0 and box.x + box.width <= 390.0 and min(box.width, box.height) >= 24.0
+    expect box.y >= 0.0 and box.y + box.height <= 800.0
+  }
+
+  tap_in(tab, "BPEUANRCTKHS")
+  expect advice(tab) == "Every route rings!"
+}
+
+fn tap_in(tab: BrowserTab, letters: Str) {
+  for at, letter in letters.bytes {
+    tab.tap(bar(at + 1))
+    tab.tap("Tile {Char(letter)}")
+  }
 }

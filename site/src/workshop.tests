@@ -43,7 +43,7 @@ test "letters swap, a third track is refused, bars go with their tracks, and Und
   expect routes(tab) == ["HAT", "HAM"] and tracks_on(tab) == "H-1R 1R-2M 2M-3L 2M-3R"
   expect not advice(tab).starts_with("Two tracks")
   turn_knobs(tab, "2M-3R")
-  expect routes(tab) == ["HAT"]
+  expect routes(tab) == ["HAT"] and advice(tab) == "That's a word. Now add a second route."
   tab.click("Undo")
   tab.click("Undo")
   expect routes(tab) == ["CAT", "CAM", "HAT", "HAM"]
@@ -126,7 +126,7 @@ test "a letter and a bar can be tapped in either order, and one that's in use mo
 test "a letter can be rubbed out with no keyboard, and Clear is one step to undo" {
   tab = open_tab("/#workshop")
   type_letters(tab, "chatm")
-  expect advice(tab) == "Every route is a word."
+  expect advice(tab) == "Every route is a word. Now name it, and share it."
   tab.click("Rub out")
   expect advice(tab) == "First choose a bar to rub out."
   for target in [bar(3), "Rub out"] { tab.click(target) }

@@ -16,6 +16,10 @@ pub const all_slants: Text = "H-1L H-1R 1L-2L 1L-2M 1R-2M 1R-2R 2L-3L 2M-3L 2M-3
 
 pub const benches: Text = all_slants.replace("2M-3R ", "").replace("4M-5L ", "")
 
+// This is about as many routes as a draft can have and still be lettered, as with "htuornibeasd".
+pub const fifteen_routes: Text = "H-1L H-1R 1L-2L 1L-2M 1R-2M 1R-2R 2L-4L 2M-3L 2M-4M 2R-3R"
+  + " 2R-4R 3L-5L 3L-4M 3R-4M 3R-4R 4L-5L 4M-5L 4M-5R 4R-5R"
+
 pub const track_names: List<Text> =
   grid.tracks.map(track => "{spot_names[track.from + 1]}-{spot_names[track.to + 1]}")
 

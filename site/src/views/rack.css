@@ -86,4 +86,6 @@ p {
   .advice { gap: 0.5rem; height: 3.3rem; }
   .won p { font-size: 1rem; }
   .slots { gap: 1px; padding: 4px; }
+  .many { display: grid; grid-template-columns: repeat(6, 1.6rem); }
+  .many .slot { width: auto; }
 }

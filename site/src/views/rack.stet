@@ -39,8 +39,9 @@ fn draft_standing() -> Text {
   if @first_complaint is some(text) { return text }
   if workshop.is_bare { return "Put a letter on each bar, or let Fill find some words." }
   bare_count = scene.letters.count(letter => letter is none)
-  if bare_count == 0 { return "Every route is a word." }
-  "No route is dull yet. {bare_count.with_noun("bar", "bars")} to go."
+  if bare_count > 0 { return "No route is dull yet. {bare_count.with_noun("bar", "bars")} to go." }
+  if scene.readings.size == 1 { return "That's a word. Now add a second route." }
+  "Every route is a word. Now name it, and share it."
 }
 
 fn complaint(reading: Reading) -> Text? {
@@ -53,7 +54,7 @@ fn complaint(reading: Reading) -> Text? {
 
 pub view Rack() {
   <div class="rack">
-    <div class="advice" class.won={game.is_solved}>
+    <div class="advice" class.won={game.is_solved and hand.remark is none}>
       <p role="status">{@advice}</p>
       if game.is_solved and game.level.neighbor(1) is some(next) {
         <button class="primary" on.click={hand.walk_to(next)}>
@@ -64,7 +65,7 @@ pub view Rack() {
         <button class="primary" on.click={workshop.enter()}><Icon name={icons.hammer}/>"Make one"</button>
       }
     </div>
-    <div class="slots" role="group" aria-label="Tiles">
+    <div class="slots" class.many={game.puzzle.tiles.size > 10} role="group" aria-label="Tiles">
       for tile in game.puzzle.tiles { <Slot tile={tile}/> }
     </div>
   </div>

@@ -48,6 +48,14 @@ b {
   text-decoration: line-through 1.5px;
 }
 
+/* A made puzzle can have more routes than one column has room for. */
+@media (width > 62rem) and (height > 34rem) {
+  .many { grid-template-columns: 1fr 1fr; gap: 3px 8px; }
+  .many .route { gap: 2px; padding: 4px; }
+  .many b { width: 1.1em; font-size: 1.05rem; }
+  .many .route :global(svg) { width: 0.75rem; }
+}
+
 /* On a small screen the routes run across in rows, and their color tells how they stand. Each has an
    outline, and its letters lose their own boxes, so that it's plain where one ends. */
 @media (max-width: 62rem), (max-height: 34rem) {

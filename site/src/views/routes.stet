@@ -21,7 +21,7 @@ pub view Routes(edit pointed_turn: Int?, current_turn: Int?, on.choose: Int) {
   live ringing = scene.readings.count(reading => reading.verdict == :word)
 
   <h2>"Routes" <small>"{@ringing} of {scene.readings.size} ring"</small></h2>
-  <ol>
+  <ol class.many={scene.readings.size > 10}>
     for turn, reading in scene.readings key turn {
       <li
         on.pointerenter={if not event.touch { @pointed_turn = turn }}

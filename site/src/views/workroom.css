@@ -1,5 +1,6 @@
 header { grid-area: title; display: grid; gap: 0.5rem; align-self: end; text-align: center; }
 header button { justify-self: start; margin: -0.6rem 0 0 -0.6rem; padding-inline: 0.4rem 0.7rem; }
+.desk { align-self: start; }
 h1 { margin: 0; color: var(--gold); font-size: 2rem; line-height: 1.05; }
 header p { margin: 0; font: italic 1.05rem / 1.35 var(--font-heading); text-wrap: balance; }
 

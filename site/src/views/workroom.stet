@@ -28,11 +28,7 @@ pub view Workshop() {
   <div class="scene"><Bench lit_turn={@pointed_turn else @chosen_turn}/></div>
   <Alphabet/>
   <section class="panel desk">
-    <Routes
-      pointed_turn={edit @pointed_turn}
-      current_turn={@chosen_turn}
-      on.choose={@chosen_turn = if @chosen_turn == value { none } else { value }}
-    />
+    // The tools come first, so that they stay put as routes come and go.
     <div class="tools">
       <button class="primary" on.click={if filling.is_filling { filling.stop() } else { filling.fill() }}>
         if filling.is_filling { <span class="spinner"></span>"Stop" } else { <Icon name={icons.wand_sparkles}/>"Fill" }
@@ -44,6 +40,11 @@ pub view Workshop() {
         <Icon name={icons.eraser}/>"Clear"
       </button>
     </div>
+    <Routes
+      pointed_turn={edit @pointed_turn}
+      current_turn={@chosen_turn}
+      on.choose={@chosen_turn = if @chosen_turn == value { none } else { value }}
+    />
   </section>
   <Sharing/>
 }
