@@ -1,4 +1,4 @@
-import test_tabs { css, open_blank_tab, open_tab, wait }
+import test_tabs { BrowserTab, css, open_blank_tab, open_tab, wait }
 import ./player {
   Listener, advice, bar, bars, heading, knob, routes, save_key, tracks_on, turn_knobs, type_letters,
 }
@@ -167,4 +167,33 @@ test "the advice tells of a dull route, a short one, or none at all" {
   expect advice(tab) == "Route 5 is too short. A word needs at least three bars."
   turn_knobs(tab, "H-1L H-1R")
   expect advice(tab) == "Turn on a track from the hopper to begin."
+}
+
+fn tab_to(tab: BrowserTab, target: Str) {
+  for _ in 0..100 {
+    if tab.is_focused(target) { return }
+    tab.press("tab")
+  }
+
+  panic("Tab never reaches {target}")
+}
+
+test "a puzzle can be made, played and removed with the keyboard alone" {
+  set_time_limit(120s)
+  tab = open_tab("/")
+  for target in [Text("Trail"), Text("Workshop"), knob("H-1L"), Text("Fill")] {
+    tab_to(tab, target)
+    tab.press("enter")
+    wait(1s)
+  }
+
+  expect routes(tab).size == 2 and tab.count(css(".route.word")) == 2
+  tab_to(tab, "Name")
+  type_letters(tab, "duo")
+  for target in ["Play it", "Trail", "Remove duo", "Remove"] {
+    tab_to(tab, target)
+    tab.press("enter")
+  }
+
+  expect tab.count(css(".made li")) == 0 and heading(tab)[1] == "First Light"
 }
