@@ -7,9 +7,24 @@ import ./rules/words { Letter }
 import ./workshop
 
 pub live tiles: List<Letter> = if workshop.is_open { words.alphabet } else { game.puzzle.tiles }
-pub live staircase: Staircase? = if workshop.is_open { workshop.draft.staircase() } else { game.staircase }
-pub live letters: List<Letter?> = if workshop.is_open { workshop.draft.on_bars() } else { game.board.letters }
-pub live readings: List<Reading> = if workshop.is_open { workshop.draft.readings() } else { game.readings }
+
+pub live staircase: Staircase? = if workshop.is_open {
+  workshop.draft.staircase()
+} else {
+  game.staircase
+}
+
+pub live letters: List<Letter?> = if workshop.is_open {
+  workshop.draft.on_bars()
+} else {
+  game.board.letters
+}
+
+pub live readings: List<Reading> = if workshop.is_open {
+  workshop.draft.readings()
+} else {
+  game.readings
+}
 
 // Whatever is picked, carried or remarked on only makes sense until this changes.
 pub data Arrangement { tiles: List<Letter>, staircase: Staircase?, letters: List<Letter?> }
@@ -21,7 +36,8 @@ pub fn bar_of(tile: Letter) -> Int? { @letters.find(some(tile)) }
 // The first bare bar at or after `from`, going round to the top if there's none below. `from` may
 // be past the end, if another tab has just taken bars from the draft.
 pub fn next_bare(from: Int) -> Int? {
-  @letters[min(from, @letters.size)..].find(none).map(offset => from + offset) else @letters.find(none)
+  @letters[min(from, @letters.size)..].find(none).map(offset => from + offset)
+    else @letters.find(none)
 }
 
 pub fn place(tile: Letter, bar: Int) {

@@ -234,3 +234,14 @@ pub fn Draft.restored(tracks: Str, letters: Str) -> Draft? {
 pub proof fn survives_saving(draft: Draft) {
   claim Draft.restored(draft.saved_tracks(), draft.saved_letters()) == draft
 }
+
+// This doesn't lean on the order of the grid's tracks, as the type's claim does.
+pub proof fn at_most_two_leave(
+  draft: Draft,
+  one: TrackNumber,
+  two: TrackNumber,
+  three: TrackNumber,
+) {
+  require one < two < three and draft.is_on[one] and draft.is_on[two] and draft.is_on[three]
+  claim not (grid.tracks[one].from == grid.tracks[two].from == grid.tracks[three].from)
+}

@@ -1,4 +1,5 @@
 // A puzzle from the workshop, and what a draft needs before it can be one.
+import unicode
 import ./draft { Draft }
 import ./link
 import ./puzzle { Puzzle }
@@ -14,9 +15,11 @@ pub type Made {
   pub readonly puzzle: Puzzle,
 }
   claim @puzzle.routes.size >= 2
-  claim is_line(@name, longest_name) and not @name.is_blank() and is_line(@clue, longest_clue)
+  claim is_line(@name, longest_name) and not is_blank(@name) and is_line(@clue, longest_clue)
 
 pub type Lack = routes | letters | words | short_name | short_clue
+
+fn is_blank(text: Str) -> Bool { unicode.trim(text).is_empty() }
 
 // Whether a field of one line could hold this.
 fn is_line(text: Str, longest: Int) -> Bool {
@@ -27,7 +30,7 @@ fn is_line(text: Str, longest: Int) -> Bool {
 pub fn Made.of(draft: Draft, name: Str, clue: Str) -> Made fails Lack {
   claim if succeeds {
     result.draft == draft
-      and result.name == (if name.is_blank() { default_name } else { name })
+      and result.name == (if is_blank(name) { default_name } else { name })
       and result.clue == clue
   }
 
@@ -43,7 +46,7 @@ pub fn Made.of(draft: Draft, name: Str, clue: Str) -> Made fails Lack {
   if on_bars.has(none) { fail Lack.letters }
   answer = on_bars.map(letter => letter else panic("no bar is bare"))
   puzzle = Puzzle.of(staircase, answer) else fail Lack.words
-  title = if name.is_blank() { default_name } else { name }
+  title = if is_blank(name) { default_name } else { name }
   if not is_line(title, longest_name) { fail Lack.short_name }
   if not is_line(clue, longest_clue) { fail Lack.short_clue }
   Made { draft, name: title, clue, puzzle }

@@ -36,7 +36,7 @@ test "a name has up to 24 characters and a clue up to 80, however many bytes the
   expect Made.from_code(made.code()) == made
   expect Made.of(pets(), mark.repeat(25), "") fails Lack.short_name
   expect Made.of(pets(), "", mark.repeat(81)) fails Lack.short_clue
-  expect Made.of(pets(), each("", "  "), "").name == "A made puzzle"
+  expect Made.of(pets(), each("", "  ", "\u{a0}\u{3000}"), "").name == "A made puzzle"
 }
 
 test "any name and clue come back exactly" (name: Text, clue: Text) {

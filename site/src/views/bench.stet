@@ -21,7 +21,8 @@ fn path_between(from: Spot, to: Spot) -> Text { layout.plain_path(center_of(from
 // `lit_turn` is a route that the maker is pointing at in the list.
 pub view Bench(lit_turn: Int?) {
   live offered = workshop.draft.tracks_in_reach()
-  live laid = @offered.filter(number => workshop.draft.is_on[number]).map(number => grid.tracks[number])
+  live laid =
+    @offered.filter(number => workshop.draft.is_on[number]).map(number => grid.tracks[number])
 
   <svg
     class="bench"
@@ -40,11 +41,24 @@ pub view Bench(lit_turn: Int?) {
     if lit_turn is some(turn) { <LitRoute turn={turn}/> }
     for number in @offered {
       track = grid.tracks[number]
-      <path class="along" role="presentation" d={path_between(track.from, track.to)} on.click={hand.flip(number)}/>
+      <path
+        class="along"
+        role="presentation"
+        d={path_between(track.from, track.to)}
+        on.click={hand.flip(number)}
+      />
     }
     <g transform={center_of(hopper).translation()}><Funnel/></g>
     for place in 0..place_count if not workshop.places.has(place) {
-      <rect class="vacant" transform={center_of(place).translation()} x="-62" y="-24" width="124" height="52" rx="11"/>
+      <rect
+        class="vacant"
+        transform={center_of(place).translation()}
+        x="-62"
+        y="-24"
+        width="124"
+        height="52"
+        rx="11"
+      />
     }
     for bar, place in workshop.places key place {
       if not @laid.any(track => track.from == place) {

@@ -37,9 +37,15 @@ fn draft_standing() -> Text {
   }
 
   if @first_complaint is some(text) { return text }
-  if workshop.is_bare { return "Put a letter on each bar, or let Fill find some words." }
+  if workshop.is_bare {
+    return "Put a letter on each bar, or let Fill find some words."
+  }
+
   bare_count = scene.letters.count(letter => letter is none)
-  if bare_count > 0 { return "No route is dull yet. {bare_count.with_noun("bar", "bars")} to go." }
+  if bare_count > 0 {
+    return "No route is dull yet. {bare_count.with_noun("bar", "bars")} to go."
+  }
+
   if scene.readings.size == 1 { return "That's a word. Now add a second route." }
   "Every route is a word. Now name it, and share it."
 }
@@ -62,7 +68,9 @@ pub view Rack() {
         </button>
       }
       if game.is_solved and game.level.id is :made(_) {
-        <button class="primary" on.click={workshop.enter()}><Icon name={icons.hammer}/>"Make one"</button>
+        <button class="primary" on.click={workshop.enter()}>
+          <Icon name={icons.hammer}/>"Make one"
+        </button>
       }
     </div>
     <div class="slots" class.many={game.puzzle.tiles.size > 10} role="group" aria-label="Tiles">

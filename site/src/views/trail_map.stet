@@ -63,7 +63,9 @@ view MadePuzzles(on.choose: Level) {
   <section aria-label="Made puzzles" tabindex="-1">
     <header>
       <h2>"Made puzzles"</h2>
-      <button class="primary" on.click={workshop.enter()}><Icon name={icons.hammer}/>"Workshop"</button>
+      <button class="primary" on.click={workshop.enter()}>
+        <Icon name={icons.hammer}/>"Workshop"
+      </button>
     </header>
     if @made_levels.is_empty() {
       <p>"Puzzles that you make, or open from a link, are kept here."</p>

@@ -30,8 +30,15 @@ pub view Workshop() {
   <section class="panel desk">
     // The tools come first, so that they stay put as routes come and go.
     <div class="tools">
-      <button class="primary" on.click={if filling.is_filling { filling.stop() } else { filling.fill() }}>
-        if filling.is_filling { <span class="spinner"></span>"Stop" } else { <Icon name={icons.wand_sparkles}/>"Fill" }
+      <button
+        class="primary"
+        on.click={if filling.is_filling { filling.stop() } else { filling.fill() }}
+      >
+        if filling.is_filling {
+          <span class="spinner"></span>"Stop"
+        } else {
+          <Icon name={icons.wand_sparkles}/>"Fill"
+        }
       </button>
       <button disabled={not workshop.can_undo} on.click={workshop.take_back()}>
         <Icon name={icons.undo_2}/>"Undo"
