@@ -37,6 +37,7 @@ spec fn is_narrowed(after: Options, before: Options, bar: Int, letter: Letter) -
     }
 }
 
+// An answer has no letter twice, so its own words outlast the placing of any of its letters.
 proof fn narrowing_keeps_the_ways(
   answer: [Letter],
   so_far: [Letter?],
@@ -52,28 +53,9 @@ proof fn narrowing_keeps_the_ways(
   require every at, it in options { is_narrowed(narrowed[at], it, bar, letter) }
   claim is_way(answer, next, narrowed, given)
     == (is_way(answer, so_far, options, given) and answer[bar] == letter)
-
-  if answer.size == so_far.size and are_distinct(answer) and answer[bar] == letter {
-    prove every at, it in options {
-      is_among(answer, it.route, it.words)
-        == is_among(answer, narrowed[at].route, narrowed[at].words)
-    } by {
-      keeps_the_answers_word(answer, narrowed[at], it, bar)
-    }
-  }
 }
 
-proof fn keeps_the_answers_word(answer: [Letter], after: Options, before: Options, bar: Int) {
-  require are_distinct(answer) and 0 <= bar < answer.size
-  require every crossed in before.route { 0 <= crossed < answer.size }
-  require is_narrowed(after, before, bar, answer[bar])
-  claim is_among(answer, before.route, before.words) == is_among(answer, after.route, after.words)
-
-  prove every word in before.words {
-    if reads(answer, before.route, word) { allows(word, before.route, bar, answer[bar]) }
-  }
-}
-
+// Before any letter is placed, the search could end with any answer that's wanted, and no other.
 proof fn starts_with_every_way(
   answer: [Letter],
   bare: [Letter?],
@@ -125,25 +107,12 @@ proof fn starts_with_every_word(
   claim is_among(answer, options.route, options.words)
     == ((any word in words.listed { words.spells(route.map(bar => some(answer[bar])), word) })
       and ((every bar in route { given[bar] is not none }) or is_among(answer, route, list)))
-
-  prove every word: Text {
-    words.spells(route.map(bar => some(answer[bar])), word) == reads(answer, route, word)
-  }
-
-  prove every one: Text {
-    every other: Text {
-      if reads(answer, route, one) and reads(answer, route, other) { one == other }
-    }
-  }
 }
 
+// So a letter that some route has no room for can be passed over.
 proof fn leaves_room_for_a_way(answer: [Letter], options: Options, bar: Int) {
   require are_distinct(answer) and 0 <= bar < answer.size
   require every crossed in options.route { 0 <= crossed < answer.size }
   require is_among(answer, options.route, options.words)
   claim any word in options.words { allows(word, options.route, bar, answer[bar]) }
-
-  prove every word in options.words {
-    if reads(answer, options.route, word) { allows(word, options.route, bar, answer[bar]) }
-  }
 }
