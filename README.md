@@ -38,26 +38,40 @@ The trail map leads to it. There's one draft, which starts as The Crossing's sta
 - **Tracks.** Under the hopper are rows of 2, 3, 2, 3 and 2 places. A track leads from the hopper or
   a bar to the nearest place on either side in the next row, or straight down two rows. At most two
   leave one spot. A place has a bar exactly when a ball can reach it, and a bar that goes takes its
-  letter and tracks along. A route ends at a bar that no track leaves.
-- **Letters.** Any letter can go on a bar, and none on two: one that's in use moves or swaps.
-- **Undo** takes back each change to tracks or letters. The draft survives a reload.
+  letter and tracks along. A route ends at a bar that no track leaves. Each track has a knob that
+  turns it on and off, by a tap, Enter or Space.
+- **Letters.** Any letter can go on a bar, and none on two: one that's in use moves or swaps. They're
+  tapped, typed or dragged as tiles are, but silently, and a finger that slides up or down the picture
+  scrolls the page. Choose a bar and then the rack's last slot to rub one out.
+- **Undo** takes back each change to tracks or letters, and a Fill or a Clear is one change. The draft
+  survives a reload. Tabs share it, and a change in one ends the other's Undo.
 - **Fill** letters the bare bars to make every route a listed word, with only familiar words if that
   can be done. It never changes a letter that's there, and says that there's no way only when there's
-  none. A long search shows that it's working, and can be stopped.
+  none. A rare word that the maker has finished doesn't let rare ones into the other routes. A search
+  shows that it's working, and ends at Stop or any change to the tracks or letters. Most take a few
+  milliseconds on a desktop, and the slowest of some 17,000 random drafts took under three seconds.
 - **Sharing** needs two routes or more, each a listed word. The name has up to 24 characters, or else
   is "A made puzzle", and the clue has up to 80. The link holds the whole puzzle, so it needs no server.
+  A character is a Unicode code point, so 🐈 is one and a flag is two. Longer text isn't cut, but
+  can't be shared. A name of only spaces counts as none, and otherwise spaces are kept as typed.
 
 ## Made puzzles
 
 - A link opens just the puzzle that was made, with the maker's letters as its tiles. Any listed words
   solve it, and the owl treats the maker's words as the clue's.
-- No ball seems to pass through a bar that isn't on its route.
+- No ball seems to pass through a bar that isn't on its route. If there's one straight below a
+  route's last bar, that route's bowl hangs above it.
 - The same tracks, lettering, name and clue are the same puzzle, and any difference makes another.
-- The map lists each one that's been opened, newest first, to play, copy or remove.
+- The map lists each one that's been opened, newest first, to play, copy or remove. Opening one
+  again doesn't move it up. Removing the open one goes back to the last numbered puzzle, and a move
+  in another tab that still has it open puts it back on the map.
+- A link's code leaves the address once it's read, so a reload opens whichever puzzle was last played.
 - A link that's cut short, or holds what the workshop couldn't have shared, gets a sentence and the
   player's usual puzzle. Nothing from it is kept.
 - Making, playing or removing a puzzle never changes another's progress, and nor does a kept puzzle
-  that no longer works.
+  that no longer works, as after a word is struck from the list. That one is left off the map.
+- Links that have been sent have to keep working, so their format and the order of the grid's tracks
+  can't change. The words are only encoded, and anyone who decodes a link can read them.
 
 ## Where the brief was silent
 
@@ -86,7 +100,7 @@ The trail map leads to it. There's one draft, which starts as The Crossing's sta
 
 ## The rules that it keeps
 
-These are proved, for calls that return. All but the last are about the files in rules/, and stop
+These are proved, for calls that return. All but the last two are about the files in rules/, and stop
 where the page takes their answers to draw, play or store.
 
 - A bar holds one letter, which every route over it reads. Only the puzzle's own tiles are ever on
@@ -105,8 +119,18 @@ where the page takes their answers to draw, play or store.
   ones did already, as is so when there are none, they all stay where they are.
 - A board that's saved as text is restored just as it was. From any other text, a tile comes back
   only on a bar where the text has it.
-- Whatever saves a move has first read the saved board. That it reads the newest, and builds on it,
-  is only tested.
+- In any draft, a track only leaves the hopper or a bar, at most two leave one spot, only bars have
+  letters, and no letter is on two. A track is refused only if it would break that. Turning one off
+  removes just what no ball can reach any more. Turning a draft into a staircase is only tested.
+- Fill keeps every letter that's there, and makes every route a listed word. It finds no way only if
+  there's none, and adds only familiar words whenever that can be done.
+- A shared puzzle's code reads back as that same puzzle, and no other code does. Whatever any code
+  opens has two routes or more, a name and a clue within their limits, and tiles that complete every
+  route. That every fit draft can be shared, and that a cut code opens nothing, are only tested.
+- Recording or removing a made puzzle leaves every other one's entry as it was.
+- Whatever saves a move has first read the saved board, or in the workshop the saved draft. That it
+  reads the newest, and builds on it, is only tested.
+- A made puzzle is only removed after the player has said yes to a question.
 
 These are checked as the page runs:
 
@@ -114,6 +138,7 @@ These are checked as the page runs:
   made. It's proved that no puzzle can exist without passing, and that the check accepts just the
   answers that work and have small letters, no two alike. That the trail's and the wildwood's
   puzzles do pass is only tested, for every clearing and every shape.
+- A link is checked in just that way, and is refused unless writing its puzzle gives the same code.
 - The rules are only asked about bars and tiles that exist, and hints about their own puzzle.
 - No sound is sent to the speaker more than 30 ms ahead, so none is left waiting after Stop.
 
@@ -134,6 +159,11 @@ These are only tested:
 - The page saves each move under the right puzzle, reads a known save, and copes with a damaged one.
   Runs of moves, Undo and reloads are compared with a plain list of letters. A move in a tab that has
   fallen behind another does what it would in a new one.
+- Made puzzles and the draft are saved apart from the numbered puzzles, whose save they don't change.
+  A bad link saves nothing, and a damaged entry costs no other. A known link still opens its puzzle.
+- Runs of changes to a draft are compared with a plain list of tracks and letters.
+- On generated staircases, a ball keeps clear of every bar that's off its route.
+- The page keeps running during Fill. site/test/workshop.mjs tries that with a real worker.
 - Reading the word list, and a staircase from its drawing.
 - All else that the page shows and does: advice, taps, keys, drags that are interrupted, and fitting
   windows from 320 by 256 up. site/test/input.mjs sends it Caps Lock and each mouse button.
@@ -145,12 +175,17 @@ These are only tested:
 | rules/words, staircase, puzzle, board | The rules above, with their claims |
 | rules/trail, shapes, drawing | The puzzles, drawn as text, and their reader |
 | rules/search, hints, wildwood, levels | The search behind both hints and new puzzles |
-| rules/proofs/ | The lemmas for the search |
+| rules/grid, draft, fill | The workshop's places and tracks, a draft, and Fill's search |
+| rules/made, link, shelf | A made puzzle, its link's code, and the saved list of them |
+| rules/proofs/ | The lemmas for the two searches |
 | rules/music, marimba, layout | The notes, the synthesizer, and the picture's geometry |
 | game, hand, dragging, rolling, speaker | The page's state, its input, the balls, and Web Audio |
+| workshop, filling, address | The draft's state, the Fill button, and following a link |
+| scene | The open puzzle or the draft, whichever the hand and the views are working on |
 | views/ | What's drawn, each with its own styles |
 
 The page uses Stet's look, dialogs, tooltips, icons and extra/undo. It leaves out extra/sortable,
 which reorders lists, since tiles here swap between fixed places in a picture. It leaves out
 widgets/shortcuts and widgets/list_keys, since the letters are moves and the bars aren't in a line,
-and widgets/toasts, since the one line of advice has to stay up for as long as it's true.
+and widgets/toasts, since the one line of advice has to stay up for as long as it's true. A
+copied link is reported on its own button, where the link can also be shown if copying fails.
