@@ -31,6 +31,24 @@ It's written in Stet, whose pages are experimental. It has only been tried in Ch
 - **Hint** has the owl place a tile. It keeps to the clue's words, unless you're halfway to others.
 - The arrow keys move between bars, Enter picks up and puts down, Backspace rubs out, and Ctrl+Z undoes.
 
+## Struck words
+
+The trail map leads to them. Type a listed word, in either case and with any spaces around it, to
+strike it out. Anything else, or a word that's struck already, gets a sentence and changes nothing.
+They're listed in alphabetical order, each with a button that brings it back.
+
+- **In play, a struck word is as if it weren't listed,** for the routes' marks and sound, the advice,
+  the owl, and whether the puzzle is solved. A change shows at once in every tab, and survives a reload.
+- **Every puzzle can still be completed.** That's the brief's rule, and it comes first. If the struck
+  words leave a puzzle no answer, as FOG does the first, the fewest that give it one are *spared*: they
+  count in that puzzle alone. A tie goes to the clue's words. A line under the clue says how many are
+  spared, and doesn't give them away.
+- **Striking a word or bringing it back** never moves a tile or takes a solved mark off the map, and
+  Undo has no part in it. If it leaves a puzzle's tiles solving it, that puzzle gets its mark, open or not.
+- **The owl's earlier marks stay** until its next hint, which drops those that no longer fit.
+- **The puzzles themselves don't change,** and nor do their clues. The workshop keeps the whole list,
+  and a link carries nothing about struck words.
+
 ## The workshop
 
 The trail map leads to it. There's one draft, which starts as The Crossing's staircase, bare.
@@ -69,7 +87,7 @@ The trail map leads to it. There's one draft, which starts as The Crossing's sta
 - A link that's cut short, or holds what the workshop couldn't have shared, gets a sentence and the
   player's usual puzzle. Nothing from it is kept.
 - Making, playing or removing a puzzle never changes another's progress, and nor does a kept puzzle
-  that no longer works, as after a word is struck from the list. That one is left off the map.
+  that no longer works, as after a word leaves the built-in list. That one is left off the map.
 - Links that have been sent have to keep working, so their format and the order of the grid's tracks
   can't change. The words are only encoded, and anyone who decodes a link can read them.
 
