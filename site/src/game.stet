@@ -6,6 +6,7 @@ import ./rules/board { Board }
 import ./rules/hints { Hint }
 import ./rules/levels { Id, Level, Number }
 import ./rules/shelf { Shelf }
+import ./rules/struck { Struck }
 import ./rules/trail
 import ./rules/words { Letter }
 
@@ -18,6 +19,7 @@ Progress is Json
 
 live progress = storage.slot("forest-xylophone", Progress {}, on.outside_change: catch_up())
 live shelf = storage.slot("forest-xylophone-made", Shelf {}, on.outside_change: catch_up())
+live strikes = storage.slot("forest-xylophone-struck", Struck {})
 
 // Each tab keeps its own puzzle open, and tabs that have the same one share its tiles and hints.
 pub var level = last_made() else last_numbered()
@@ -28,6 +30,7 @@ var history = undo.History<Board>.new()
 // The tiles and the owl's marks always belong to the puzzle that's open.
 tested claim @board.puzzle == @level.puzzle and @hinted.puzzle == @level.puzzle
 
+pub live struck = @strikes.value
 pub live puzzle = @board.puzzle
 pub live staircase = @puzzle.staircase
 pub live readings = @board.readings()
@@ -157,5 +160,10 @@ pub fn take_back() {
   catch_up()
   if @history.undo(edit @board) { save() }
 }
+
+// Returns the word as the list spells it.
+pub fn strike(typed: Str) -> Text { @strikes.change(it => it.strike(typed)) }
+
+pub fn bring_back(word: Str) { @strikes.change(it => it.bring_back(word)) }
 
 pub fn set_muted(is_silent: Bool) { @progress.change(it => it.is_muted = is_silent) }

@@ -16,6 +16,7 @@ pub Listener is Speaker {
 
 pub const save_key = "forest-xylophone"
 pub const shelf_key = "forest-xylophone-made"
+pub const struck_key = "forest-xylophone-struck"
 
 pub fn open_with(saved: Str) -> BrowserTab {
   tab = open_blank_tab()
@@ -70,4 +71,22 @@ pub fn tracks_on(tab: BrowserTab) -> Text {
   sketches.track_names
     .filter(name => tab.count(css("[aria-label='{knob(name)}'][aria-checked=true]")) == 1)
     .join(" ")
+}
+
+pub fn open_struck_words(tab: BrowserTab) {
+  tab.click("Trail")
+  tab.click("Struck words")
+}
+
+pub fn struck_words(tab: BrowserTab) -> List<Text> { tab.texts(css(".struck li b")) }
+
+// Strikes each of these words, and goes back to the puzzle.
+pub fn strike(tab: BrowserTab, words: Str) {
+  open_struck_words(tab)
+  for word in words.words() {
+    tab.type("Word to strike", word)
+    tab.click("Strike")
+  }
+
+  tab.click("Close")
 }

@@ -4,9 +4,10 @@ import widgets/tooltips
 import ../game
 import ../hand
 import ./help { Help }
+import ./struck_words { StruckWords }
 import ./trail_map { TrailMap }
 
-type Overlay = map | help
+type Overlay = map | struck_words | help
 
 pub view Signpost() {
   var overlay: Overlay? = none
@@ -36,7 +37,10 @@ pub view Signpost() {
     </nav>
   </header>
   <tooltips.Tooltips/>
-  if @overlay == :map { <TrailMap on.close={@overlay = none}/> }
+  if @overlay == :map {
+    <TrailMap on.close={@overlay = none} on.struck_words={@overlay = :struck_words}/>
+  }
+  if @overlay == :struck_words { <StruckWords on.close={@overlay = none}/> }
   if @overlay == :help { <Help on.close={@overlay = none}/> }
 }
 

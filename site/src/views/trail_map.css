@@ -43,7 +43,7 @@ rect { fill: #b9673a; }
 footer { display: flex; flex-wrap: wrap; align-items: center; justify-content: space-between; margin: 0; }
 footer p { margin: 0; color: var(--lichen); }
 
-section { margin-top: 1rem; padding-top: 1rem; border-top: 1px solid #ffffff1f; outline: none; }
+section, .tastes { margin-top: 1rem; padding-top: 1rem; border-top: 1px solid #ffffff1f; outline: none; }
 section header { justify-content: space-between; }
 section > p { margin: 0.5rem 0 0; color: var(--lichen); }
 

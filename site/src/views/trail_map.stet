@@ -10,7 +10,7 @@ import ../rules/trail
 import ../workshop
 import ./copy_link { CopyLink }
 
-pub view TrailMap(on.close) {
+pub view TrailMap(on.close, on.struck_words) {
   live trail_levels = List.filled_by(trail.clearings.size, at => levels.level(at + 1))
   live solved_count = @trail_levels.count(level => game.was_solved(level.id))
 
@@ -41,6 +41,10 @@ pub view TrailMap(on.close) {
       </button>
     </footer>
     <MadePuzzles on.choose={choose(value)}/>
+    <footer class="tastes">
+      <p>"Is there a word that you'd rather not hear?"</p>
+      <button on.click={on.struck_words()}><Icon name={icons.strikethrough}/>"Struck words"</button>
+    </footer>
   </dialog.Dialog>
 }
 
