@@ -8,6 +8,7 @@ import ./rules/levels { Id, Level, Number }
 import ./rules/shelf { Shelf }
 import ./rules/struck { Struck }
 import ./rules/trail
+import ./rules/vocabulary { Vocabulary }
 import ./rules/words { Letter }
 
 // `was_solved` stays true if the tiles are moved again afterward.
@@ -33,8 +34,9 @@ tested claim @board.puzzle == @level.puzzle and @hinted.puzzle == @level.puzzle
 pub live struck = @strikes.value
 pub live puzzle = @board.puzzle
 pub live staircase = @puzzle.staircase
-pub live readings = @board.readings()
-pub live is_solved = @board.is_solved()
+pub live vocabulary = Vocabulary(@level.puzzle, @struck)
+pub live readings = @board.readings(@vocabulary.words)
+pub live is_solved = @board.is_solved(@vocabulary.words)
 pub live can_undo = @history.can_undo()
 pub live is_bare = @board.letters.all(letter => letter is none)
 pub live is_muted = @progress.value.is_muted
@@ -95,6 +97,7 @@ pub fn remove(code: Str) { @shelf.change(it => it.remove(code)) }
 fn catch_up() {
   @progress.read_again()
   @shelf.read_again()
+  @strikes.read_again()
   (latest_board, latest_hints) = (saved_board(@level), saved_hints(@level))
   if latest_board == @board and latest_hints == @hinted { return }
   @board = latest_board
@@ -151,7 +154,7 @@ pub fn clear() {
 // Marks the next hint on its bar, and leaves the caller to move the tile.
 pub fn draw_hint() -> Hint? {
   catch_up()
-  hint = try hints.give(@board, edit @hinted)
+  hint = try hints.give(@board, edit @hinted, @vocabulary)
   save()
   hint
 }

@@ -13,7 +13,7 @@ pub type Pick = tile(Letter) | bar(Int)
 
 pub var picked: Pick? = none
 
-// Something to tell the player, for as long as the bars stay as they were.
+// Something to tell the player, for as long as the bars and routes stay as they were.
 data Remark { text: Text, about: Arrangement }
 
 var last_remark: Remark? = none

@@ -90,3 +90,9 @@ pub fn strike(tab: BrowserTab, words: Str) {
 
   tab.click("Close")
 }
+
+pub fn bring_back(tab: BrowserTab, word: Str) {
+  open_struck_words(tab)
+  tab.click("Bring back {word}")
+  tab.click("Close")
+}

@@ -27,9 +27,19 @@ pub live readings: List<Reading> = if workshop.is_open {
 }
 
 // Whatever is picked, carried or remarked on only makes sense until this changes.
-pub data Arrangement { tiles: List<Letter>, staircase: Staircase?, letters: List<Letter?> }
+pub data Arrangement {
+  tiles: List<Letter>,
+  staircase: Staircase?,
+  letters: List<Letter?>,
+  readings: List<Reading>,
+}
 
-pub live arrangement = Arrangement { tiles: @tiles, staircase: @staircase, letters: @letters }
+pub live arrangement = Arrangement {
+  tiles: @tiles,
+  staircase: @staircase,
+  letters: @letters,
+  readings: @readings,
+}
 
 pub fn bar_of(tile: Letter) -> Int? { @letters.find(some(tile)) }
 

@@ -65,33 +65,34 @@ pub fn Board.spelling(self, route: [Int]) -> List<Letter?> {
 // A route, as it reads with the tiles where they are now.
 pub data Reading { route: Route, spelling: List<Letter?>, verdict: Verdict }
 
-pub fn Board.readings(self) -> List<Reading> {
+// `list` has the words that count.
+pub fn Board.readings(self, list: [Text]) -> List<Reading> {
   claim result.size == @puzzle.routes.size
   claim every turn, reading in result {
     reading.route == @puzzle.routes[turn]
       and reading.spelling == @spelling(reading.route)
-      and reading.verdict == words.judge(reading.spelling, words.listed)
+      and reading.verdict == words.judge(reading.spelling, list)
   }
 
   @puzzle.routes.map(route => {
     spelling = @spelling(route)
-    Reading { route, spelling, verdict: words.judge(spelling, words.listed) }
+    Reading { route, spelling, verdict: words.judge(spelling, list) }
   })
 }
 
 // Any lettering that makes every route a word will do, and not just the puzzle's own answer.
-pub fn Board.is_solved(self) -> Bool {
+pub fn Board.is_solved(self, list: [Text]) -> Bool {
   claim result == every route in @puzzle.routes {
-    any word in words.listed { words.spells(@spelling(route), word) }
+    any word in list { words.spells(@spelling(route), word) }
   }
 
-  @puzzle.routes.all(route => words.judge(@spelling(route), words.listed) == :word)
+  @puzzle.routes.all(route => words.judge(@spelling(route), list) == :word)
 }
 
 // Laying out the puzzle's answer wins the game.
 pub proof fn the_answer_solves(board: Board) {
   require board.letters == board.puzzle.answer.map(letter => some(letter))
-  claim board.is_solved()
+  claim board.is_solved(words.listed)
 }
 
 // Whether the text has the bars in order, with a dot for a bare one, as in "f.o.".

@@ -6,7 +6,7 @@ fn crossing(saved: Str) -> Board {
 }
 
 test "a bar's letter is shared by every route that crosses it" {
-  spelled = crossing("b.o.g").readings().map(reading => as_text(reading.spelling))
+  spelled = crossing("b.o.g").readings(words.listed).map(reading => as_text(reading.spelling))
   expect spelled == ["bo.", "bog", ".o.", ".og"]
 }
 
@@ -22,8 +22,8 @@ test "a tile from the rack bumps a bar's tile, and one from another bar swaps wi
 }
 
 test "any lettering that makes every route a word solves the puzzle" {
-  expect crossing(each("bfoxg", "fbogx")).is_solved()
-  expect not crossing(each("bfox.", "bgoxf", ".....")).is_solved()
+  expect crossing(each("bfoxg", "fbogx")).is_solved(words.listed)
+  expect not crossing(each("bfox.", "bgoxf", ".....")).is_solved(words.listed)
 }
 
 test "saved text that doesn't fit can't add a tile or a bar" {

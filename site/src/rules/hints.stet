@@ -2,14 +2,10 @@
 import ./board { Board }
 import ./puzzle { Puzzle }
 import ./search
+import ./vocabulary { Vocabulary, is_answer }
 import ./words { Letter }
 
 pub data Hint { tile: Letter, bar: Int }
-
-// Whether this puts the puzzle's tiles on its bars so that every route is a listed word.
-spec fn is_answer(letters: [Letter], puzzle: Puzzle) -> Bool {
-  search.is_lettering(letters, puzzle.staircase, puzzle.tiles, words.listed)
-}
 
 // Whether the answer has each tile that's on this board just where it is.
 spec fn keeps_to(answer: [Letter], board: Board) -> Bool {
@@ -18,23 +14,25 @@ spec fn keeps_to(answer: [Letter], board: Board) -> Bool {
 }
 
 // Whether the board could be solved without moving any tile that's on it.
-spec fn can_be_finished(board: Board) -> Bool {
-  any answer: List<Letter> { is_answer(answer, board.puzzle) and keeps_to(answer, board) }
+spec fn can_be_finished(board: Board, list: [Text]) -> Bool {
+  any answer: List<Letter> {
+    is_answer(answer, board.puzzle, list) and keeps_to(answer, board)
+  }
 }
 
 // Returns the answer that suits the player best.
-fn closest_answer(board: Board, given: Board) -> List<Letter> {
-  require given.puzzle == board.puzzle
-  claim is_answer(result, board.puzzle)
-  claim if can_be_finished(given) { keeps_to(result, given) }
+fn closest_answer(board: Board, given: Board, vocabulary: Vocabulary) -> List<Letter> {
+  require given.puzzle == board.puzzle and vocabulary.puzzle == board.puzzle
+  claim is_answer(result, board.puzzle, vocabulary.words)
+  claim if can_be_finished(given, vocabulary.words) { keeps_to(result, given) }
 
   puzzle = board.puzzle
-  answers = search.letterings(puzzle.staircase, puzzle.tiles, words.listed)
+  answers = search.letterings(puzzle.staircase, puzzle.tiles, vocabulary.words)
 
   // The search misses nothing, so the panic below is never reached.
-  prove is_answer(puzzle.answer, puzzle) and answers.has(puzzle.answer)
+  prove is_answer(vocabulary.answer, puzzle, vocabulary.words) and answers.has(vocabulary.answer)
   best = answers.max_by(answer => appeal(answer, board, given))
-    else panic("the puzzle's own answer is always found")
+    else panic("a vocabulary always leaves an answer")
   prove every answer in answers { agreement(given, answer) <= agreement(given, best) }
   best
 }
@@ -71,26 +69,26 @@ fn agreement(board: Board, answer: [Letter]) -> Int {
 }
 
 // The first bar that doesn't have the answer's tile yet.
-fn next_hint(board: Board, answer: [Letter]) -> Hint? {
-  proved require is_answer(answer, board.puzzle)
+fn next_hint(board: Board, answer: [Letter], list: [Text]) -> Hint? {
+  proved require is_answer(answer, board.puzzle, list)
   claim if result is some(hint) {
     board.letters[hint.bar] != hint.tile and answer[hint.bar] == hint.tile
   } else {
-    board.is_solved()
+    board.is_solved(list)
   }
 
   for bar, tile in answer {
     if board.letters[bar] != tile { return Hint { tile, bar } }
   }
 
-  proof any_answer_solves(board, answer)
+  proof any_answer_solves(board, answer, list)
   none
 }
 
-proof fn any_answer_solves(board: Board, answer: [Letter]) {
-  require is_answer(answer, board.puzzle)
+proof fn any_answer_solves(board: Board, answer: [Letter], list: [Text]) {
+  require is_answer(answer, board.puzzle, list)
   require every bar, tile in answer { board.letters[bar] == tile }
-  claim board.is_solved()
+  claim board.is_solved(list)
 
   prove every route in board.puzzle.routes {
     board.spelling(route) == route.map(bar => some(answer[bar]))
@@ -99,10 +97,10 @@ proof fn any_answer_solves(board: Board, answer: [Letter]) {
 
 // `given` is a second board, with just the earlier hints on it. This marks the next hint there, and
 // leaves the caller to move the tile.
-pub fn give(board: Board, edit given: Board) -> Hint? {
-  require given.puzzle == board.puzzle
+pub fn give(board: Board, edit given: Board, vocabulary: Vocabulary) -> Hint? {
+  require given.puzzle == board.puzzle and vocabulary.puzzle == board.puzzle
   claim identical(given.puzzle, old given.puzzle)
-  claim (result is none) == board.is_solved()
+  claim (result is none) == board.is_solved(vocabulary.words)
   claim if result is some(hint) {
     given.letters[hint.bar] == hint.tile
   } else {
@@ -113,7 +111,7 @@ pub fn give(board: Board, edit given: Board) -> Hint? {
   claim if result is some(hint) {
     board.letters[hint.bar] != hint.tile
       and (any answer: List<Letter> {
-        is_answer(answer, board.puzzle) and answer[hint.bar] == hint.tile
+        is_answer(answer, board.puzzle, vocabulary.words) and answer[hint.bar] == hint.tile
       })
       and every bar, letter in given.letters {
         bar == hint.bar or letter is none or letter == (old given.letters)[bar]
@@ -121,19 +119,19 @@ pub fn give(board: Board, edit given: Board) -> Hint? {
   }
 
   // Whatever a save had marked, the marks that are showing after a hint can all be followed.
-  claim if result is not none { can_be_finished(given) }
+  claim if result is not none { can_be_finished(given, vocabulary.words) }
 
   // The owl never takes back a hint, or gives one that can't be followed along with the others.
-  claim if can_be_finished(old given) {
-    can_be_finished(given)
+  claim if can_be_finished(old given, vocabulary.words) {
+    can_be_finished(given, vocabulary.words)
       and every bar, letter in old given.letters { letter is none or given.letters[bar] == letter }
   }
 
-  if board.is_solved() { return none }
-  answer = closest_answer(board, given)
-  hint = try next_hint(board, answer)
+  if board.is_solved(vocabulary.words) { return none }
+  answer = closest_answer(board, given, vocabulary)
+  hint = try next_hint(board, answer, vocabulary.words)
 
-  // Marks only fit no answer if the save was edited, or a word has left the list.
+  // Marks only fit no answer if the save was edited, or a word no longer counts.
   keep_only(answer, edit given)
   given.place(hint.tile, hint.bar)
   prove keeps_to(answer, given)
@@ -153,8 +151,8 @@ fn keep_only(answer: [Letter], edit given: Board) {
 }
 
 // Before any hint has been given, there's an answer to keep to.
-pub proof fn a_bare_board_can_be_finished(puzzle: Puzzle) {
-  claim can_be_finished(Board(puzzle))
+pub proof fn a_bare_board_can_be_finished(vocabulary: Vocabulary) {
+  claim can_be_finished(Board(vocabulary.puzzle), vocabulary.words)
 
-  prove is_answer(puzzle.answer, puzzle) and keeps_to(puzzle.answer, Board(puzzle))
+  prove keeps_to(vocabulary.answer, Board(vocabulary.puzzle))
 }

@@ -1,11 +1,14 @@
 import random
 import ./levels
 import ./shapes
+import ./struck { Struck }
 import ./trail
+
+fn whole_list(puzzle: Puzzle) -> Vocabulary { Vocabulary(puzzle, Struck {}) }
 
 fn hint_for(board: Board, earlier: Board) -> Hint? {
   var given = copy earlier
-  give(board, edit given)
+  give(board, edit given, whole_list(board.puzzle))
 }
 
 test "a hint follows the answer that the player has begun" {
@@ -33,7 +36,7 @@ test "hints alone finish a puzzle from a muddle, within one for each bar" {
     given.place(hint.tile, hint.bar)
   }
 
-  expect board.is_solved()
+  expect board.is_solved(words.listed)
 }
 
 // Each pair picks a tile and a bar.
@@ -48,7 +51,7 @@ fn muddled(puzzle: Puzzle, moves: [(u8, u8)]) -> Board {
 
 fn follow_hints(edit board: Board, edit given: Board, count: Int) {
   for _ in 0..count {
-    hint = give(board, edit given) else return
+    hint = give(board, edit given, whole_list(board.puzzle)) else return
     board.place(hint.tile, hint.bar)
   }
 }
@@ -67,14 +70,14 @@ test "hints finish any shape, though the player has undone the first of them" (
   follow_hints(edit board, edit given, 2)
   board = muddled(puzzle, after)
   follow_hints(edit board, edit given, puzzle.tiles.size)
-  expect board.is_solved()
+  expect board.is_solved(words.listed)
 }
 
 test "hints finish a puzzle whose earlier marks make no sense" (choice: u8, marks: [(u8, u8); 9]) {
   puzzle = any_puzzle(choice)
   var board = Board(puzzle), given = muddled(puzzle, marks)
   follow_hints(edit board, edit given, puzzle.tiles.size)
-  expect board.is_solved()
+  expect board.is_solved(words.listed)
 }
 
 test "the owl doesn't take back its own hint, after marks that fit no answer" {
@@ -83,18 +86,42 @@ test "the owl doesn't take back its own hint, after marks that fit no answer" {
   follow_hints(edit board, edit given, 1)
   first = board.letters[0]
   follow_hints(edit board, edit given, 7)
-  expect board.letters[0] == first and board.is_solved()
+  expect board.letters[0] == first and board.is_solved(words.listed)
+}
+
+fn answer_after(puzzle: Puzzle, letters: Str) -> List<Letter> {
+  closest_answer(Board.restored(puzzle, letters), Board(puzzle), whole_list(puzzle))
 }
 
 // Lantern Path's clue is for MOTH and SNAKE, but its tiles also make MONK, MOTS and HEARS.
 test "hints lead to the clue's words, unless the player is halfway to others" {
   puzzle = levels.level(10).puzzle
-  expect closest_answer(Board.restored(puzzle, "h"), Board(puzzle)) == "smnoatrkhe".bytes
-  expect closest_answer(Board.restored(puzzle, "hmeoan"), Board(puzzle))[..6] == "hmeoan".bytes
+  expect answer_after(puzzle, "h") == "smnoatrkhe".bytes
+  expect answer_after(puzzle, "hmeoan")[..6] == "hmeoan".bytes
 }
 
 test "halfway is five tiles of ten, and not four" {
   puzzle = levels.level(10).puzzle
-  expect closest_answer(Board.restored(puzzle, "hmeo"), Board(puzzle)) == "smnoatrkhe".bytes
-  expect closest_answer(Board.restored(puzzle, "hmeoa"), Board(puzzle)) == "hmeoantrks".bytes
+  expect answer_after(puzzle, "hmeo") == "smnoatrkhe".bytes
+  expect answer_after(puzzle, "hmeoa") == "hmeoantrks".bytes
+}
+
+// Each pick strikes a word that the owl had been leading to.
+test "hints finish any shape, though words are struck after the first of them" (
+  choice: u8,
+  before: [(u8, u8); 9],
+  picks: [u8; 2],
+) {
+  puzzle = any_puzzle(choice)
+  var board = muddled(puzzle, before), given = Board(puzzle)
+  follow_hints(edit board, edit given, 4)
+  planned = words_of(puzzle, closest_answer(board, given, whole_list(puzzle)))
+  struck = Set.of(picks.map(pick => planned[Int(pick) % planned.size].utf8_lossy()))
+  vocabulary = Vocabulary(puzzle, Struck { words: struck })
+  for _ in puzzle.tiles {
+    hint = give(board, edit given, vocabulary) else break
+    board.place(hint.tile, hint.bar)
+  }
+
+  expect board.is_solved(vocabulary.words)
 }

@@ -48,11 +48,11 @@ fn sound_of(puzzle: Puzzle, letter: Letter?, is_dull: Bool) -> Sound {
 }
 
 // No two routes that spell words play the same notes.
-pub proof fn each_word_has_its_own_melody(board: Board, one: Int, other: Int) {
+pub proof fn each_word_has_its_own_melody(board: Board, list: [Text], one: Int, other: Int) {
   require 0 <= one < other < board.puzzle.routes.size
 
-  spec first = board.readings()[one]
-  spec second = board.readings()[other]
+  spec first = board.readings(list)[one]
+  spec second = board.readings(list)[other]
 
   require first.verdict == :word and second.verdict == :word
 

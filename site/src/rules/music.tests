@@ -8,7 +8,7 @@ fn clearing(at: Int) -> Puzzle {
 // A.
 fn melodies(saved: Str) -> List<List<Sound>> {
   board = Board.restored(clearing(0), saved)
-  board.readings().map(reading => melody(board.puzzle, reading))
+  board.readings(words.listed).map(reading => melody(board.puzzle, reading))
 }
 
 test "a word rings with its tiles' notes" {

@@ -1,5 +1,6 @@
 import ./board { Board, as_text }
 import ./puzzle { Puzzle }
+import ./words
 
 // Each clue was written for these words.
 const intended = [
@@ -22,8 +23,8 @@ test "every clearing's tiles complete it, with the words that were meant" {
   for at, clearing in clearings {
     puzzle = Puzzle.drawn(clearing.drawing) else panic("{clearing.name} can't be completed")
     board = Board.restored(puzzle, puzzle.answer.utf8_lossy())
-    expect board.is_solved() and board.rack().is_empty()
-    spelled = board.readings().map(reading => as_text(reading.spelling))
+    expect board.is_solved(words.listed) and board.rack().is_empty()
+    spelled = board.readings(words.listed).map(reading => as_text(reading.spelling))
     expect spelled.sorted().join(" ") == intended[at].words().list().sorted().join(" ")
   }
 }

@@ -1,0 +1,121 @@
+// Struck words in play. views/struck_words.tests has the dialog's own tests.
+import test_tabs { BrowserTab, css, open_tab, wait }
+import ./player {
+  Listener, advice, bar, bars, bring_back, heading, open_puzzle, open_struck_words, open_with,
+  routes, strike, struck_key, struck_words, turn_knobs, type_letters,
+}
+import ./speaker { Speaker }
+
+with test_tabs, Speaker = Listener {}
+
+fn ringing(tab: BrowserTab) -> Text { tab.texts(css(".desk h2 small")).join("") }
+
+fn dull_routes(tab: BrowserTab) -> List<Text> {
+  labels = List.filled_by(routes(tab).size, at => {
+    tab.attribute(css(".desk li:nth-child({at + 1}) .route"), "aria-label") else ""
+  })
+
+  labels.filter(label => label.contains("dull"))
+}
+
+fn solved_burrows() -> BrowserTab {
+  tab = open_puzzle(8)
+  type_letters(tab, "mpaiolne")
+  tab.click("Stop")
+  tab
+}
+
+test "a struck word unsolves the board but not the map, until it's brought back" {
+  tab = solved_burrows()
+  expect routes(tab).join(" ") == "MALE MILE MINE PILE PINE PONE" and tab.is_disabled("Hint")
+  strike(tab, "pone")
+  if each(true, false) { tab.reload() }
+  expect bars(tab) == "MPAIOLNE" and ringing(tab) == "5 of 6 ring"
+  expect dull_routes(tab) == ["Route 6: P O N E, dull from letter 4"]
+  expect advice(tab) == "PONE isn't in the word list." and not tab.is_disabled("Hint")
+  tab.click("Trail")
+  expect tab.is_visible("The Burrows, solved")
+  tab.click("Close")
+  bring_back(tab, "PONE")
+  expect bars(tab) == "MPAIOLNE" and ringing(tab) == "6 of 6 ring"
+  expect advice(tab) == "Every route rings!"
+}
+
+test "a route sounds dull from where only a struck word could go on" {
+  tab = open_puzzle(10, "shtaorkn..")
+  expect dull_routes(tab) == []
+  strike(tab, "hoke")
+  expect dull_routes(tab) == ["Route 3: H O K blank, dull from letter 3"]
+  tab.click(dull_routes(tab)[0])
+  wait(5s)
+  sounds = Speaker.play.calls.filter(call => call.args.volume == 1.0).map(call => call.args.sound)
+  expect sounds is [:ring(_), :ring(_), :thud(_), :thud(_)]
+}
+
+test "the owl leads away from a struck word" {
+  tab = open_puzzle(9)
+  strike(tab, "busk")
+  type_letters(tab, "bdauirsek")
+  expect dull_routes(tab) == ["Route 2: B U S K, dull from letter 4"]
+  for _ in 0..10 {
+    if not tab.is_disabled("Hint") { tab.click("Hint") }
+  }
+
+  expect advice(tab) == "Every route rings!" and not routes(tab).has("BUSK")
+}
+
+test "a strike changes the advice at once, and the owl's marks at its next hint" {
+  tab = open_puzzle(8)
+  for _ in 0..7 { tab.click("Hint") }
+  expect bars(tab) == "MPOIALN." and advice(tab) == "The owl puts N in row 3."
+  strike(tab, "pane pang pans pant")
+  expect advice(tab) == "No listed word of 4 letters begins PAN."
+  expect tab.texts(css(".hint")).join("") == "MPOIALN"
+  tab.click("Hint")
+  expect bars(tab) == "MPAIOLN." and tab.texts(css(".hint")).join("") == "MPAILN"
+}
+
+test "other tabs show a change at once, and can still undo their tiles" {
+  (first, second) = (solved_burrows(), open_tab("/"))
+  strike(second, "pone")
+  expect ringing(first) == "5 of 6 ring"
+  open_struck_words(second)
+  strike(first, "hoke")
+  first.click("Undo")
+  expect bars(first) == "MPAIOLN."
+  open_struck_words(first)
+  expect struck_words(first) == ["HOKE", "PONE"] and struck_words(second) == ["HOKE", "PONE"]
+}
+
+test "a tab that wasn't told of a strike can't win with that word" {
+  tab = open_puzzle(8, "mpaioln.")
+  tab.store(:local, struck_key, `{"words":["pone"]}`, is_heard: false)
+  type_letters(tab, "e")
+  expect ringing(tab) == "5 of 6 ring" and heading(tab)[0] == "Puzzle 8"
+}
+
+test "a made puzzle goes without a struck word, but the workshop and its link don't" {
+  tab = open_tab("/#workshop")
+  turn_knobs(tab, "1L-2M 1R-2M 1L-2L 2L-3L 1R-2R 2R-3R")
+  type_letters(tab, "obwalt")
+  link = tab.value("Link")
+  tab.click("Play it")
+  strike(tab, "bot")
+  type_letters(tab, "abwolt")
+  expect routes(tab) == ["AWL", "BOT"] and ringing(tab) == "1 of 2 ring"
+  expect heading(tab)[0] == "From the workshop"
+  tab.press_in(bar(1), "o")
+  expect routes(tab) == ["OWL", "BAT"] and advice(tab) == "Every route rings!"
+  tab.click("Make one")
+  expect tab.value("Link") == link
+  tab.press_in(bar(1), "a")
+  expect routes(tab) == ["AWL", "BOT"] and ringing(tab) == "2 of 2 ring"
+  expect tab.is_visible("It's ready to share.")
+}
+
+test "a save from before words could be struck opens with none struck" {
+  tab = open_with(`{"last_opened":8,"attempts":[[8,{"letters":"mpaiolne","was_solved":true}]]}`)
+  expect heading(tab)[0] == "Puzzle 8 · solved" and ringing(tab) == "6 of 6 ring"
+  open_struck_words(tab)
+  expect tab.is_visible("No word is struck.")
+}
