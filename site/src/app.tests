@@ -218,6 +218,15 @@ test "so is the largest made puzzle, with the widest name and clue" {
   expect_room_in_any_window(tab)
 }
 
+test "so is that puzzle with a line about the struck words that it needs" {
+  set_time_limit(120s)
+  largest = sketch(sketches.fifteen_routes, "htuornibeasd")
+  tab = open_tab("/#{code_of(largest, name: "W".repeat(24), clue: "W".repeat(80))}")
+  player.strike(tab, sketches.spelled(largest).join(" "))
+  expect tab.is_visible(css(".spared"))
+  expect_room_in_any_window(tab)
+}
+
 test "so is the workshop, with its largest draft" {
   set_time_limit(120s)
   tab = open_tab("/#workshop")

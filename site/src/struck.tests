@@ -1,10 +1,14 @@
 // Struck words in play. views/struck_words.tests has the dialog's own tests.
+import json
 import test_tabs { BrowserTab, css, open_tab, wait }
 import ./player {
   Listener, advice, bar, bars, bring_back, heading, open_puzzle, open_struck_words, open_with,
   routes, strike, struck_key, struck_words, turn_knobs, type_letters,
 }
+import ./rules/sketches { pets_code }
+import ./rules/words
 import ./speaker { Speaker }
+import ./rules/struck
 
 with test_tabs, Speaker = Listener {}
 
@@ -73,6 +77,47 @@ test "a strike changes the advice at once, and the owl's marks at its next hint"
   expect tab.texts(css(".hint")).join("") == "MPOIALN"
   tab.click("Hint")
   expect bars(tab) == "MPAIOLN." and tab.texts(css(".hint")).join("") == "MPAILN"
+}
+
+fn spared_note(tab: BrowserTab) -> Text { tab.texts(css(".spared")).join("") }
+
+test "a puzzle that needs a struck word says so, and can be solved" {
+  tab = open_tab("/")
+  strike(tab, "pone")
+  expect spared_note(tab) == ""
+  strike(tab, "fog")
+  expect spared_note(tab)
+    == "This one can't be done without 1 of your struck words, so it counts here."
+  strike(tab, "log")
+  expect spared_note(tab)
+    == "This one can't be done without 2 of your struck words, so they count here."
+  for _ in 0..4 { tab.click("Hint") }
+  expect routes(tab) == ["FOG", "LOG"] and advice(tab) == "Every route rings!"
+}
+
+// Every answer to The Burrows has MOLE, POLE or PONE.
+test "the other struck words stay struck in a puzzle that needs one" {
+  tab = solved_burrows()
+  strike(tab, "mole pole pone")
+  expect ringing(tab) == "5 of 6 ring" and spared_note(tab).contains("without 1 of")
+  tab.click("Next puzzle")
+  expect spared_note(tab) == ""
+}
+
+test "with every word struck, a wildwood or a made puzzle is the same, and hints solve it" {
+  (address, expected) =
+    each((Text("/"), "TON TORE TORN WAX WON WORE WORN"), ("/#{pets_code()}", "CAM CAT HAM HAT"))
+  tab = open_puzzle(14)
+  tab.store(:local, struck_key, json.encode(struck.Struck { words: Set.of(words.listed) }))
+  tab.visit(address)
+  for _ in 0..bars(tab).size { tab.click("Hint") }
+  expect routes(tab).sorted().join(" ") == expected and advice(tab) == "Every route rings!"
+}
+
+test "How to play tells of struck words" {
+  tab = open_tab("/")
+  tab.click("How to play")
+  expect tab.has_text(css("dialog"), "Strike out a word under Struck words on the trail map")
 }
 
 test "other tabs show a change at once, and can still undo their tiles" {

@@ -29,6 +29,10 @@ pub view Help(on.close) {
         " If you're stuck, ask the owl for a hint."
       </li>
       <li>
+        <b>"Strike out a word "</b>
+        "under Struck words on the trail map, and it won't count unless a puzzle can't be done without it."
+      </li>
+      <li>
         <b>"Make your own "</b>
         "in the workshop, which is on the trail map, and send it to a friend as a link."
       </li>

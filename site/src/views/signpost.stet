@@ -26,6 +26,12 @@ pub view Signpost() {
       <Step label="Next puzzle" offset={1}/>
     </div>
     if not game.level.clue.is_empty() { <p class="clue" dir="auto">{game.level.clue}</p> }
+    if not game.vocabulary.spared.is_empty() {
+      <p class="spared">
+        "This one can't be done without {game.vocabulary.spared.size} of your struck words,"
+        if game.vocabulary.spared.size == 1 { " so it counts here." } else { " so they count here." }
+      </p>
+    }
     <nav aria-label="Menu">
       <button class="ghost" aria-label="Trail" on.click={@overlay = :map}>
         <Icon name={icons.map}/><span>"Trail"</span>
