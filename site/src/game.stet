@@ -165,8 +165,45 @@ pub fn take_back() {
 }
 
 // Returns the word as the list spells it.
-pub fn strike(typed: Str) -> Text { @strikes.change(it => it.strike(typed)) }
+pub fn strike(typed: Str) -> Text {
+  word = @strikes.change(it => it.strike(typed))
+  mark_newly_solved()
+  word
+}
 
-pub fn bring_back(word: Str) { @strikes.change(it => it.bring_back(word)) }
+pub fn bring_back(word: Str) {
+  @strikes.change(it => it.bring_back(word))
+  mark_newly_solved()
+}
+
+// When a word comes to count, any saved puzzle may be solved with no move. Even a strike can do
+// that, by leaving a puzzle in need of a word that was struck before.
+fn mark_newly_solved() {
+  catch_up()
+  for key in @progress.value.attempts.keys() {
+    number = Number.of(key) else continue
+    if is_full_and_unmarked(:numbered(number)) and is_solved_as_saved(levels.level(number)) {
+      @progress.change(it => it.attempts.get_or_insert(number, Attempt {}).was_solved = true)
+    }
+  }
+
+  for code in @shelf.value.attempts.keys() {
+    if is_full_and_unmarked(:made(code)) and is_solved_as_saved(levels.from_code(code) else continue) {
+      @shelf.change(it => {
+        it.attempts[code] = json.encode_raw(Attempt { ..attempt_on(it, code), was_solved: true })
+      })
+    }
+  }
+}
+
+// Few are, which saves growing every puzzle that has been played.
+fn is_full_and_unmarked(id: Id) -> Bool {
+  attempt = attempt_at(id)
+  not attempt.was_solved and not attempt.letters.is_empty() and not attempt.letters.has('.')
+}
+
+fn is_solved_as_saved(saved: Level) -> Bool {
+  saved_board(saved).is_solved(Vocabulary(saved.puzzle, @struck).words)
+}
 
 pub fn set_muted(is_silent: Bool) { @progress.change(it => it.is_muted = is_silent) }

@@ -1,11 +1,12 @@
 // Struck words in play. views/struck_words.tests has the dialog's own tests.
 import json
+import random
 import test_tabs { BrowserTab, css, open_tab, wait }
 import ./player {
   Listener, advice, bar, bars, bring_back, heading, open_puzzle, open_struck_words, open_with,
-  routes, strike, struck_key, struck_words, turn_knobs, type_letters,
+  routes, save_key, strike, struck_key, struck_words, turn_knobs, type_letters,
 }
-import ./rules/sketches { pets_code }
+import ./rules/sketches { code_of, pets_code, sketch, two_chains }
 import ./rules/words
 import ./speaker { Speaker }
 import ./rules/struck
@@ -112,6 +113,70 @@ test "with every word struck, a wildwood or a made puzzle is the same, and hints
   tab.visit(address)
   for _ in 0..bars(tab).size { tab.click("Hint") }
   expect routes(tab).sorted().join(" ") == expected and advice(tab) == "Every route rings!"
+}
+
+fn solved_cards(tab: BrowserTab) -> List<Text> {
+  tab.click("Trail")
+  names = tab.texts(css(".clearing.solved strong"))
+  tab.click("Close")
+  names
+}
+
+test "a board that comes right with no move gets its solved mark, and keeps it" {
+  tab = open_puzzle(8)
+  strike(tab, "pone")
+  type_letters(tab, "mpaiolne")
+  if each(true, false) { tab.click("Next puzzle") }
+  expect solved_cards(tab) == []
+  if each(true, false) { bring_back(tab, "PONE") } else { strike(tab, "mole pole pane") }
+  expect solved_cards(tab) == ["8. The Burrows"]
+  strike(tab, "pone male mile")
+  name = heading(tab)[1]
+  tab.reload()
+  expect solved_cards(tab) == ["8. The Burrows"] and heading(tab)[1] == name
+}
+
+test "so does a made puzzle, and a full board that's wrong doesn't" {
+  tab = open_tab("/#{code_of(sketch(two_chains, "obwalt"))}")
+  strike(tab, "bot")
+  type_letters(tab, "abwolt")
+  tab.visit("/#{pets_code()}")
+  type_letters(tab, "achmt")
+  tab.click("Trail")
+  tab.click("First Light")
+  type_letters(tab, "golf")
+  expect solved_cards(tab) == []
+  bring_back(tab, "BOT")
+  tab.reload()
+  expect solved_cards(tab) == ["Test"] and bars(tab) == "GOLF"
+  tab.click("Trail")
+  tab.click("Test, solved")
+  expect bars(tab) == "ABWOLT"
+}
+
+// Between them, these can leave The Burrows with no answer.
+const burrow_words = ["MALE", "MILE", "MOLE", "PANE", "PINE", "POLE", "PONE"]
+
+test "no run of strikes in two tabs moves a tile or takes a solved mark off the map" {
+  set_time_limit(120s)
+  tabs = [solved_burrows(), open_tab("/")]
+  saved = tabs[0].stored(:local, save_key)
+  for tab in tabs { open_struck_words(tab) }
+  var rng = random.new(each(1..=3)), expected = Set<Text>()
+  for _ in 0..20 {
+    (tab, word) = (tabs[rng.below(2)], burrow_words[rng.below(burrow_words.size)])
+    if expected.add(word) {
+      tab.type("Word to strike", word)
+      tab.click("Strike")
+    } else {
+      expected.swap_remove(word)
+      tab.click("Bring back {word}")
+    }
+
+    expect tabs.all(it => struck_words(it) == expected.keys().sorted() and bars(it) == "MPAIOLNE")
+    expect ringing(tabs[0]) == ringing(tabs[1])
+    expect tab.stored(:local, save_key) == saved
+  }
 }
 
 test "How to play tells of struck words" {
