@@ -188,7 +188,8 @@ fn mark_newly_solved() {
   }
 
   for code in @shelf.value.attempts.keys() {
-    if is_full_and_unmarked(:made(code)) and is_solved_as_saved(levels.from_code(code) else continue) {
+    if is_full_and_unmarked(:made(code))
+        and is_solved_as_saved(levels.from_code(code) else continue) {
       @shelf.change(it => {
         it.attempts[code] = json.encode_raw(Attempt { ..attempt_on(it, code), was_solved: true })
       })

@@ -1,4 +1,5 @@
 // The words that count in one puzzle, for a player who may have struck some out.
+import ./board { Board }
 import ./puzzle { Puzzle }
 import ./search
 import ./struck { Struck }
@@ -19,6 +20,10 @@ pub spec fn is_answer(letters: [Letter], puzzle: Puzzle, list: [Text]) -> Bool {
   search.is_lettering(letters, puzzle.staircase, puzzle.tiles, list)
 }
 
+spec fn unstruck(struck: Struck) -> [Text] {
+  words.listed.filter(word => not struck.words.has(word))
+}
+
 pub fn Vocabulary.new(take puzzle: Puzzle, struck: Struck) -> Vocabulary {
   claim identical(result.puzzle, puzzle)
   claim every word: Text {
@@ -30,9 +35,7 @@ pub fn Vocabulary.new(take puzzle: Puzzle, struck: Struck) -> Vocabulary {
 
   // No struck word counts in a puzzle that can be done without them.
   claim every letters: List<Letter> {
-    if is_answer(letters, puzzle, words.listed.filter(word => not struck.words.has(word))) {
-      result.spared.is_empty()
-    }
+    if is_answer(letters, puzzle, unstruck(struck)) { result.spared.is_empty() }
   }
 
   // Otherwise, no answer gets by with fewer.
@@ -42,10 +45,29 @@ pub fn Vocabulary.new(take puzzle: Puzzle, struck: Struck) -> Vocabulary {
     }
   }
 
+  prove every letters: List<Letter> {
+    if is_answer(letters, puzzle, unstruck(struck)) {
+      is_answer(letters, puzzle, words.listed) and struck_in(letters, puzzle, struck).is_empty()
+    }
+  } by {
+    if is_answer(letters, puzzle, unstruck(struck)) {
+      spells_no_struck_word(letters, puzzle, struck)
+    }
+  }
+
   answer = least_struck_answer(puzzle, struck)
   spared = struck_in(answer, puzzle, struck)
-  counted = words.listed.filter(word => not struck.words.has(word) or spared.has(word))
-  Vocabulary { puzzle, words: counted, spared, answer }
+  Vocabulary { puzzle, words: counted(words.listed, struck, spared), spared, answer }
+}
+
+fn counted(list: [Text], struck: Struck, spared: [Text]) -> List<Text> {
+  claim every word: Text {
+    result.has(word) == (list.has(word) and (not struck.words.has(word) or spared.has(word)))
+  }
+
+  claim if struck.words.is_empty() { result == list }
+
+  list.filter(word => not struck.words.has(word) or spared.has(word))
 }
 
 // A tie goes to the puzzle's own answer, which its clue was written for.
@@ -66,8 +88,63 @@ fn least_struck_answer(puzzle: Puzzle, struck: Struck) -> List<Letter> {
 // The struck words that the routes spell, with these letters on the bars.
 fn struck_in(letters: [Letter], puzzle: Puzzle, struck: Struck) -> List<Text> {
   require letters.size == puzzle.answer.size
+  claim if struck.words.is_empty() { result.is_empty() }
+  claim every word in words.listed {
+    if struck.words.has(word)
+        and (any route in puzzle.routes {
+          words.spells(route.map(bar => some(letters[bar])), word)
+        }) {
+      result.has(word)
+    }
+  }
 
   puzzle.routes
     .map(route => route.map(bar => letters[bar]).utf8_lossy())
     .filter(word => struck.words.has(word))
+}
+
+proof fn spells_no_struck_word(letters: [Letter], puzzle: Puzzle, struck: Struck) {
+  require is_answer(letters, puzzle, unstruck(struck))
+  claim is_answer(letters, puzzle, words.listed) and struck_in(letters, puzzle, struck).is_empty()
+
+  prove every route in puzzle.routes {
+    not struck.words.has(route.map(bar => letters[bar]).utf8_lossy())
+  }
+}
+
+// Nobody wins with a word that they've struck, in a puzzle that could be done without any.
+pub proof fn no_struck_word_wins(board: Board, struck: Struck, other_way: List<Letter>) {
+  require is_answer(other_way, board.puzzle, unstruck(struck))
+  claim if Vocabulary(board.puzzle, struck) returns vocabulary {
+    if board.is_solved(vocabulary.words) {
+      every route in board.puzzle.routes {
+        every word in struck.words { not words.spells(board.spelling(route), word) }
+      }
+    }
+  }
+
+  if Vocabulary(board.puzzle, struck) returns vocabulary {
+    prove vocabulary.spared.is_empty()
+    wins_only_with_the_list(board, vocabulary.words, struck)
+  }
+}
+
+proof fn wins_only_with_the_list(board: Board, list: [Text], struck: Struck) {
+  require every word in list { not struck.words.has(word) }
+  claim if board.is_solved(list) {
+    every route in board.puzzle.routes {
+      every word in struck.words { not words.spells(board.spelling(route), word) }
+    }
+  }
+
+  prove every route in board.puzzle.routes {
+    every word in struck.words {
+      every other in list {
+        if words.spells(board.spelling(route), word)
+            and words.spells(board.spelling(route), other) {
+          word.bytes == other.bytes
+        }
+      }
+    }
+  }
 }

@@ -29,7 +29,11 @@ pub view Signpost() {
     if not game.vocabulary.spared.is_empty() {
       <p class="spared">
         "This one can't be done without {game.vocabulary.spared.size} of your struck words,"
-        if game.vocabulary.spared.size == 1 { " so it counts here." } else { " so they count here." }
+        if game.vocabulary.spared.size == 1 {
+          " so it counts here."
+        } else {
+          " so they count here."
+        }
       </p>
     }
     <nav aria-label="Menu">
