@@ -1,6 +1,6 @@
 // The words that count in one puzzle, for a player who may have struck some out.
 import ./board { Board }
-import ./puzzle { Puzzle }
+import ./puzzle { Puzzle, are_small_letters }
 import ./search
 import ./struck { Struck }
 import ./words { Letter }
@@ -98,9 +98,21 @@ fn struck_in(letters: [Letter], puzzle: Puzzle, struck: Struck) -> List<Text> {
     }
   }
 
-  puzzle.routes
-    .map(route => route.map(bar => letters[bar]).utf8_lossy())
-    .filter(word => struck.words.has(word))
+  claim result.size == route_words(letters, puzzle).count(word => struck.words.has(word))
+
+  route_words(letters, puzzle).filter(word => struck.words.has(word))
+}
+
+fn route_words(letters: [Letter], puzzle: Puzzle) -> List<Text> {
+  require letters.size == puzzle.answer.size
+  claim result.size == puzzle.routes.size
+  claim if are_small_letters(letters) {
+    every turn, route in puzzle.routes {
+      words.spells(route.map(bar => some(letters[bar])), result[turn])
+    }
+  }
+
+  puzzle.routes.map(route => route.map(bar => letters[bar]).utf8_lossy())
 }
 
 proof fn spells_no_struck_word(letters: [Letter], puzzle: Puzzle, struck: Struck) {
