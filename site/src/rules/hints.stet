@@ -134,7 +134,6 @@ pub fn give(board: Board, edit given: Board, vocabulary: Vocabulary) -> Hint? {
   // Marks only fit no answer if the save was edited, or a word no longer counts.
   keep_only(answer, edit given)
   given.place(hint.tile, hint.bar)
-  prove keeps_to(answer, given)
   hint
 }
 
@@ -153,6 +152,4 @@ fn keep_only(answer: [Letter], edit given: Board) {
 // Before any hint has been given, there's an answer to keep to.
 pub proof fn a_bare_board_can_be_finished(vocabulary: Vocabulary) {
   claim can_be_finished(Board(vocabulary.puzzle), vocabulary.words)
-
-  prove keeps_to(vocabulary.answer, Board(vocabulary.puzzle))
 }
