@@ -17,9 +17,11 @@ It's written in Stet, whose pages are experimental. It has only been tried in Ch
 
 ## To settle before release
 
+- **Is it right that a struck word can still ring?** It does in a puzzle that would otherwise have no
+  answer, since the brief says that every puzzle can be completed. See Struck words, below.
 - **May the word list be shipped?** It comes from Vim's US English dictionary, whose licence hasn't
   been checked, and the site has no notice for it. It still has oddities such as HIST and PIING, and
-  insults such as FATSO.
+  insults such as FATSO, though a player can strike those out.
 - **Does it sound right?** Nobody has listened. A visit's first sound is faint, since Chromium's
   limiter fades in: a tick peaks at a sixth of its level, and a tile's note at half.
 
@@ -46,6 +48,7 @@ They're listed in alphabetical order, each with a button that brings it back.
 - **Striking a word or bringing it back** never moves a tile or takes a solved mark off the map, and
   Undo has no part in it. If it leaves a puzzle's tiles solving it, that puzzle gets its mark, open or not.
 - **The owl's earlier marks stay** until its next hint, which drops those that no longer fit.
+- **The list is kept in this browser,** apart from all progress. If it can't be read, nothing is struck.
 - **The puzzles themselves don't change,** and nor do their clues. The workshop keeps the whole list,
   and a link carries nothing about struck words.
 
@@ -119,7 +122,8 @@ The trail map leads to it. There's one draft, which starts as The Crossing's sta
 ## The rules that it keeps
 
 These are proved, for calls that return. All but the last two are about the files in rules/, and stop
-where the page takes their answers to draw, play or store.
+where the page takes their answers to draw, play or store. For melodies, solving and hints, a listed
+word is one that counts in that puzzle.
 
 - A bar holds one letter, which every route over it reads. Only the puzzle's own tiles are ever on
   the bars, and none is on two. Placing a tile moves nothing but that tile and the one it displaces.
@@ -135,6 +139,12 @@ where the page takes their answers to draw, play or store.
 - There's a hint exactly when the puzzle is unsolved. It changes the board, and is part of a
   lettering that completes every route. After it, all the owl's marks fit one answer. If the earlier
   ones did already, as is so when there are none, they all stay where they are.
+- Striking adds just the word that was typed, and is refused exactly when that's unlisted or struck
+  already. Bringing one back removes just that one. They're put in alphabetical order.
+- Whatever is struck, a puzzle's tiles can complete all its routes with words that count. Those are
+  the listed words that are unstruck or spared, and with nothing struck they're the whole list.
+- If a puzzle can be done without any struck word, none is spared, and no board that spells one is
+  solved. Otherwise no answer uses fewer than are spared. That a tie goes to the clue is only tested.
 - A board that's saved as text is restored just as it was. From any other text, a tile comes back
   only on a bar where the text has it.
 - In any draft, a track only leaves the hopper or a bar, at most two leave one spot, only bars have
@@ -179,6 +189,9 @@ These are only tested:
   fallen behind another does what it would in a new one.
 - Made puzzles and the draft are saved apart from the numbered puzzles, whose save they don't change.
   A bad link saves nothing, and a damaged entry costs no other. A known link still opens its puzzle.
+- Play goes by the words that count, in every tab, and the workshop and its links go by the whole list.
+  Striking a word or bringing it back moves no tile and takes no solved mark away, and marks any
+  puzzle that it leaves solved.
 - Runs of changes to a draft are compared with a plain list of tracks and letters.
 - On generated staircases, a ball keeps clear of every bar that's off its route.
 - The page keeps running during Fill. site/test/workshop.mjs tries that with a real worker.
@@ -191,6 +204,7 @@ These are only tested:
 | In site/src | What it has |
 |-|-|
 | rules/words, staircase, puzzle, board | The rules above, with their claims |
+| rules/struck, vocabulary | The player's struck words, and the words that count in a puzzle |
 | rules/trail, shapes, drawing | The puzzles, drawn as text, and their reader |
 | rules/search, hints, wildwood, levels | The search behind both hints and new puzzles |
 | rules/grid, draft, fill | The workshop's places and tracks, a draft, and Fill's search |
@@ -207,3 +221,5 @@ which reorders lists, since tiles here swap between fixed places in a picture. I
 widgets/shortcuts and widgets/list_keys, since the letters are moves and the bars aren't in a line,
 and widgets/toasts, since the one line of advice has to stay up for as long as it's true. A
 copied link is reported on its own button, where the link can also be shown if copying fails.
+Struck words are a plain list, since one column in one order needs nothing from extra/data_table.
+Their field isn't widgets/combobox, whose suggestions would show the very words that a parent wants gone.

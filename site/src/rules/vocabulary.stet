@@ -5,7 +5,8 @@ import ./search
 import ./struck { Struck }
 import ./words { Letter }
 
-// `spared` has the struck words that count all the same, since the puzzle needs them.
+// `spared` has the struck words that count all the same, since the puzzle needs them. `answer` is
+// one way to solve it with `words`, which the puzzle's own may no longer be.
 pub type Vocabulary {
   pub readonly puzzle: Puzzle,
   pub readonly words: List<Text>,
@@ -141,6 +142,7 @@ pub proof fn no_struck_word_wins(board: Board, struck: Struck, other_way: List<L
   }
 }
 
+// A route spells one word at most, so it can't spell a struck one as well as one from the list.
 proof fn wins_only_with_the_list(board: Board, list: [Text], struck: Struck) {
   require every word in list { not struck.words.has(word) }
   claim if board.is_solved(list) {
