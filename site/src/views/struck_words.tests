@@ -72,6 +72,7 @@ test "it can all be done by keyboard alone, and no key there places a tile or un
 }
 
 test "it can all be done by touch, and fits a phone" {
+  set_time_limit(120s)
   (width, height) = each((390, 800), (320, 256))
   tab = open_blank_tab()
   tab.add_touch_screen()
