@@ -121,44 +121,58 @@ The trail map leads to it. There's one draft, which starts as The Crossing's sta
 
 ## The rules that it keeps
 
-These are proved, for calls that return. All but the last two are about the files in rules/, and stop
-where the page takes their answers to draw, play or store. For melodies, solving and hints, a listed
-word is one that counts in that puzzle.
+These rules are proved, unless a line says otherwise. The proofs share three gaps:
+
+- They cover the answers that the rules give, and not how long one takes, or that there's no crash.
+- All but the last two stop short of the page. That it draws, plays and saves those answers, and goes
+  by the player's struck words, is only tested.
+- Turning a workshop draft into a staircase, for Fill or for a link, is only tested.
+
+**Playing.** A word here is one that counts in the puzzle: it's listed, and either unstruck or spared.
 
 - A bar holds one letter, which every route over it reads. Only the puzzle's own tiles are ever on
   the bars, and none is on two. Placing a tile moves nothing but that tile and the one it displaces.
-- A route's melody is dull from the first letter that no listed word of its length could continue
-  with, and nowhere before that. Every lettered bar before it rings.
-- A puzzle counts as solved exactly when every route is a listed word, whichever words they are.
-- A round of balls has every route of the staircase once, and nothing else.
-- Each switch that a ball meets points to that ball's next bar. A switch counts the balls that pass
-  it and no others, and starts over when it has counted one for each route below it.
-- No two routes that spell words have the same notes.
-- The search finds every lettering, up to any limit that it's given, and nothing else. The order in
-  which it tries letters, which a wildwood puzzle's number chooses, can't stop it from finding one.
-- There's a hint exactly when the puzzle is unsolved. It changes the board, and is part of a
-  lettering that completes every route. After it, all the owl's marks fit one answer. If the earlier
-  ones did already, as is so when there are none, they all stay where they are.
+- A route's melody is dull from the first letter that no word of its length could continue with, and
+  nowhere before that. Every lettered bar before it rings.
+- A puzzle counts as solved exactly when every route is a word, whichever words they are.
+- A round of balls takes every route of the staircase once, and no other.
+- A ball always goes the way that a switch points. A switch counts only the balls that pass it, and
+  starts over when it has counted one for each route below it.
+- No two routes that spell words play the same tune.
+- The search behind hints and wildwood puzzles finds only real answers. If there's one, it finds one,
+  and when it's asked for them all it misses none.
+- There's a hint exactly when the puzzle is unsolved. It gives a tile for a bar that doesn't have that
+  tile yet, and it fits an answer along with all the owl's other marks. The owl keeps its earlier
+  marks, unless no answer fits them all.
+- A saved board is restored just as it was. From a damaged one, a tile only comes back on a bar where
+  the save has it.
+
+**Struck words**
+
 - Striking adds just the word that was typed, and is refused exactly when that's unlisted or struck
   already. Bringing one back removes just that one. They're put in alphabetical order.
-- Whatever is struck, a puzzle's tiles can complete all its routes with words that count. Those are
-  the listed words that are unstruck or spared, and with nothing struck they're the whole list.
-- If a puzzle can be done without any struck word, none is spared, and no board that spells one is
-  solved. Otherwise no answer uses fewer than are spared. That a tie goes to the clue is only tested.
-- A board that's saved as text is restored just as it was. From any other text, a tile comes back
-  only on a bar where the text has it.
+- Whatever is struck, a puzzle can still be completed. With nothing struck, the whole list counts.
+- If a puzzle can be done without any struck word, nobody can win it with one. Otherwise, as few as
+  possible are spared. That a tie goes to the clue's words isn't proved, and REVIEWS.md has a case
+  where it doesn't.
+
+**The workshop and made puzzles**
+
 - In any draft, a track only leaves the hopper or a bar, at most two leave one spot, only bars have
   letters, and no letter is on two. A track is refused only if it would break that. Turning one off
-  removes just what no ball can reach any more. Turning a draft into a staircase is only tested.
-- Fill keeps every letter that's there, and makes every route a listed word. It finds no way only if
-  there's none, and adds only familiar words whenever that can be done.
-- A shared puzzle's code reads back as that same puzzle, and no other code does. Whatever any code
-  opens has two routes or more, a name and a clue within their limits, and tiles that complete every
-  route. That every fit draft can be shared, and that a cut code opens nothing, are only tested.
-- Recording or removing a made puzzle leaves every other one's entry as it was.
-- Whatever saves a move has first read the saved board, or in the workshop the saved draft. That it
-  reads the newest, and builds on it, is only tested.
-- A made puzzle is only removed after the player has said yes to a question.
+  also removes just what no ball can reach any more.
+- Fill never changes a track, or a letter that's there. Its search makes every route a listed word,
+  gives up only if there's no way, and adds only familiar words whenever it can. That the draft then
+  gets what the search found is only tested.
+- A link's code opens the very puzzle that was shared. That every finished draft can be shared, and
+  that a link that's cut short opens nothing, are only tested.
+- Any puzzle that a link opens has two routes or more, and tiles that complete them all. The limits on
+  its name and clue are only tested.
+- Saving or removing a made puzzle leaves every other made puzzle's progress as it was.
+- The page asks before it removes a made puzzle, and goes on only after a yes. That it removes the one
+  that it asked about is only tested. If their whole save can't be read, they all go without a question.
+- The page reads the saved board or draft before it saves a move. That this keeps one tab from
+  overwriting another's move is only tested.
 
 These are checked as the page runs:
 
@@ -166,7 +180,8 @@ These are checked as the page runs:
   made. It's proved that no puzzle can exist without passing, and that the check accepts just the
   answers that work and have small letters, no two alike. That the trail's and the wildwood's
   puzzles do pass is only tested, for every clearing and every shape.
-- A link is checked in just that way, and is refused unless writing its puzzle gives the same code.
+- A link's puzzle gets the same check. The link is also refused unless sharing that puzzle would give
+  the same code, so no puzzle has two.
 - The rules are only asked about bars and tiles that exist, and hints about their own puzzle.
 - No sound is sent to the speaker more than 30 ms ahead, so none is left waiting after Stop.
 
