@@ -58,3 +58,40 @@ All play was on the built page in headless Chromium. Nobody listened, and no rea
 - Links that are cut, or have a stray character or a query. Names with markup, a right-to-left mark,
   half an emoji or an input method's text. The longest name and clue on a phone's screen.
 - Back and Forward around Play it, and removing a made puzzle while another tab was rolling it.
+
+## 2027-01-09, at a2775c4
+
+No new bug was found. No move lost data, and nothing panicked. The code hasn't changed since the review
+above, so its bug and its questions still stand. This one looked mostly at the workshop and made puzzles.
+
+### For the owner to decide
+
+1. **A puzzle that's only copied as a link isn't kept.** In the workshop, press Fill, Copy link and Clear,
+   and reload. Only the copied link still has the puzzle. The map is empty, under "Puzzles that you make,
+   or open from a link, are kept here." README.md says that it lists those that have been opened, but a
+   maker isn't told to press Play it first.
+2. **In the workshop, a tap on the very end of a bar can flip the track beside it.** Take the draft with
+   tracks 10110101111110101101010111 and letters `cpoulradtyes`, and tap 4 pixels inside the left end of A's
+   bar. The track from U to T goes off, and the advice still says to share it. Undo brings it back. Knobs
+   take up to a sixth of a bar's width, which may be a fair price for knobs that are easy to hit.
+3. **Ctrl+Z does nothing with a Russian keyboard layout,** where that key gives я. The Undo button works.
+
+### What was tried
+
+All play was on the built page in headless Chromium. Nobody listened, and no real phone was used.
+
+- 2,712 random steps in the workshop in two tabs, by mouse, touch and keys: tracks, letters, Rub out, Fill,
+  Clear, Undo and reloads. Both tabs' routes, links and Undo matched a separate model at every step.
+- Fill on 514 random drafts, against a separate search. It gave up only on the 125 that had no way, and
+  kept to familiar words whenever that could be done. Twenty presses of Stop left no search running.
+- 284 random made puzzles, with some of their words struck. Words were spared only where no answer was
+  left, and hints solved each within one for each bar. The 138 with nothing spared were rolled, and every
+  bar sent the speaker the ring, thud or tick that the model gave.
+- A save of 300 made puzzles, where the map opened in half a second. Five wildwood puzzles from 261 to
+  the last, 1,000,000.
+- Every control of puzzle 12, a made puzzle of 13 routes, the workshop and the map could be reached, in
+  25 windows from 320 by 256 to 2560 by 1300, and with larger text. A puzzle in forced colours.
+- Going Back, following a link or getting a hint with a tile in the air, and dragging with two fingers.
+  Double clicks on buttons that change the screen, and keys after the focused button is disabled.
+- Drafts with no bar or one, Fill with its worker's file blocked, entering the workshop during a roll, and
+  leaving by Back or a link while Remove was asking. `stet release --no-tests` on a clean clone.
