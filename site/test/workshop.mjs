@@ -83,3 +83,16 @@ test("a link that the browser won't copy is shown, and opens its puzzle", { time
     while (await read(page, ".slot") !== "ACHMT") await sleep(20);
     assert.equal(await page.run("location.hash"), "");
   }));
+
+test("a draft is put on the map even if the browser won't copy its link", { timeout: 60_000 }, () =>
+  visit(async page => {
+    await openDraft(page, crossing, "cd.o.gt.....");
+    await page.run(`navigator.clipboard.writeText = () => Promise.reject(new Error("refused"))`);
+    await page.click("Copy link");
+    assert.equal(await read(page, ".sharing [role=alert]"), "This browser wouldn't copy it, so copy it by hand.");
+    await page.click("Clear");
+    await page.click("Back to the forest");
+    assert.equal(await read(page, "hgroup h2"), "First Light");
+    await page.click("Trail");
+    assert.equal(await read(page, ".made strong"), "A made puzzle");
+  }));

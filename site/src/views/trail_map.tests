@@ -1,5 +1,5 @@
-import test_tabs { BrowserTab, css, open_blank_tab, open_tab }
-import ../player { Listener, bars, heading, rack, save_key, shelf_key, type_letters }
+import test_tabs { BrowserTab, css, open_blank_tab, open_tab, wait }
+import ../player { Listener, bars, heading, open_puzzle, rack, save_key, shelf_key, type_letters }
 import ../rules/sketches { code_of, crossing, pets_code, pets_name, sketch, two_chains }
 import ../speaker { Speaker }
 
@@ -94,4 +94,47 @@ test "a kept puzzle that no longer works costs no other progress" {
   expect bars(tab) == "O....."
   tab.visit("/#{pets_code()}")
   expect bars(tab) == "CHATM"
+}
+
+// Goes from a puzzle to the workshop, and makes Pets from the first draft.
+fn make_pets(tab: BrowserTab) {
+  tab.click("Trail")
+  tab.click("Workshop")
+  type_letters(tab, "cd")
+  tab.click("Fill")
+  wait(1s)
+  tab.type("Name", "Pets")
+}
+
+test "a puzzle whose link is copied in the workshop is kept, and isn't opened" {
+  tab = open_puzzle(3)
+  make_pets(tab)
+  for _ in 0..2 { tab.click(css(".copy")) }
+  expect tab.is_visible("Copied") and tab.is_visible("The Workshop")
+  tab.click("Clear")
+  tab.click("Back to the forest")
+  if each(true, false) { tab.reload() }
+  expect heading(tab)[0] == "Puzzle 3"
+  tab.click("Trail")
+  expect listed(tab) == ["Pets", "4 routes"]
+  tab.click("Pets")
+  expect bars(tab) == "....." and rack(tab) == "CDGOT"
+}
+
+test "copying a kept puzzle's link leaves it its place and its progress" {
+  tab = open_tab("/")
+  make_pets(tab)
+  tab.click("Play it")
+  type_letters(tab, "dcotg")
+  tab.click("Make one")
+  for name in ["Pets 2", "Pets"] {
+    tab.type("Name", name)
+    tab.click("Copy link")
+  }
+
+  tab.click("Back to the forest")
+  if each(true, false) { tab.reload() }
+  expect heading(tab) == ["From the workshop · solved", "Pets"] and bars(tab) == "DCOTG"
+  tab.click("Trail")
+  expect listed(tab) == ["Pets 2", "4 routes", "Pets", "♪ Solved"]
 }
