@@ -1,5 +1,8 @@
+import random
 import test_tabs { BrowserTab, css, open_blank_tab, open_tab, wait }
-import ../player { Listener, bars, heading, open_puzzle, rack, save_key, shelf_key, type_letters }
+import ../player {
+  Listener, bar, bars, heading, open_puzzle, rack, save_key, shelf_key, type_letters,
+}
 import ../rules/sketches { code_of, crossing, pets_code, pets_name, sketch, two_chains }
 import ../speaker { Speaker }
 
@@ -137,4 +140,79 @@ test "copying a kept puzzle's link leaves it its place and its progress" {
   expect heading(tab) == ["From the workshop · solved", "Pets"] and bars(tab) == "DCOTG"
   tab.click("Trail")
   expect listed(tab) == ["Pets 2", "4 routes", "Pets", "♪ Solved"]
+}
+
+const names = ["Ash", "Elm", "Oak"]
+
+// Leaves the tab in the workshop, with the draft under this name.
+fn name_draft(tab: BrowserTab, name: Str) {
+  tab.click("Trail")
+  tab.click("Workshop")
+  tab.type("Name", name)
+}
+
+// Each puzzle here has an A, which is the only tile that's moved.
+fn board_with_a(at: Int?) -> Text {
+  List.filled_by(5, other => if other == at { "A" } else { "." }).join("")
+}
+
+// `kept` has the bar of each made puzzle's A, oldest first, and `latest` is what a reload opens.
+test "in two tabs, the map keeps all that's shared or played, and a copy disturbs no puzzle" {
+  set_time_limit(120s)
+  numbered: Text = "River Landing"
+  tabs = [open_puzzle(3), open_tab("/#workshop")]
+  type_letters(tabs[1], "chatm")
+  tabs[1].click("Back to the forest")
+  var kept = Map<Text, Int?>(), numbered_a: Int? = none
+  var opened = [numbered, numbered], latest = numbered
+  var rng = random.new(each(1..=3))
+  for _ in 0..25 {
+    (side, name) = (rng.below(2), names[rng.below(names.size)])
+    tab = tabs[side]
+    match rng.below(8) {
+      0..=2 => {
+        could_undo = tabs.map(it => it.is_enabled("Undo"))
+        name_draft(tab, name)
+        tab.click(css(".copy"))
+        tab.click("Back to the forest")
+        expect tabs.map(it => it.is_enabled("Undo")) == could_undo
+        if not kept.has(name) { kept[name] = none }
+      }
+      3 => {
+        name_draft(tab, name)
+        tab.click("Play it")
+        if not kept.has(name) { kept[name] = none }
+        opened[side] = name
+        latest = name
+      }
+      4 | 5 => {
+        at = rng.below(5)
+        tab.press_in(bar(at + 1), "a")
+        if opened[side] == numbered { numbered_a = at } else { kept[opened[side]] = at }
+        latest = opened[side]
+      }
+      6 => if kept.has(name) {
+        tab.click("Trail")
+        tab.click("Remove {name}")
+        tab.click(css(".confirm button", text: "Remove"))
+        tab.click("Close")
+        kept.retain((other, _) => other != name)
+        if latest == name or opened[side] == name { latest = numbered }
+        if opened[side] == name { opened[side] = numbered }
+      }
+      else => {
+        tab.reload()
+        opened[side] = latest
+      }
+    }
+
+    for at, shown in tabs {
+      tile_at = if opened[at] == numbered { numbered_a } else { kept.get(opened[at]) else none }
+      expect heading(shown)[1] == opened[at] and bars(shown) == board_with_a(tile_at)
+    }
+
+    tabs[1 - side].click("Trail")
+    expect tabs[1 - side].texts(css(".made strong")) == kept.keys().reversed()
+    tabs[1 - side].click("Close")
+  }
 }
