@@ -75,6 +75,8 @@ The trail map leads to it. There's one draft, which starts as The Crossing's sta
   is "A made puzzle", and the clue has up to 80. The link holds the whole puzzle, so it needs no server.
   A character is a Unicode code point, so 🐈 is one and a flag is two. Longer text isn't cut, but
   can't be shared. A name of only spaces counts as none, and otherwise spaces are kept as typed.
+- **Copy link** also puts the puzzle on the map, bare and unsolved, even if the browser won't copy. It
+  opens nothing, and changes no puzzle's progress.
 
 ## Made puzzles
 
@@ -83,9 +85,9 @@ The trail map leads to it. There's one draft, which starts as The Crossing's sta
 - No ball seems to pass through a bar that isn't on its route. If there's one straight below a
   route's last bar, that route's bowl hangs above it.
 - The same tracks, lettering, name and clue are the same puzzle, and any difference makes another.
-- The map lists each one that's been opened, newest first, to play, copy or remove. Opening one
-  again doesn't move it up. Removing the open one goes back to the last numbered puzzle, and a move
-  in another tab that still has it open puts it back on the map.
+- The map lists each one that's been opened, or copied in the workshop, newest first, to play, copy or
+  remove. Opening or copying one again doesn't move it up. Removing the open one goes back to the last
+  numbered puzzle, and a move in another tab that still has it open puts it back on the map.
 - A link's code leaves the address once it's read, so a reload opens whichever puzzle was last played.
 - A link that's cut short, or holds what the workshop couldn't have shared, gets a sentence and the
   player's usual puzzle. Nothing from it is kept.
@@ -169,6 +171,8 @@ These rules are proved, unless a line says otherwise. The proofs share three gap
 - Any puzzle that a link opens has two routes or more, and tiles that complete them all. The limits on
   its name and clue are only tested.
 - Saving or removing a made puzzle leaves every other made puzzle's progress as it was.
+- Keeping a copied puzzle adds it as the newest, unless it's there already. It changes no made puzzle's
+  progress, nor which of them a reload opens. That Copy link does just this is only tested.
 - The page asks before it removes a made puzzle, and goes on only after a yes. That it removes the one
   that it asked about is only tested. If their whole save can't be read, they all go without a question.
 - The page reads the saved board or draft before it saves a move. That this keeps one tab from
@@ -207,6 +211,7 @@ These are only tested:
 - Play goes by the words that count, in every tab, and the workshop and its links go by the whole list.
   Striking a word or bringing it back moves no tile and takes no solved mark away, and marks any
   puzzle that it leaves solved.
+- Runs of copying, playing and removing made puzzles in two tabs are compared with a plain list.
 - Runs of changes to a draft are compared with a plain list of tracks and letters.
 - On generated staircases, a ball keeps clear of every bar that's off its route.
 - The page keeps running during Fill. site/test/workshop.mjs tries that with a real worker.

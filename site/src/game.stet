@@ -91,6 +91,11 @@ pub fn made_levels() -> List<Level> {
   @shelf.value.attempts.keys().reversed().filter_map(code => levels.from_code(code))
 }
 
+// Puts a made puzzle on the map, and leaves the open one open.
+pub fn keep(code: Str) {
+  @shelf.change(it => it.keep(code, json.encode_raw(Attempt {})))
+}
+
 pub fn remove(code: Str) { @shelf.change(it => it.remove(code)) }
 
 // Takes in what another tab has done to this puzzle. Undo would erase that, so it starts over.

@@ -1,5 +1,5 @@
-// The made puzzles that a player has opened. They're saved apart from the numbered ones, so that
-// nothing here can cost that progress.
+// The made puzzles that a player has opened or shared. They're saved apart from the numbered ones,
+// so that nothing here can cost that progress.
 import json { Json, RawJson }
 
 // `attempts` goes by each puzzle's code, oldest first. An attempt is left unread until it's needed,
@@ -15,6 +15,24 @@ pub fn Shelf.record(edit self, code: Str, take attempt: RawJson) {
 
   @attempts[code] = attempt
   @last_opened = code
+}
+
+// Adds a puzzle as the newest, without opening it. One that's there keeps its place and its
+// attempt.
+pub fn Shelf.keep(edit self, code: Str, take bare: RawJson) {
+  claim @last_opened == old @last_opened
+  claim if (old @attempts).has(code) {
+    identical(self, old self)
+  } else {
+    @attempts.keys() == (old @attempts).keys() + [code]
+      and identical(@attempts.get(code), some(bare))
+  }
+
+  claim every other: Text {
+    other == code or identical(@attempts.get(other), (old @attempts).get(other))
+  }
+
+  if not @attempts.has(code) { @attempts[code] = bare }
 }
 
 pub fn Shelf.remove(edit self, code: Str) {

@@ -1,6 +1,7 @@
 // The draft's name and clue, and its link or else what it lacks.
 import icons { Icon }
 import ../address
+import ../game
 import ../rules/made { Lack, Made, default_name, longest_clue, longest_name }
 import ../workshop
 import ./copy_link { CopyLink }
@@ -48,7 +49,7 @@ pub view Sharing() {
     </p>
     if @standing is :ready(code) {
       <div class="errands">
-        <CopyLink key={code} class="copy" code={code} is_shown={true}/>
+        <CopyLink key={code} class="copy" code={code} is_shown={true} on.click={game.keep(code)}/>
         <button class="primary" on.click={address.follow(code)}>
           <Icon name={icons.play}/>"Play it"
         </button>

@@ -89,3 +89,13 @@ test "a draft can be made, shared and played when nothing can be saved" {
     and tab.count(role(:group, "Tiles")) == 1
     and rack(tab) == "ACHMT"
 }
+
+test "a link is still copied when nothing can be saved" {
+  tab = open_pets()
+  tab.set_storage_full(true)
+  tab.click("Copy link")
+  expect tab.copied() == tab.value("Link")
+  tab.click("Back to the forest")
+  tab.click("Trail")
+  expect tab.texts(css(".made strong")) == ["A made puzzle"]
+}
