@@ -1,6 +1,7 @@
 import test_tabs { css, open_blank_tab, open_tab, wait }
 import ./player {
-  Listener, advice, bar, bars, heading, open_with, rack, routes, save_key, shelf_key, type_letters,
+  Listener, advice, bar, bars, heading, open_struck_words, open_with, rack, routes, save_key,
+  shelf_key, struck_key, struck_words, type_letters,
 }
 import ./rules/music { Sound }
 import ./rules/sketches {
@@ -61,6 +62,30 @@ test "a bad link gets a sentence and the usual puzzle, and nothing is kept" {
   expect tab.count(css(".made li")) == 0
   tab.reload()
   expect advice(tab) != bad_link
+}
+
+// The workshop shared this puzzle of KRAUT and OWL while both were listed.
+const slur_code: Text =
+  "0J0utFsiMTAxMTAwMDAxMDEwMDAxMDEwMDAwMDEwMDAiLCJrb3Iud2FsdS4udC4iLCJBIG1hZGUgcHV6emxlIiwiIl0"
+
+test "a link whose maker used a slur is a bad link" {
+  tab = open_tab("/#{slur_code}")
+  expect advice(tab) == bad_link and heading(tab)[0] == "Puzzle 1"
+}
+
+test "a slur that was kept in a puzzle or struck is left out, and the rest stays" {
+  tab = open_blank_tab()
+  attempts = "\"{pets_code()}\":\{\"letters\":\"ch...\"},\"{slur_code}\":\{}"
+  tab.store(:local, shelf_key, "\{\"last_opened\":\"{slur_code}\",\"attempts\":\{{attempts}}}")
+  tab.store(:local, struck_key, `{"words":["chink","hoke"]}`)
+  tab.visit("/")
+  expect heading(tab)[0] == "Puzzle 1"
+  tab.click("Trail")
+  expect tab.texts(css(".made strong")) == [pets_name]
+  tab.click(pets_name)
+  expect bars(tab) == "CH..."
+  open_struck_words(tab)
+  expect struck_words(tab) == ["HOKE"]
 }
 
 test "playing a made puzzle leaves an old save just as it was" {

@@ -57,6 +57,20 @@ test "a sentence says what's lacking, until there are two routes that are both w
   expect lack(tab) == "To be shared, it needs at least two routes."
 }
 
+test "a slur goes dull like any other unlisted word, and can't be shared" {
+  tab = open_tab("/#workshop")
+  turn_knobs(tab, "1L-2M 1R-2M 1L-2L 2L-3L 3L-4L 4L-5L 1R-2R 2R-3R")
+  (letters, route) = each(
+    ("korwalut", "K R A U T, dull from letter 4"),
+    ("cbhuignk", "C H I N K, dull from letter 5"),
+    ("pboungce", "P O N C E, dull from letter 4"),
+    ("pboungcy", "P O N C Y, dull from letter 4"),
+  )
+  type_letters(tab, letters)
+  expect tab.is_visible("Route 1: {route}") and tab.count(css(".route.word")) == 1
+  expect lack(tab) == "To be shared, every route has to be a listed word."
+}
+
 test "a name or a clue can't be too long, and an emoji is one character" {
   tab = open_pets()
   (field, longest) = each(("Name", 24), ("Clue", 80))

@@ -39,6 +39,13 @@ test "words are struck, refused, kept over a reload and brought back" {
   expect struck_words(tab) == ["FATSO"] and report(tab) == "CRAP is back."
 }
 
+test "a slur can't be struck, since it isn't listed" {
+  tab = open_tab("/")
+  open_struck_words(tab)
+  enter(tab, each("kraut", "chink", "ponce", "poncy"))
+  expect report(tab) == "That isn't in the word list." and struck_words(tab) == []
+}
+
 fn tab_to(tab: BrowserTab, target: Str) {
   for _ in 0..40 {
     if tab.is_focused(target) { return }
