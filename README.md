@@ -104,7 +104,7 @@ The trail map leads to it. There's one draft, which starts as The Crossing's sta
   the letters after it are still judged.
 - **No puzzle has two tiles alike,** and each tile has its own note of a pentatonic scale. That's
   what gives each route its own melody.
-- **The list** has 8,331 words of three to five letters. It was taken from the US English spelling
+- **The list** has 8,327 words of three to five letters. It was taken from the US English spelling
   dictionary that comes with Vim, with a few words added. Abbreviations, slurs and obscenities were
   struck out by hand, which can miss some. Wildwood puzzles can always be solved from a shorter list
   of familiar words.
@@ -215,6 +215,7 @@ These are only tested:
 - Runs of changes to a draft are compared with a plain list of tracks and letters.
 - On generated staircases, a ball keeps clear of every bar that's off its route.
 - The page keeps running during Fill. site/test/workshop.mjs tries that with a real worker.
+- The word list has none of some thirty known slurs, and is compared with a record.
 - Reading the word list, and a staircase from its drawing.
 - All else that the page shows and does: advice, taps, keys, drags that are interrupted, and fitting
   windows from 320 by 256 up. site/test/input.mjs sends it Caps Lock and each mouse button.

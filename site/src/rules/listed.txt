@@ -205,7 +205,7 @@ casks caste casts catch cater catty caulk cause caved caver caves cavil cawed ce
 cedar ceded ceder cedes celeb cello cells cents certs chads chafe chaff chain chair chalk champ
 chant chaos chaps chard charm chars chart chary chase chasm chats cheap cheat check cheek cheep
 cheer chefs chemo chert chess chest chews chewy chick chide chief child chili chill chime chimp
-china chine chink chino chins chips chirp chits chive chivy chock chocs choir choke chomp chops
+china chine chino chins chips chirp chits chive chivy chock chocs choir choke chomp chops
 chord chore chose chows chubs chuck chugs chump chums chunk churl churn chute chyme ciaos cider
 cigar cilia cinch circa cirri cited cites civet civic civil clack claim clamp clams clang clank
 clans claps clash clasp class claws clean clear cleat clefs cleft clerk clews click cliff climb
@@ -303,7 +303,7 @@ jowls jowly joyed judge juice juicy julep jumbo jumps jumpy junco junks junta ju
 kaput karat karma karts kayak kayos kazoo kebab keels keens keeps kepis ketch keyed khaki khans
 kicks kicky kiddo kills kilns kilos kilts kinda kinds kines kings kinks kinky kiosk kited kites
 kitty kiwis kluge klutz knack knave knead kneed kneel knees knell knelt knife knish knits knobs
-knock knoll knots known knows knurl koala koans kolas kooks kooky korma kraal kraut krill krona
+knock knoll knots known knows knurl koala koans kolas kooks kooky korma kraal krill krona
 krone kudos kudzu label labia labor laced laces lacks laded laden lades ladle lager laird lairs
 laity lakes lamas lambs lamed lamer lames lamps lanai lance lands lanes lanky lapel lapin lapse
 larch lards lardy large largo larks larva lased laser lases lasso lasts latch later latex lathe
@@ -361,7 +361,7 @@ piper pipes pipit pique piste pitas pitch pithy piton pitta pivot pixel pixie pi
 plain plait plane plank plans plant plash plate plats platy plays plaza plead pleas pleat plebe
 plebs plied plies plods plonk plops plots plows ploys pluck plugs plumb plume plump plums plumy
 plunk plush poach pocks poems poesy poets point poise poked poker pokes pokey polar poled poles
-polio polka polls polyp polys ponce poncy ponds pones pongs pooch pooed poohs pools poops popes
+polio polka polls polyp polys ponds pones pongs pooch pooed poohs pools poops popes
 poppa poppy porch pored pores porgy porky ports posed poser poses posit posse posts potty pouch
 poufs pound pours pouts power poxes prams prang prank prate prats prawn prays preen preps preys
 price prick pride pried prier pries prigs prime primp print prion prior prism privy prize probe
