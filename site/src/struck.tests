@@ -115,6 +115,37 @@ test "with every word struck, a wildwood or a made puzzle is the same, and hints
   expect routes(tab).sorted().join(" ") == expected and advice(tab) == "Every route rings!"
 }
 
+const clue_warning =
+  "The clue was written for a word that you've struck, but there's another answer."
+
+fn warning(tab: BrowserTab) -> Text { tab.texts(css(".warning")).join("") }
+
+test "a clue whose word doesn't count gets a warning, in every tab, until the word is back" {
+  (first, second) = (open_puzzle(9), open_tab("/"))
+  strike(first, "dusk")
+  for tab in [first, second] {
+    expect warning(tab) == clue_warning and spared_note(tab) == ""
+    expect heading(tab)[2] == "The light is going, and something has teeth."
+  }
+
+  bring_back(first, "DUSK")
+  expect warning(first) == "" and warning(second) == ""
+}
+
+test "there's no warning if the struck word is spared, or isn't the clue's" {
+  (number, word, is_spared) = each((1, "fog", true), (8, "pone", false))
+  tab = open_puzzle(number)
+  strike(tab, word)
+  expect warning(tab) == "" and tab.is_visible(css(".spared")) == is_spared
+}
+
+test "a made puzzle only gets the warning if it has a clue" {
+  (clue, expected) = each(("They fly by night", clue_warning), ("", ""), (" \u{a0}", ""))
+  tab = open_tab("/#{code_of(sketch(two_chains, "obwalt"), clue: clue)}")
+  strike(tab, "owl")
+  expect warning(tab) == expected and spared_note(tab) == ""
+}
+
 fn solved_cards(tab: BrowserTab) -> List<Text> {
   tab.click("Trail")
   names = tab.texts(css(".clearing.solved strong"))
