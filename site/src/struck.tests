@@ -6,6 +6,8 @@ import ./player {
   Listener, advice, bar, bars, bring_back, heading, open_puzzle, open_struck_words, open_with,
   routes, save_key, strike, struck_key, struck_words, turn_knobs, type_letters,
 }
+import ./rules/levels
+import ./rules/search
 import ./rules/sketches { code_of, pets_code, sketch, two_chains }
 import ./rules/words
 import ./speaker { Speaker }
@@ -144,6 +146,34 @@ test "a made puzzle only gets the warning if it has a clue" {
   tab = open_tab("/#{code_of(sketch(two_chains, "obwalt"), clue: clue)}")
   strike(tab, "owl")
   expect warning(tab) == expected and spared_note(tab) == ""
+}
+
+// The clue's own answer is on the bars. These are the trail, two wildwood puzzles and a made one.
+test "whatever is struck, there's a warning exactly when following the clue doesn't win" {
+  set_time_limit(120s)
+  number = each(1..=15)
+  tab = open_puzzle(number)
+  var level = levels.level(number)
+  if number == 15 {
+    code = code_of(sketch(two_chains, "obwalt"), clue: "They fly by night")
+    level = levels.from_code(code) else panic("OWL and BAT are words")
+    tab.visit("/#{code}")
+  }
+
+  puzzle = level.puzzle
+  type_letters(tab, puzzle.answer.utf8_lossy())
+  tab.click("Stop")
+  answers = search.letterings(puzzle.staircase, puzzle.tiles, words.listed)
+  var rng = random.new(number)
+  for _ in 0..8 {
+    chosen = List.filled_by(1 + rng.below(4), _ => {
+      answer = if rng.below(2) == 0 { puzzle.answer } else { answers[rng.below(answers.size)] }
+      puzzle.routes[rng.below(puzzle.routes.size)].map(at => answer[at]).utf8_lossy()
+    })
+
+    tab.store(:local, struck_key, json.encode(struck.Struck { words: Set.of(chosen) }))
+    expect warning(tab) == if advice(tab) == "Every route rings!" { "" } else { clue_warning }
+  }
 }
 
 fn solved_cards(tab: BrowserTab) -> List<Text> {
