@@ -45,6 +45,8 @@ They're listed in alphabetical order, each with a button that brings it back.
   words leave a puzzle no answer, as FOG does the first, the fewest that give it one are *spared*: they
   count in that puzzle alone. A tie goes to the clue's words. A line under the clue says how many are
   spared, and doesn't give them away.
+- **A clue gets a warning** under it whenever one of its words doesn't count in the puzzle. That says
+  there's another answer, and doesn't name the word. A made puzzle whose clue is blank gets none.
 - **Striking a word or bringing it back** never moves a tile or takes a solved mark off the map, and
   Undo has no part in it. If it leaves a puzzle's tiles solving it, that puzzle gets its mark, open or not.
 - **The owl's earlier marks stay** until its next hint, which drops those that no longer fit.
@@ -157,6 +159,8 @@ These rules are proved, unless a line says otherwise. The proofs share three gap
 - If a puzzle can be done without any struck word, nobody can win it with one. Otherwise, as few as
   possible are spared. That a tie goes to the clue's words isn't proved, and REVIEWS.md has a case
   where it doesn't.
+- A clue is found to be misleading exactly when its own answer no longer solves the puzzle, and there's
+  then another that does.
 
 **The workshop and made puzzles**
 

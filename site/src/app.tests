@@ -227,6 +227,14 @@ test "so is that puzzle with a line about the struck words that it needs" {
   expect_room_in_any_window(tab)
 }
 
+test "so is a puzzle with both that line and a warning about its clue" {
+  set_time_limit(120s)
+  tab = open_puzzle(7)
+  player.strike(tab, "ding ride song")
+  expect tab.is_visible(css(".spared")) and tab.is_visible(css(".warning"))
+  expect_room_in_any_window(tab)
+}
+
 test "so is the workshop, with its largest draft" {
   set_time_limit(120s)
   tab = open_tab("/#workshop")

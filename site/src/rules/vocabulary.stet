@@ -61,6 +61,14 @@ pub fn Vocabulary.new(take puzzle: Puzzle, struck: Struck) -> Vocabulary {
   Vocabulary { puzzle, words: counted(words.listed, struck, spared), spared, answer }
 }
 
+// Whether one of the words that the puzzle's clue was written for doesn't count.
+pub fn Vocabulary.lacks_a_clue_word(self) -> Bool {
+  claim result == not is_answer(@puzzle.answer, @puzzle, @words)
+  claim if result { @answer != @puzzle.answer }
+
+  route_words(@puzzle.answer, @puzzle).any(word => not @words.has(word))
+}
+
 fn counted(list: [Text], struck: Struck, spared: [Text]) -> List<Text> {
   claim every word: Text {
     result.has(word) == (list.has(word) and (not struck.words.has(word) or spared.has(word)))

@@ -24,7 +24,7 @@ hgroup p { color: var(--lichen); font-size: 0.8rem; }
 h2 { font-size: 1.45rem; }
 
 .clue { font: italic 1.1rem / 1.35 var(--font-heading); text-wrap: balance; }
-.spared { margin: 0; color: var(--lichen); font-size: 0.8rem; text-wrap: balance; }
+.warning, .spared { margin: 0; color: var(--lichen); font-size: 0.8rem; text-wrap: balance; }
 
 /* A maker's words are shown as they were typed, however long one of them is. */
 h2, .clue { white-space-collapse: preserve; overflow-wrap: anywhere; }
@@ -50,7 +50,7 @@ nav button { padding-inline: 0.5rem; }
   h2 { font-size: 1.1rem; line-height: 1.15; }
   .place, nav { margin: 0; padding: 0; border: 0; }
   .clue { grid-area: 2 / 1 / 3 / 3; font-size: 0.95rem; }
-  .spared { grid-area: 3 / 1 / 4 / 3; }
+  .warning, .spared { grid-column: 1 / 3; }
   nav span { display: none; }
 }
 

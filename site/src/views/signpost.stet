@@ -1,5 +1,6 @@
 // The title, the puzzle's name and clue, and the ways to another puzzle.
 import icons { Icon }
+import unicode
 import widgets/tooltips
 import ../game
 import ../hand
@@ -11,6 +12,8 @@ type Overlay = map | struck_words | help
 
 pub view Signpost() {
   var overlay: Overlay? = none
+
+  live is_clue_misleading = not unicode.trim(game.level.clue).is_empty() and game.vocabulary.lacks_a_clue_word()
 
   <header class="panel">
     <h1><small>"The Forest"</small> " Xylophone"</h1>
@@ -26,6 +29,11 @@ pub view Signpost() {
       <Step label="Next puzzle" offset={1}/>
     </div>
     if not game.level.clue.is_empty() { <p class="clue" dir="auto">{game.level.clue}</p> }
+    if @is_clue_misleading {
+      <p class="warning">
+        "The clue was written for a word that you've struck, but there's another answer."
+      </p>
+    }
     if not game.vocabulary.spared.is_empty() {
       <p class="spared">
         "This one can't be done without {game.vocabulary.spared.size} of your struck words,"
