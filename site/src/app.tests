@@ -184,6 +184,17 @@ test "the largest puzzle fits a phone, a tablet and a laptop, with nothing to sc
   }
 }
 
+test "on a phone, two lines under the clue leave every control in sight" {
+  tab = open_puzzle(7)
+  tab.resize(390, 800)
+  player.strike(tab, "ding ride song")
+  expect tab.count(css(".warning, .spared")) == 2
+  for box in tab.bounding_boxes(css("button, .bar, .warning, .spared")) {
+    expect box.x >= 0.0 and box.x + box.width <= 390.0
+    expect box.y >= 0.0 and box.y + box.height <= 800.0
+  }
+}
+
 test "on a phone, there's a clear gap between any two of The Old Oak's routes" {
   tab = open_puzzle(12, each("", "sbtoanrcek"))
   tab.resize(390, 800)

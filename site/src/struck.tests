@@ -176,6 +176,40 @@ test "whatever is struck, there's a warning exactly when following the clue does
   }
 }
 
+// The routes that hints alone lead to, from bare bars.
+fn hinted_routes(tab: BrowserTab) -> List<Text> {
+  tab.click("Clear")
+  for _ in 0..bars(tab).size { tab.click("Hint") }
+  expect advice(tab) == "Every route rings!"
+  routes(tab)
+}
+
+test "a tie spares the clue's word, though the clue's own answer needs more" {
+  tab = open_puzzle(7)
+  strike(tab, "ding ride song")
+  expect warning(tab) == clue_warning and spared_note(tab).contains("without 1 of")
+  type_letters(tab, "rsoidneg")
+  expect advice(tab) == "Every route rings!"
+  tab.click("Clear")
+  type_letters(tab, "dsoinrge")
+  expect dull_routes(tab) == ["Route 2: D I N G, dull from letter 4"]
+  expect hinted_routes(tab) == ["RODE", "RIDE", "RING", "SIDE", "SING"]
+}
+
+test "a tie between two of the clue's words goes by the alphabet, whichever was struck first" {
+  tab = open_puzzle(8)
+  strike(tab, each("pone pine mine", "mine pone pine", "pine mine pone"))
+  type_letters(tab, "mpiaonle")
+  expect advice(tab) == "Every route rings!"
+  for (letters, word) in [("mpiaolne", "P O N E"), ("mpoailne", "P I N E")] {
+    tab.click("Clear")
+    type_letters(tab, letters)
+    expect dull_routes(tab) == ["Route 6: {word}, dull from letter 4"]
+  }
+
+  expect hinted_routes(tab).filter(word => ["MINE", "PINE", "PONE"].has(word)) == ["MINE"]
+}
+
 fn solved_cards(tab: BrowserTab) -> List<Text> {
   tab.click("Trail")
   names = tab.texts(css(".clearing.solved strong"))
