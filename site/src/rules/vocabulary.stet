@@ -25,6 +25,13 @@ spec fn unstruck(struck: Struck) -> [Text] {
   words.listed.filter(word => not struck.words.has(word))
 }
 
+// A tie goes to the set with more of the clue's words, and then to the first in alphabetical order.
+spec fn wins_tie(chosen: [Text], other: [Text], puzzle: Puzzle) -> Bool {
+  clue_words = route_words(puzzle.answer, puzzle)
+  lead = chosen.count(word => clue_words.has(word)) - other.count(word => clue_words.has(word))
+  lead > 0 or (lead == 0 and chosen.sorted() <= other.sorted())
+}
+
 pub fn Vocabulary.new(take puzzle: Puzzle, struck: Struck) -> Vocabulary {
   claim identical(result.puzzle, puzzle)
   claim every word: Text {
@@ -43,6 +50,14 @@ pub fn Vocabulary.new(take puzzle: Puzzle, struck: Struck) -> Vocabulary {
   claim every letters: List<Letter> {
     if is_answer(letters, puzzle, words.listed) {
       result.spared.size <= struck_in(letters, puzzle, struck).size
+    }
+  }
+
+  // And none that gets by with as few has a better right to them.
+  claim every letters: List<Letter> {
+    if is_answer(letters, puzzle, words.listed)
+        and struck_in(letters, puzzle, struck).size == result.spared.size {
+      wins_tie(result.spared, struck_in(letters, puzzle, struck), puzzle)
     }
   }
 

@@ -1,3 +1,4 @@
+import random
 import ./levels
 import ./shapes
 import ./trail
@@ -40,7 +41,7 @@ test "there's always an answer, and none without any one of the spared words" (
 ) {
   puzzle = levels.level(1 + Int(choice) % (trail.clearings.size + shapes.drawings.size)).puzzle
   used = search.letterings(puzzle.staircase, puzzle.tiles, words.listed)
-    .flat_map(answer => puzzle.routes.map(route => route.map(bar => answer[bar]).utf8_lossy()))
+    .flat_map(answer => words_on(puzzle, answer))
   struck = Struck { words: Set.of(picks.map(pick => used[Int(pick) % used.size])) }
   vocabulary = Vocabulary(puzzle, struck)
   expect search.letterings(puzzle.staircase, puzzle.tiles, vocabulary.words) != []
@@ -48,5 +49,41 @@ test "there's always an answer, and none without any one of the spared words" (
     without = vocabulary.words.filter(other => other != word)
     expect vocabulary.words.has(word)
       == search.letterings(puzzle.staircase, puzzle.tiles, without).is_empty()
+  }
+}
+
+fn words_on(puzzle: Puzzle, answer: [Letter]) -> List<Text> {
+  puzzle.routes.map(route => route.map(bar => answer[bar]).utf8_lossy())
+}
+
+// This goes through every set of the struck words, where the code goes through the answers.
+fn fairest_to_spare(struck: [Text], answers: [List<Text>], clue_words: [Text]) -> List<Text> {
+  var sets: List<List<Text>> = [[]]
+  for word in struck.sorted() { sets += sets.map(set => set + [word]) }
+  sets.retain(set => answers.any(used => used.all(word => set.has(word) or not struck.has(word))))
+  fewest = sets.map(set => set.size).min()
+  sets.retain(set => set.size == fewest)
+  most = sets.map(set => set.count(word => clue_words.has(word))).max()
+  sets.retain(set => set.count(word => clue_words.has(word)) == most)
+  sets.min() else panic("sparing them all leaves an answer")
+}
+
+// Ties need a struck word in every answer, so each word comes from one that has none yet, if it
+// can.
+test "the words that are spared are the ones that trying every set would choose" {
+  number = each(1..=trail.clearings.size + shapes.drawings.size)
+  puzzle = levels.level(number).puzzle
+  answers = search.letterings(puzzle.staircase, puzzle.tiles, words.listed)
+    .map(answer => words_on(puzzle, answer))
+  var rng = random.new(number)
+  for _ in 0..4 {
+    var struck = Struck {}
+    for _ in 0..7 {
+      untouched = answers.filter(used => not used.any(word => struck.words.has(word)))
+      used = untouched.first() else answers[rng.below(answers.size)]
+      struck.words.add(used[rng.below(used.size)])
+      expect Vocabulary(puzzle, struck).spared.sorted()
+        == fairest_to_spare(struck.words.keys(), answers, words_on(puzzle, puzzle.answer))
+    }
   }
 }
