@@ -43,7 +43,8 @@ They're listed in alphabetical order, each with a button that brings it back.
   the owl, and whether the puzzle is solved. A change shows at once in every tab, and survives a reload.
 - **Every puzzle can still be completed.** That's the brief's rule, and it comes first. If the struck
   words leave a puzzle no answer, as FOG does the first, the fewest that give it one are *spared*: they
-  count in that puzzle alone. A tie goes to the clue's words. A line under the clue says how many are
+  count in that puzzle alone. A tie goes to the set with the most of the clue's words, and then to the
+  one that comes first when each is in alphabetical order. A line under the clue says how many are
   spared, and doesn't give them away.
 - **A clue gets a warning** under it whenever one of its words doesn't count in the puzzle. That says
   there's another answer, and doesn't name the word. A made puzzle whose clue is blank gets none.
@@ -157,8 +158,7 @@ These rules are proved, unless a line says otherwise. The proofs share three gap
   already. Bringing one back removes just that one. They're put in alphabetical order.
 - Whatever is struck, a puzzle can still be completed. With nothing struck, the whole list counts.
 - If a puzzle can be done without any struck word, nobody can win it with one. Otherwise, as few as
-  possible are spared. That a tie goes to the clue's words isn't proved, and REVIEWS.md has a case
-  where it doesn't.
+  possible are spared. A tie goes to the most of the clue's words, and then by the alphabet.
 - A clue is found to be misleading exactly when its own answer no longer solves the puzzle, and there's
   then another that does.
 

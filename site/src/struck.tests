@@ -223,7 +223,7 @@ test "a board that comes right with no move gets its solved mark, and keeps it" 
   type_letters(tab, "mpaiolne")
   if each(true, false) { tab.click("Next puzzle") }
   expect solved_cards(tab) == []
-  if each(true, false) { bring_back(tab, "PONE") } else { strike(tab, "mole pole pane") }
+  if each(true, false) { bring_back(tab, "PONE") } else { strike(tab, "mole pole pane mane") }
   expect solved_cards(tab) == ["8. The Burrows"]
   strike(tab, "pone male mile")
   name = heading(tab)[1]

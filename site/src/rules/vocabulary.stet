@@ -29,7 +29,7 @@ spec fn unstruck(struck: Struck) -> [Text] {
 spec fn wins_tie(chosen: [Text], other: [Text], puzzle: Puzzle) -> Bool {
   clue_words = route_words(puzzle.answer, puzzle)
   lead = chosen.count(word => clue_words.has(word)) - other.count(word => clue_words.has(word))
-  lead > 0 or (lead == 0 and chosen.sorted() <= other.sorted())
+  lead > 0 or (lead == 0 and chosen.sorted().join(" ") <= other.sorted().join(" "))
 }
 
 pub fn Vocabulary.new(take puzzle: Puzzle, struck: Struck) -> Vocabulary {
@@ -94,7 +94,6 @@ fn counted(list: [Text], struck: Struck, spared: [Text]) -> List<Text> {
   list.filter(word => not struck.words.has(word) or spared.has(word))
 }
 
-// A tie goes to the puzzle's own answer, which its clue was written for.
 fn least_struck_answer(puzzle: Puzzle, struck: Struck) -> List<Letter> {
   claim is_answer(result, puzzle, words.listed)
   claim every letters: List<Letter> {
@@ -103,10 +102,32 @@ fn least_struck_answer(puzzle: Puzzle, struck: Struck) -> List<Letter> {
     }
   }
 
+  claim every letters: List<Letter> {
+    if is_answer(letters, puzzle, words.listed)
+        and struck_in(letters, puzzle, struck).size == struck_in(result, puzzle, struck).size {
+      wins_tie(struck_in(result, puzzle, struck), struck_in(letters, puzzle, struck), puzzle)
+    }
+  }
+
   if struck_in(puzzle.answer, puzzle, struck).is_empty() { return puzzle.answer }
-  search.letterings(puzzle.staircase, puzzle.tiles, words.listed)
-      .min_by(answer => (struck_in(answer, puzzle, struck).size, answer != puzzle.answer))
+  clue_words = route_words(puzzle.answer, puzzle)
+  answers = search.letterings(puzzle.staircase, puzzle.tiles, words.listed)
+  best = answers.min_by(answer => cost_to_spare(struck_in(answer, puzzle, struck), clue_words))
     else panic("the puzzle's own answer is always found")
+
+  // It wins each tie among the answers that were found, and the search misses none.
+  prove every answer in answers {
+    if struck_in(answer, puzzle, struck).size == struck_in(best, puzzle, struck).size {
+      wins_tie(struck_in(best, puzzle, struck), struck_in(answer, puzzle, struck), puzzle)
+    }
+  }
+
+  best
+}
+
+// A space comes before any letter, so the joined words compare as they would one by one.
+fn cost_to_spare(needed: [Text], clue_words: [Text]) -> (Int, Int, Text) {
+  (needed.size, -needed.count(word => clue_words.has(word)), needed.sorted().join(" "))
 }
 
 // The struck words that the routes spell, with these letters on the bars.

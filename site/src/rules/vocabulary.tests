@@ -25,7 +25,7 @@ test "a puzzle that's left with no answer gets back the fewest words, and the cl
   expect not vocabulary_of(1, "fog fatso").words.has("fatso")
   expect vocabulary_of(1, "fog log").spared == ["fog", "log"]
   expect vocabulary_of(8, "mole pole pone").spared == ["mole"]
-  expect vocabulary_of(8, "mole pole pone pine").spared == ["pone"]
+  expect vocabulary_of(8, "mole pole pone pine").spared == ["pole"]
 }
 
 test "with every word struck, just the clue's count" {

@@ -13,7 +13,8 @@ type Overlay = map | struck_words | help
 pub view Signpost() {
   var overlay: Overlay? = none
 
-  live is_clue_misleading = not unicode.trim(game.level.clue).is_empty() and game.vocabulary.lacks_a_clue_word()
+  live is_clue_misleading =
+    not unicode.trim(game.level.clue).is_empty() and game.vocabulary.lacks_a_clue_word()
 
   <header class="panel">
     <h1><small>"The Forest"</small> " Xylophone"</h1>
