@@ -197,3 +197,35 @@ test "a puzzle can be made, played and removed with the keyboard alone" {
 
   expect tab.count(css(".made li")) == 0 and heading(tab)[1] == "First Light"
 }
+
+// Taps this point of the window, with a finger or else the mouse.
+fn tap_at(tab: BrowserTab, x: F64, y: F64, is_finger: Bool) {
+  scene = tab.bounding_box(css(".scene"))
+  if is_finger {
+    tab.finger_down(css(".scene"), x - scene.x, y - scene.y)
+    tab.finger_up()
+  } else {
+    tab.point_at(css(".scene"), x - scene.x, y - scene.y)
+    tab.pointer_down()
+    tab.pointer_up()
+  }
+}
+
+test "a tap just inside either end of a bar chooses it, though there's a knob beside it" {
+  set_time_limit(120s)
+  (width, height, is_finger) = each((1280, 900, false), (390, 800, true))
+  tab = open_blank_tab()
+  tab.resize(width, height)
+  tab.store(:local, draft_key, `{"tracks":"10110101111110101101010111","letters":"cpoulradtyes"}`)
+  tab.visit("/#workshop")
+  for at, face in tab.bounding_boxes(css(".bar .face")) {
+    for x in [face.x + 4.0, face.x + face.width - 4.0] {
+      tap_at(tab, x, face.y + face.height / 2.0, is_finger)
+      expect routes(tab).size == 13 and tab.attribute(bar(at + 1), "aria-pressed") == "true"
+      tab.press("escape")
+    }
+  }
+
+  if is_finger { tab.tap(knob("2M-4M")) } else { tab.click(knob("2M-4M")) }
+  expect routes(tab).size == 11 and not tracks_on(tab).contains("2M-4M")
+}
