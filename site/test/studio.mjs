@@ -107,6 +107,8 @@ export async function openStudio(site) {
     const result = await play({
       run,
       wait: seconds => run(`studio.pass(${seconds})`),
+      resize: (width, height) =>
+        send("Emulation.setDeviceMetricsOverride", { width, height, deviceScaleFactor: 1, mobile: false }),
       suspendSound: () => run("studio.suspend()"),
       click: label => run(`[...document.querySelectorAll("button")]
         .find(button => (button.ariaLabel ?? button.textContent) === "${label}").click()`),

@@ -1,5 +1,6 @@
 #!/usr/bin/env node
-// These use what the page tests only pretend to have: a real worker, and a clipboard that refuses.
+// These use what the page tests lack: a real worker, a clipboard that refuses, and the browser's own
+// word on what a tap would hit.
 import assert from "node:assert/strict";
 import { after, test } from "node:test";
 import { setTimeout as sleep } from "node:timers/promises";
@@ -96,3 +97,80 @@ test("a draft is put on the map even if the browser won't copy its link", { time
     await page.click("Trail");
     assert.equal(await read(page, ".made strong"), "A made puzzle");
   }));
+
+// This runs in the page, and tries every third pixel of the picture. What can be seen of a bar comes
+// first, then all within 30 units of a knob, then the margin around a bar, and last a track that no
+// scenery hides.
+function surveyTaps() {
+  for (const animation of document.getAnimations()) animation.cancel();
+  const controls = ".bar, .knob, .along";
+  const local = ({ a, b, c, d, e, f }, x, y) => ({ x: a * x + c * y + e, y: b * x + d * y + f });
+
+  // Returns a function that finds the topmost of these shapes to cover a pixel.
+  function layer(selector, covers) {
+    const shapes = [...document.querySelectorAll(selector)].map(shape => {
+      const { left, right, top, bottom } = shape.getBoundingClientRect();
+      return { shape, left, right, top, bottom, toLocal: shape.getScreenCTM().inverse() };
+    });
+
+    // A box leaves out its shape's stroke, which the 15 pixels allow for.
+    return (x, y) => shapes.findLast(({ shape, left, right, top, bottom, toLocal }) =>
+      left - 15 < x && x < right + 15 && top - 15 < y && y < bottom + 15
+        && covers(shape, local(toLocal, x, y)))?.shape;
+  }
+
+  const inFill = (shape, point) => shape.isPointInFill(point);
+  const inPaint = (shape, point) =>
+    inFill(shape, point) || (shape.matches(".face") && shape.isPointInStroke(point));
+  const seen = layer(".bar :is(.face, .edge, .tile rect, .hint path)", inPaint);
+  const knob = layer(".knob", (_, { x, y }) => Math.hypot(x, y) < 30);
+  const margin = layer(".bar .reach", inFill);
+  const scenery = layer(".wood, .rim, .vacant", inFill);
+  const track = layer(".along", (shape, point) => shape.isPointInStroke(point));
+  const meant = (x, y) =>
+    (seen(x, y) ?? knob(x, y) ?? margin(x, y) ?? scenery(x, y) ?? track(x, y))?.closest(controls);
+
+  const box = document.querySelector(".scene").getBoundingClientRect(), wrong = [];
+  let onBars = 0;
+  for (let y = Math.ceil(box.top); y < box.bottom; y += 3) {
+    for (let x = Math.ceil(box.left); x < box.right; x += 3) {
+      if (!meant(x, y)) continue;
+      const hit = document.elementFromPoint(x, y)?.closest(controls);
+      const bar = seen(x, y)?.closest(".bar");
+      if (bar) onBars++;
+
+      // Off the bars, a pixel that touches an outline may go to either side of it.
+      const around = [[0, 0], [-1, 0], [1, 0], [0, -1], [0, 1]];
+      const isRight = bar ? hit === bar : around.some(([dx, dy]) => meant(x + dx, y + dy) == hit);
+      if (!isRight) wrong.push(`${x}, ${y} hits ${hit?.ariaLabel}, and not ${meant(x, y).ariaLabel}`);
+    }
+  }
+
+  return { onBars, wrong };
+}
+
+// A bar's length goes by its letter, and these have a knob in every place that there can be one.
+const pictures = {
+  "a draft's long bars": page => openDraft(page, allSlants, "abcdefghijkl"),
+  "a draft's short bars": page => openDraft(page, allSlants, "zyxwvutsrqpo"),
+  "a draft's bare bars": page => openDraft(page, slowest),
+  async "the largest puzzle"(page) {
+    for (const label of ["Trail", "The Old Oak", "Hint", "Hint"]) {
+      await page.click(label);
+      await page.wait(0.05);
+    }
+  },
+};
+
+for (const [name, open] of Object.entries(pictures)) {
+  test(`a tap hits what it's meant to, anywhere on or around ${name}`, { timeout: 120_000 }, () =>
+    visit(async page => {
+      await open(page);
+      for (const [width, height] of [[1280, 900], [390, 800]]) {
+        await page.resize(width, height);
+        const { onBars, wrong } = await page.run(`(${surveyTaps})()`);
+        assert.ok(onBars > 1000);
+        assert.equal(wrong.length, 0, `${wrong.length} at ${width} by ${height}, such as: ${wrong[0]}`);
+      }
+    }));
+}
