@@ -63,7 +63,8 @@ The trail map leads to it. There's one draft, which starts as The Crossing's sta
   a bar to the nearest place on either side in the next row, or straight down two rows. At most two
   leave one spot. A place has a bar exactly when a ball can reach it, and a bar that goes takes its
   letter and tracks along. A route ends at a bar that no track leaves. Each track has a knob that
-  turns it on and off, by a tap, Enter or Space.
+  turns it on and off, by a tap, Enter or Space. A knob reaches a little past its rim, but a tap on any
+  part of a bar that can be seen chooses that bar.
 - **Letters.** Any letter can go on a bar, and none on two: one that's in use moves or swaps. They're
   tapped, typed or dragged as tiles are, but silently, and a finger that slides up or down the picture
   scrolls the page. Choose a bar and then the rack's last slot to rub one out.
@@ -219,6 +220,7 @@ These are only tested:
 - Runs of changes to a draft are compared with a plain list of tracks and letters.
 - On generated staircases, a ball keeps clear of every bar that's off its route.
 - The page keeps running during Fill. site/test/workshop.mjs tries that with a real worker.
+- A tap reaches the bar, knob or track that it should. That script tries every third pixel of them.
 - The word list has none of some thirty known slurs, and is compared with a record.
 - Reading the word list, and a staircase from its drawing.
 - All else that the page shows and does: advice, taps, keys, drags that are interrupted, and fitting

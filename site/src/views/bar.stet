@@ -17,13 +17,23 @@ fn breaks_a_route(bar: Int) -> Bool {
   scene.readings.any(reading => reading.verdict is :dull(from) and reading.route[from] == bar)
 }
 
+// As on a real xylophone, a lower note has a longer bar.
+fn half_length(bar: Int) -> F64 {
+  if scene.letters[bar] is some(tile) { 74.0 - 16.0 * height_of(tile) } else { 66.0 }
+}
+
+// A path that runs one unit outside a bar's face and edge, and so takes in the face's stroke.
+pub fn outline(bar: Int, center: Point) -> Text {
+  straight = 2.0 * (half_length(bar) - 11.0)
+  "M {center.x - straight / 2.0} {center.y - 27.0} h {straight} a 12 12 0 0 1 12 12 v 36"
+    + " a 12 12 0 0 1 -12 12 h {-straight} a 12 12 0 0 1 -12 -12 v -36 a 12 12 0 0 1 12 -12 Z"
+}
+
 pub view Bar(bar: Int, center: Point, whereabouts: Str, hinted: Letter? = none) {
   live letter = scene.letters[bar]
   live is_picked = hand.picked
     == if @letter is some(tile) { hand.Pick.tile(tile) } else { hand.Pick.bar(bar) }
-
-  // As on a real xylophone, a lower note has a longer bar.
-  live half = if @letter is some(tile) { 74.0 - 16.0 * height_of(tile) } else { 66.0 }
+  live half = half_length(bar)
 
   <g
     id={hand.bar_id(bar)}

@@ -5,7 +5,7 @@ import ../rules/layout { Point }
 import ../rules/staircase { hopper }
 import ../scene
 import ../workshop
-import ./bar { Bar }
+import ./bar { Bar, outline }
 import ./stage { Bowl, Funnel, LitTrack, Tracks }
 import ./tree { Paints, Tree }
 
@@ -17,6 +17,13 @@ fn center_of(spot: Spot) -> Point {
 }
 
 fn path_between(from: Spot, to: Spot) -> Text { layout.plain_path(center_of(from), center_of(to)) }
+
+// The whole picture, with a hole for each bar.
+fn all_but_the_bars() -> Text {
+  var path = "M 0 0 H {layout.width} V {ground} H 0 Z"
+  for bar, place in workshop.places { path.add(" {outline(bar, center_of(place))}") }
+  path
+}
 
 // `lit_turn` is a route that the maker is pointing at in the list.
 pub view Bench(lit_turn: Int?) {
@@ -66,7 +73,11 @@ pub view Bench(lit_turn: Int?) {
       }
       <Bar bar={bar} center={center_of(place)} whereabouts={grid.name(place)}/>
     }
-    for number in @offered { <Knob number={number}/> }
+    // A knob is easy to hit, but its reach stops at the bars beside it.
+    <clipPath id="off-the-bars"><path clip-rule="evenodd" d={all_but_the_bars()}/></clipPath>
+    <g clip-path="url(#off-the-bars)">
+      for number in @offered { <Knob number={number}/> }
+    </g>
   </svg>
 }
 
