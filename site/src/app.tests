@@ -189,6 +189,7 @@ test "on a phone, two lines under the clue leave every control in sight" {
   tab.resize(390, 800)
   player.strike(tab, "ding ride song")
   expect tab.count(css(".warning, .spared")) == 2
+  expect tab.bounding_box("Trail").y < tab.bounding_box(css(".clue")).y
   for box in tab.bounding_boxes(css("button, .bar, .warning, .spared")) {
     expect box.x >= 0.0 and box.x + box.width <= 390.0
     expect box.y >= 0.0 and box.y + box.height <= 800.0

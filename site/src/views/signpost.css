@@ -50,7 +50,8 @@ nav button { padding-inline: 0.5rem; }
   h2 { font-size: 1.1rem; line-height: 1.15; }
   .place, nav { margin: 0; padding: 0; border: 0; }
   .clue { grid-area: 2 / 1 / 3 / 3; font-size: 0.95rem; }
-  .warning, .spared { grid-column: 1 / 3; }
+  .warning { grid-area: 3 / 1 / 4 / 3; }
+  .spared { grid-area: 4 / 1 / 5 / 3; }
   nav span { display: none; }
 }
 
