@@ -17,13 +17,18 @@ It's written in Stet, whose pages are experimental. It has only been tried in Ch
 
 ## To settle before release
 
-- **Is it right that a struck word can still ring?** It does in a puzzle that would otherwise have no
-  answer, since the brief says that every puzzle can be completed. See Struck words, below.
 - **May the word list be shipped?** It comes from Vim's US English dictionary, whose licence hasn't
   been checked, and the site has no notice for it. It still has oddities such as HIST and PIING, and
   insults such as FATSO, though a player can strike those out.
 - **Does it sound right?** Nobody has listened. A visit's first sound is faint, since Chromium's
   limiter fades in: a tick peaks at a sixth of its level, and a tile's note at half.
+
+## Limits
+
+- Fill can take ten seconds or more on a rare draft.
+- Hint can pause the page for a second or two on a very loose made puzzle. So can opening one, or
+  changing the struck words, while one of its clue's words is struck.
+- Ctrl+Z needs a keyboard layout that has a Z. The Undo button works with any.
 
 ## Playing
 
@@ -74,7 +79,7 @@ The trail map leads to it. There's one draft, which starts as The Crossing's sta
   can be done. It never changes a letter that's there, and says that there's no way only when there's
   none. A rare word that the maker has finished doesn't let rare ones into the other routes. A search
   shows that it's working, and ends at Stop or any change to the tracks or letters. Most take a few
-  milliseconds on a desktop, and the slowest of some 17,000 random drafts took under three seconds.
+  milliseconds on a desktop.
 - **Sharing** needs two routes or more, each a listed word. The name has up to 24 characters, or else
   is "A made puzzle", and the clue has up to 80. The link holds the whole puzzle, so it needs no server.
   A character is a Unicode code point, so 🐈 is one and a flag is two. Longer text isn't cut, but
@@ -216,6 +221,8 @@ These are only tested:
 - Play goes by the words that count, in every tab, and the workshop and its links go by the whole list.
   Striking a word or bringing it back moves no tile and takes no solved mark away, and marks any
   puzzle that it leaves solved.
+- A clue has its warning exactly when its own answer doesn't win, and the spared words are those that
+  trying every set of struck words would choose.
 - Runs of copying, playing and removing made puzzles in two tabs are compared with a plain list.
 - Runs of changes to a draft are compared with a plain list of tracks and letters.
 - On generated staircases, a ball keeps clear of every bar that's off its route.
