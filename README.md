@@ -26,7 +26,7 @@ It's written in Stet, whose pages are experimental. It has only been tried in Ch
 ## Limits
 
 - Fill can take ten seconds or more on a rare draft.
-- Hint can pause the page for a second or two on a very loose made puzzle. So can opening one, or
+- Hint can pause the page for a few seconds on a very loose made puzzle. So can opening one, or
   changing the struck words, while one of its clue's words is struck.
 - Ctrl+Z needs a keyboard layout that has a Z. The Undo button works with any.
 
