@@ -1,5 +1,5 @@
 import test_tabs { BrowserTab, css, open_tab, wait }
-import ./player { Listener, advice, bar, bars, routes, turn_knobs, type_letters }
+import ./player { Listener, advice, bar, bars, draft_key, routes, turn_knobs, type_letters }
 import ./speaker { Speaker }
 
 with test_tabs, Speaker = Listener {}
@@ -74,7 +74,7 @@ test "Fill's answer doesn't replace letters that another tab has put down meanwh
   tab = open_draft("cd")
   tab.click("Fill")
   newer = `{"tracks":"10100110000101000000000000","letters":"cd.u........"}`
-  tab.store(:local, "forest-xylophone-draft", newer, is_heard: each(true, false))
+  tab.store(:local, draft_key, newer, is_heard: each(true, false))
   wait(1s)
   expect bars(tab) == "CDU.."
 }

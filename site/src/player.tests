@@ -1,5 +1,5 @@
 // What the page tests share: how a player makes moves, and reads the page.
-import test_tabs { BrowserTab, css, open_blank_tab, role }
+import test_tabs { BrowserTab, css, open_blank_tab, role, wait }
 import ./rules/grid
 import ./rules/music { Sound }
 import ./rules/sketches
@@ -17,6 +17,7 @@ pub Listener is Speaker {
 pub const save_key = "forest-xylophone"
 pub const shelf_key = "forest-xylophone-made"
 pub const struck_key = "forest-xylophone-struck"
+pub const draft_key = "forest-xylophone-draft"
 
 pub fn open_with(saved: Str) -> BrowserTab {
   tab = open_blank_tab()
@@ -95,4 +96,14 @@ pub fn bring_back(tab: BrowserTab, word: Str) {
   open_struck_words(tab)
   tab.click("Bring back {word}")
   tab.click("Close")
+}
+
+// Goes from a puzzle to the workshop, and makes Pets, which is the first draft with CDOGT on it.
+pub fn make_pets(tab: BrowserTab) {
+  tab.click("Trail")
+  tab.click("Workshop")
+  type_letters(tab, "cd")
+  tab.click("Fill")
+  wait(1s)
+  tab.type("Name", "Pets")
 }

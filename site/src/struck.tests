@@ -3,8 +3,8 @@ import json
 import random
 import test_tabs { BrowserTab, css, open_tab, wait }
 import ./player {
-  Listener, advice, bar, bars, bring_back, heading, open_puzzle, open_struck_words, open_with,
-  routes, save_key, strike, struck_key, struck_words, turn_knobs, type_letters,
+  Listener, advice, bar, bars, bring_back, heading, make_pets, open_puzzle, open_struck_words,
+  open_with, routes, save_key, strike, struck_key, struck_words, turn_knobs, type_letters,
 }
 import ./rules/levels
 import ./rules/search
@@ -249,6 +249,27 @@ test "so does a made puzzle, and a full board that's wrong doesn't" {
   expect bars(tab) == "ABWOLT"
 }
 
+test "a made puzzle that gets its solved mark with no move isn't opened, and doesn't move up" {
+  tab = open_tab("/#{code_of(sketch(two_chains, "obwalt"), name: "Pair")}")
+  strike(tab, "bot")
+  type_letters(tab, "abwolt")
+  expect routes(tab) == ["AWL", "BOT"]
+  make_pets(tab)
+  tab.click("Play it")
+  bring_back(tab, "BOT")
+  tab.reload()
+  expect heading(tab)[1] == "Pets" and solved_cards(tab) == ["Pair"]
+  tab.click("Trail")
+  expect tab.texts(css(".made strong")) == ["Pets", "Pair"]
+}
+
+test "a strike in a tab that has fallen behind shows the newer tiles, and marks them if they win" {
+  tab = open_puzzle(8, "m")
+  tab.store(:local, save_key, `{"attempts":[[8,{"letters":"mpaiolne"}]]}`, is_heard: false)
+  strike(tab, "hoke")
+  expect bars(tab) == "MPAIOLNE" and heading(tab)[0] == "Puzzle 8 · solved"
+}
+
 // Between them, these can leave The Burrows with no answer.
 const burrow_words = ["MALE", "MILE", "MOLE", "PANE", "PINE", "POLE", "PONE"]
 
@@ -316,6 +337,19 @@ test "a made puzzle goes without a struck word, but the workshop and its link do
   tab.press_in(bar(1), "a")
   expect routes(tab) == ["AWL", "BOT"] and ringing(tab) == "2 of 2 ring"
   expect tab.is_visible("It's ready to share.")
+}
+
+test "Fill can use a struck word, and its puzzle then warns of the clue and has other words" {
+  tab = open_tab("/")
+  strike(tab, "cog")
+  make_pets(tab)
+  expect routes(tab) == ["COG", "COT", "DOG", "DOT"] and ringing(tab) == "4 of 4 ring"
+  tab.type("Clue", "One barks")
+  tab.click("Play it")
+  expect warning(tab) == clue_warning and spared_note(tab) == ""
+  type_letters(tab, "cdogt")
+  expect dull_routes(tab) == ["Route 1: C O G, dull from letter 3"]
+  expect hinted_routes(tab) == ["COD", "COT", "GOD", "GOT"]
 }
 
 test "a save from before words could be struck opens with none struck" {

@@ -1,13 +1,11 @@
 import test_tabs { BrowserTab, css, open_blank_tab, open_tab, wait }
 import ./player {
-  Listener, advice, bar, bars, heading, knob, routes, save_key, tracks_on, turn_knobs, type_letters,
+  Listener, advice, bar, bars, draft_key, heading, knob, routes, save_key, tracks_on, turn_knobs, type_letters,
 }
 import ./rules/sketches { all_slants, crossing }
 import ./speaker { Speaker }
 
 with test_tabs, Speaker = Listener {}
-
-const draft_key = "forest-xylophone-draft"
 
 test "the map leads to the workshop, whose first draft is The Crossing's staircase, bare" {
   tab = open_tab("/")

@@ -1,7 +1,7 @@
 import random
-import test_tabs { BrowserTab, css, open_blank_tab, open_tab, wait }
+import test_tabs { BrowserTab, css, open_blank_tab, open_tab }
 import ../player {
-  Listener, bar, bars, heading, open_puzzle, rack, save_key, shelf_key, type_letters,
+  Listener, bar, bars, heading, make_pets, open_puzzle, rack, save_key, shelf_key, type_letters,
 }
 import ../rules/sketches { code_of, crossing, pets_code, pets_name, sketch, two_chains }
 import ../speaker { Speaker }
@@ -97,16 +97,6 @@ test "a kept puzzle that no longer works costs no other progress" {
   expect bars(tab) == "O....."
   tab.visit("/#{pets_code()}")
   expect bars(tab) == "CHATM"
-}
-
-// Goes from a puzzle to the workshop, and makes Pets from the first draft.
-fn make_pets(tab: BrowserTab) {
-  tab.click("Trail")
-  tab.click("Workshop")
-  type_letters(tab, "cd")
-  tab.click("Fill")
-  wait(1s)
-  tab.type("Name", "Pets")
 }
 
 test "a puzzle whose link is copied in the workshop is kept, and isn't opened" {
