@@ -7,6 +7,7 @@ import ./dragging
 import ./game
 import ./hand
 import ./rolling
+import ./saves
 import ./speaker { BrowserSpeaker, Speaker }
 import ./views/forest { Forest }
 import ./views/rack { CarriedTile, Rack }
@@ -22,11 +23,11 @@ with Speaker = BrowserSpeaker {}
 claim never uses Speaker.play except [rolling.play]
 
 // Another tab may have played this puzzle, so no move is saved over a board that it hasn't read.
-claim before game.save() { game.saved_board called }
+claim before saves.record(_, event) { event is not :played(_) or saves.board_of called }
 claim before workshop.save() { workshop.saved_draft called }
 
 // A made puzzle and its progress only go once the player has said so.
-claim before game.remove(_) { dialog.confirm returned true }
+claim before saves.remove_from_map(_) { dialog.confirm returned true }
 
 fn press_key(event: KeyEvent) {
   if event.in_text_field { return }

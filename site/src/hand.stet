@@ -5,6 +5,7 @@ import ./rules/grid { TrackNumber }
 import ./rules/layout
 import ./rules/levels { Level, Number }
 import ./rules/words { Letter }
+import ./saves
 import ./scene { Arrangement }
 import ./workshop
 
@@ -48,8 +49,8 @@ pub fn visit(level: Level) {
 pub fn walk_to(number: Number) { visit(levels.level(number)) }
 
 pub fn remove_puzzle(code: Str) {
-  if game.level.id == :made(code) { visit(game.last_numbered()) }
-  game.remove(code)
+  if game.level.id == :made(code) { visit(saves.last_numbered()) }
+  saves.remove_from_map(code)
 }
 
 // The balls set off by themselves when the last tile goes down, or the puzzle comes right.

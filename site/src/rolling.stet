@@ -6,6 +6,7 @@ import ./game
 import ./rules/layout
 import ./rules/music { Sound }
 import ./rules/words { Letter, Verdict }
+import ./saves
 import ./speaker { Delay, Speaker }
 import ./workshop
 
@@ -163,7 +164,7 @@ pub fn chime(tile: Letter) {
 }
 
 fn play(sound: Sound, delay: Delay, volume: F64 = 1.0, pan: F64 = 0.0) {
-  if not game.is_muted { Speaker.play(sound, delay, volume, pan) }
+  if not saves.is_muted { Speaker.play(sound, delay, volume, pan) }
 }
 
 task stop_for_workshop {
@@ -174,7 +175,7 @@ task stop_for_workshop {
 
 // The mute button may be this tab's or another's.
 task follow_mute {
-  restart on game.is_muted
+  restart on saves.is_muted
 
-  Speaker.set_muted(game.is_muted)
+  Speaker.set_muted(saves.is_muted)
 }

@@ -1,6 +1,7 @@
 import test_tabs { BrowserTab, css, open_blank_tab, open_tab, wait }
 import ./player {
-  Listener, advice, bar, bars, draft_key, heading, knob, routes, save_key, tracks_on, turn_knobs, type_letters,
+  Listener, advice, bar, bars, draft_key, heading, knob, routes, save_key, tracks_on, turn_knobs,
+  type_letters,
 }
 import ./rules/sketches { all_slants, crossing }
 import ./speaker { Speaker }

@@ -18,6 +18,14 @@ pub fn Level.neighbor(self, offset: Int) -> Number? {
   Number.of(number + offset)
 }
 
+// Returns none for a made puzzle that no longer works.
+pub fn from_id(id: Id) -> Level? {
+  match id {
+    :numbered(number) => level(number)
+    :made(code) => from_code(code)
+  }
+}
+
 // Returns none unless the workshop could have shared this code.
 pub fn from_code(code: Str) -> Level? {
   made = try Made.from_code(code)

@@ -1,8 +1,8 @@
 // The draft's name and clue, and its link or else what it lacks.
 import icons { Icon }
 import ../address
-import ../game
 import ../rules/made { Lack, Made, default_name, longest_clue, longest_name }
+import ../saves
 import ../workshop
 import ./copy_link { CopyLink }
 
@@ -49,7 +49,13 @@ pub view Sharing() {
     </p>
     if @standing is :ready(code) {
       <div class="errands">
-        <CopyLink key={code} class="copy" code={code} is_shown={true} on.click={game.keep(code)}/>
+        <CopyLink
+          key={code}
+          class="copy"
+          code={code}
+          is_shown={true}
+          on.click={saves.add_to_map(code)}
+        />
         <button class="primary" on.click={address.follow(code)}>
           <Icon name={icons.play}/>"Play it"
         </button>

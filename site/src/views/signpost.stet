@@ -4,6 +4,7 @@ import unicode
 import widgets/tooltips
 import ../game
 import ../hand
+import ../saves
 import ./help { Help }
 import ./struck_words { StruckWords }
 import ./trail_map { TrailMap }
@@ -23,7 +24,7 @@ pub view Signpost() {
       <hgroup>
         <p>
           if game.level.id is :numbered(number) { "Puzzle {number}" } else { "From the workshop" }
-          if game.was_solved(game.level.id) { " · solved" }
+          if saves.was_solved(game.level.id) { " · solved" }
         </p>
         <h2 dir="auto">{game.level.name}</h2>
       </hgroup>
@@ -78,14 +79,14 @@ view Step(label: Str, offset: Int) {
 }
 
 view MuteButton() {
-  live label = if game.is_muted { "Turn the sound on" } else { "Turn the sound off" }
+  live label = if saves.is_muted { "Turn the sound on" } else { "Turn the sound off" }
 
   <button
     class="ghost icon"
     aria-label={@label}
     data-tip={@label}
-    on.click={game.set_muted(not game.is_muted)}
+    on.click={saves.set_muted(not saves.is_muted)}
   >
-    <Icon name={if game.is_muted { icons.volume_x } else { icons.volume_2 }}/>
+    <Icon name={if saves.is_muted { icons.volume_x } else { icons.volume_2 }}/>
   </button>
 }

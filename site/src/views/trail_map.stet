@@ -7,12 +7,13 @@ import ../rules/layout
 import ../rules/levels { Level }
 import ../rules/staircase { Staircase }
 import ../rules/trail
+import ../saves
 import ../workshop
 import ./copy_link { CopyLink }
 
 pub view TrailMap(on.close, on.struck_words) {
   live trail_levels = List.filled_by(trail.clearings.size, at => levels.level(at + 1))
-  live solved_count = @trail_levels.count(level => game.was_solved(level.id))
+  live solved_count = @trail_levels.count(level => saves.was_solved(level.id))
 
   fn choose(level: Level) {
     hand.visit(level)
@@ -36,7 +37,7 @@ pub view TrailMap(on.close, on.struck_words) {
     </ol>
     <footer>
       <p>"Beyond the old oak, new staircases grow by themselves."</p>
-      <button on.click={choose(levels.level(game.next_wild()))}>
+      <button on.click={choose(levels.level(saves.next_wild()))}>
         <Icon name={icons.trees}/>"Into the wildwood"
       </button>
     </footer>
@@ -49,7 +50,7 @@ pub view TrailMap(on.close, on.struck_words) {
 }
 
 view MadePuzzles(on.choose: Level) {
-  live made_levels = game.made_levels()
+  live made_levels = saves.made_levels()
 
   action ask_to_remove(code: Text, name: Text) {
     skip if running
@@ -96,7 +97,7 @@ view MadePuzzles(on.choose: Level) {
 }
 
 view Card(level: Level, on.choose) {
-  live is_solved = game.was_solved(level.id)
+  live is_solved = saves.was_solved(level.id)
 
   <button
     class="plain clearing"
