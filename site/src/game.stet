@@ -1,16 +1,13 @@
 // The puzzle that's being played, and every change that the player can make to it.
-import storage
 import extra/undo
 import ./rules/attempt { Attempt }
 import ./rules/board { Board }
 import ./rules/hints { Hint }
 import ./rules/levels { Level }
-import ./rules/struck { Struck }
 import ./rules/vocabulary { Vocabulary }
 import ./rules/words { Letter }
 import ./saves
-
-live strikes = storage.slot("forest-xylophone-struck", Struck {})
+import ./striking
 
 // Each tab keeps its own puzzle open, and tabs that have the same one share its tiles and hints.
 pub var level = saves.last_opened()
@@ -21,10 +18,9 @@ var history = undo.History<Board>.new()
 // The tiles and the owl's marks always belong to the puzzle that's open.
 tested claim @board.puzzle == @level.puzzle and @hinted.puzzle == @level.puzzle
 
-pub live struck = @strikes.value
 pub live puzzle = @board.puzzle
 pub live staircase = @puzzle.staircase
-pub live vocabulary = Vocabulary(@level.puzzle, @struck)
+pub live vocabulary = Vocabulary(@level.puzzle, striking.struck)
 pub live readings = @board.readings(@vocabulary.words)
 pub live is_solved = @board.is_solved(@vocabulary.words)
 pub live can_undo = @history.can_undo()
@@ -44,7 +40,7 @@ pub fn open(chosen: Level) {
 // Takes in what another tab has done to this puzzle. Undo would erase that, so it starts over.
 pub fn catch_up() {
   saves.read_again()
-  @strikes.read_again()
+  striking.read_again()
   (latest_board, latest_hints) = (saves.board_of(@level), saves.hints_of(@level))
   if latest_board == @board and latest_hints == @hinted { return }
   @board = latest_board
@@ -86,31 +82,4 @@ pub fn draw_hint() -> Hint? {
 pub fn take_back() {
   catch_up()
   if @history.undo(edit @board) { save_move() }
-}
-
-// Returns the word as the list spells it.
-pub fn strike(typed: Str) -> Text {
-  word = @strikes.change(it => it.strike(typed))
-  mark_newly_solved()
-  word
-}
-
-pub fn bring_back(word: Str) {
-  @strikes.change(it => it.bring_back(word))
-  mark_newly_solved()
-}
-
-// When a word comes to count, any saved puzzle may be solved with no move. Even a strike can do
-// that, by leaving a puzzle in need of a word that was struck before.
-fn mark_newly_solved() {
-  catch_up()
-  for id in saves.attempted() {
-    // Growing a puzzle takes time, and few are both full and unmarked.
-    attempt = saves.attempt_at(id)
-    if attempt.was_solved or not attempt.is_full() { continue }
-    saved = levels.from_id(id) else continue
-    if saves.board_of(saved).is_solved(Vocabulary(saved.puzzle, @struck).words) {
-      saves.record(id, :came_right)
-    }
-  }
 }

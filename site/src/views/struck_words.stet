@@ -1,16 +1,16 @@
 // A dialog in which the player strikes words out of the list, and brings them back.
 import icons { Icon }
 import widgets/dialog
-import ../game
+import ../striking
 
 pub view StruckWords(on.close) {
   var typed = ""
   var report = ""
 
-  live struck = game.struck.in_order()
+  live struck = striking.struck.in_order()
 
   fn strike() {
-    word = game.strike(@typed) catch refusal {
+    word = striking.strike(@typed) catch refusal {
       @report = match refusal {
         :not_listed if @typed.is_blank() => "Type a word first."
         :not_listed => "That isn't in the word list."
@@ -26,7 +26,7 @@ pub view StruckWords(on.close) {
 
   fn bring_back(word: Str) {
     @report = "{word.upper_ascii()} is back."
-    game.bring_back(word)
+    striking.bring_back(word)
   }
 
   <dialog.Dialog class="struck" aria-label="Struck words" on.close={on.close()}>
