@@ -1,9 +1,8 @@
 import test_tabs { css, open_blank_tab, open_tab, wait }
 import ./player {
-  Listener, advice, bar, bars, heading, open_struck_words, open_with, rack, routes, save_key,
-  shelf_key, struck_key, struck_words, type_letters,
+  Listener, advice, bar, bar_sounds, bars, heading, hints_to_solve, open_struck_words, open_with,
+  rack, routes, save_key, shelf_key, struck_key, struck_words, type_letters,
 }
-import ./rules/music { Sound }
 import ./rules/sketches {
   code_of, crossing, owl_and_crane, pets_clue, pets_code, pets_name, sketch, two_chains,
 }
@@ -102,8 +101,7 @@ test "playing a made puzzle leaves an old save just as it was" {
 test "hints alone lead to the maker's words, though others would do" {
   (letters, made) = each(("obwalt", "BAT OWL"), ("ltawbo", "LAB TWO"))
   tab = open_tab("/#{code_of(sketch(two_chains, letters))}")
-  for _ in 0..6 { tab.click("Hint") }
-  expect routes(tab).sorted().join(" ") == made
+  expect hints_to_solve(tab) == 6 and routes(tab).sorted().join(" ") == made
 }
 
 test "a round rings OWL, CRANE and CANE in turn, with a note for each letter" {
@@ -113,8 +111,7 @@ test "a round rings OWL, CRANE and CANE in turn, with a note for each letter" {
   wait(100ms)
   for (word, notes) in [("OWL", 3), ("CRANE", 8), ("CANE", 12)] {
     wait(360ms * 6)
-    struck = Speaker.play.calls.filter(call => call.args.volume == 1.0)
-    expect struck.size == notes and struck.all(call => call.args.sound is Sound.ring(_))
+    expect bar_sounds().size == notes and bar_sounds().all(sound => sound is :ring(_))
     expect tab.texts(css(".caption")) == [word]
   }
 }

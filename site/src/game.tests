@@ -1,6 +1,8 @@
 import random
 import test_tabs { BrowserTab, css, open_tab, wait }
-import ./player { Listener, advice, bar, bars, open_with, rack, routes, save_key, type_letters }
+import ./player {
+  Listener, advice, bar, bars, hints_to_solve, open_with, rack, routes, save_key, type_letters,
+}
 import ./speaker { Speaker }
 
 with test_tabs, Speaker = Listener {}
@@ -85,8 +87,7 @@ test "a save that names no real puzzle opens the first, with the tiles that fit 
 test "the last puzzle of all can be solved, and leads nowhere" {
   tab = open_with(`{"last_opened":1000000}`)
   expect tab.is_visible("Puzzle 1000000") and tab.is_disabled("Next puzzle")
-  for _ in 0..rack(tab).size { tab.click("Hint") }
-  expect advice(tab) == "Every route rings!" and not tab.is_visible("Walk on")
+  expect hints_to_solve(tab) == bars(tab).size and not tab.is_visible("Walk on")
 }
 
 // Players have saves like this one, so any later page has to read it the same way.
@@ -197,8 +198,7 @@ test "the owl places a tile that suits the player's own, and its mark outlasts a
   expect advice(tab) == "Put a tile on each bar, so that every route down spells a word."
   tab.reload()
   expect bars(tab) == "...." and tab.texts(css("#bar-2 .hint")) == ["F"]
-  for _ in 0..4 { tab.click("Hint") }
-  expect bars(tab) == "LFOG" and advice(tab) == "Every route rings!" and tab.is_disabled("Hint")
+  expect hints_to_solve(tab) == 4 and bars(tab) == "LFOG" and tab.is_disabled("Hint")
   tab.click("Clear")
   expect tab.count(css(".hint")) == 0
 }
@@ -208,7 +208,7 @@ test "the wildwood opens at its first unsolved puzzle, which is the same after a
   tab.click("Trail")
   tab.click("Into the wildwood")
   expect tab.is_visible("Puzzle 13")
-  for _ in 0..rack(tab).size { tab.click("Hint") }
+  expect hints_to_solve(tab) == bars(tab).size
   words = routes(tab)
   tab.reload()
   expect routes(tab) == words and advice(tab) == "Every route rings!"

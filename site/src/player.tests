@@ -14,6 +14,14 @@ pub Listener is Speaker {
   fn set_muted(self, _is_muted: Bool) {}
 }
 
+// The volume tells what a sound was for.
+pub fn sounds_at(volume: F64) -> List<Sound> {
+  Speaker.play.calls.filter(call => call.args.volume == volume).map(call => call.args.sound)
+}
+
+// What the balls have played on the bars, which nothing else does at full volume.
+pub fn bar_sounds() -> List<Sound> { sounds_at(1.0) }
+
 pub const save_key = "forest-xylophone"
 pub const shelf_key = "forest-xylophone-made"
 pub const struck_key = "forest-xylophone-struck"
@@ -38,6 +46,16 @@ pub fn type_letters(tab: BrowserTab, letters: Str) {
   for letter in letters.chars { tab.press("{letter}") }
 }
 
+// Presses Tab until the target has the focus.
+pub fn tab_to(tab: BrowserTab, target: Str, within: Int = 40) {
+  for _ in 0..within {
+    if tab.is_focused(target) { return }
+    tab.press("tab")
+  }
+
+  panic("Tab never reaches {target}")
+}
+
 // The letters on the bars, in order, with a dot for a bare one.
 pub fn bars(tab: BrowserTab) -> Text {
   List
@@ -54,6 +72,20 @@ pub fn routes(tab: BrowserTab) -> List<Text> {
 }
 
 pub fn advice(tab: BrowserTab) -> Text { tab.texts(role(:status)).join("") }
+
+// Presses Hint until every route rings, and returns how many presses that took. It allows one for
+// each bar.
+pub fn hints_to_solve(tab: BrowserTab) -> Int {
+  limit = tab.count(css(".bar"))
+  var presses = 0
+  while presses < limit and tab.is_enabled("Hint") {
+    tab.click("Hint")
+    presses += 1
+  }
+
+  expect advice(tab) == "Every route rings!"
+  presses
+}
 
 // The line above the puzzle's name, the name, and any clue.
 pub fn heading(tab: BrowserTab) -> List<Text> { tab.texts(css("hgroup > *, .clue")) }

@@ -1,16 +1,10 @@
 import test_tabs { BrowserTab, css, open_tab, wait }
-import ./player { Listener, bar, open_puzzle, type_letters }
+import ./player { Listener, bar, bar_sounds, open_puzzle, sounds_at, type_letters }
 import ./rules/levels
-import ./rules/shapes
+import ./rules/samples { shape_count }
 import ./rules/staircase { hopper }
-import ./rules/trail
 
 with test_tabs, Speaker = Listener {}
-
-// Only a ball on a bar plays at full volume.
-fn struck() -> List<Sound> {
-  Speaker.play.calls.filter(call => call.args.volume == 1.0).map(call => call.args.sound)
-}
 
 // The first puzzle's tiles are F, G, L and O, which are tuned to 62, 64, 66 and 69. A ball takes
 // four beats, or 1.44 seconds.
@@ -18,13 +12,13 @@ test "the last tile sets the balls rolling, and each word plays its melody" {
   tab = open_tab("/")
   type_letters(tab, "flo")
   wait(2s)
-  expect struck() == []
+  expect bar_sounds() == []
   type_letters(tab, "g")
   wait(3s)
-  expect struck() == [:ring(62), :ring(69), :ring(64), :ring(66), :ring(69), :ring(64)]
+  expect bar_sounds() == [:ring(62), :ring(69), :ring(64), :ring(66), :ring(69), :ring(64)]
   expect tab.texts(css(".caption")) == ["LOG"]
   wait(2s)
-  expect struck().size == 6 and tab.is_visible("Roll the balls")
+  expect bar_sounds().size == 6 and tab.is_visible("Roll the balls")
 }
 
 test "a broken route sounds dull from the letter where it fails, and its ball turns gray" {
@@ -35,7 +29,7 @@ test "a broken route sounds dull from the letter where it fails, and its ball tu
   wait(300ms)
   expect tab.count(css(".rolling.dull")) == 1
   wait(2s)
-  expect struck() == [:ring(62), :ring(66), :thud(69), :ring(64), :thud(66), :thud(69)]
+  expect bar_sounds() == [:ring(62), :ring(66), :thud(69), :ring(64), :thud(66), :thud(69)]
 }
 
 fn leans_left(tab: BrowserTab) -> Bool { tab.count(css("#switch-0 .left")) == 1 }
@@ -63,7 +57,7 @@ test "a route in the list plays by itself, and takes over from a ball that's rol
   tab.click("Route 2: L blank blank, unfinished")
   expect tab.texts(css(".route[aria-current]")) == ["L · ·"]
   wait(5s)
-  expect struck() == [:ring(62), :ring(66), :tick, :tick]
+  expect bar_sounds() == [:ring(62), :ring(66), :tick, :tick]
 }
 
 test "Stop silences the balls, and puts them back in the hopper" {
@@ -72,7 +66,7 @@ test "Stop silences the balls, and puts them back in the hopper" {
   wait(500ms)
   tab.click("Stop")
   wait(5s)
-  expect struck() == [:tick] and leans_left(tab)
+  expect bar_sounds() == [:tick] and leans_left(tab)
   expect tab.count(css(".rolling")) == 0 and tab.count(css(".waiting .ball")) == 2
 }
 
@@ -93,7 +87,7 @@ test "a tile that's taken off ahead of a ball isn't heard" {
   wait(500ms)
   tab.press_in(bar(3), "delete")
   wait(800ms)
-  expect struck() == [:ring(62), :tick, :ring(64)]
+  expect bar_sounds() == [:ring(62), :tick, :ring(64)]
 }
 
 test "a tab that was hidden goes on from where it was" {
@@ -104,9 +98,9 @@ test "a tab that was hidden goes on from where it was" {
   wait(1m)
   tab.show()
   wait(50ms)
-  expect struck().size == 1
+  expect bar_sounds().size == 1
   wait(3s)
-  expect struck().size == 6
+  expect bar_sounds().size == 6
 }
 
 test "with the sound off the balls still roll, and it stays off after a reload" {
@@ -118,19 +112,17 @@ test "with the sound off the balls still roll, and it stays off after a reload" 
   expect Speaker.play.calls.is_empty() and tab.texts(css(".caption")) == ["FOG"]
   tab.click("Turn the sound on")
   wait(1s)
-  expect struck() == [:ring(69), :ring(64)]
+  expect bar_sounds() == [:ring(69), :ring(64)]
 }
-
-fn heard_at(volume: F64) -> Int { Speaker.play.calls.count(call => call.args.volume == volume) }
 
 test "only a solved puzzle gets an accompaniment, and a flourish at the end of its round" {
   tab = open_tab("/")
   (letters, offbeats, flourish) = each(("flog", 8, 11), ("fglo", 0, 0))
   type_letters(tab, letters)
   wait(50ms)
-  before = heard_at(0.4)
+  before = sounds_at(0.4).size
   wait(5s)
-  expect heard_at(0.2) == offbeats and heard_at(0.4) - before == flourish
+  expect sounds_at(0.2).size == offbeats and sounds_at(0.4).size - before == flourish
 }
 
 test "a swap that puts a full staircase right sets the balls rolling, and a wrong one doesn't" {
@@ -158,8 +150,7 @@ test "a ball lands in its own bowl, to a chord for a word and a tick for anythin
   type_letters(tab, letters)
   wait(1600ms)
   expect tab.attribute(css(".landed .ball"), "cx") == "270"
-  expect Speaker.play.calls.filter(call => call.args.volume == 0.6).map(call => call.args.sound)
-    == landing
+  expect sounds_at(0.6) == landing
 }
 
 // Picks out a switch's blade, if it leans toward a bar that's this many columns to the right.
@@ -177,7 +168,7 @@ fn blade_leaning(stop: Int, columns: Int) -> Text {
 
 test "on every shape, a round follows the switches down each route, and plays it to its own bowl" {
   set_time_limit(120s)
-  number = each(1..=trail.clearings.size + shapes.drawings.size)
+  number = each(1..=shape_count)
   puzzle = levels.level(number).puzzle
   stairs = puzzle.staircase
   tab = open_puzzle(number, puzzle.answer.utf8_lossy())
@@ -202,7 +193,7 @@ test "on every shape, a round follows the switches down each route, and plays it
         }
       }
 
-      expect struck() == heard
+      expect bar_sounds() == heard
       wait(360ms)
     }
 
@@ -252,14 +243,13 @@ test "the hopper sets the balls rolling, and one route of a solved puzzle gets n
   tab = open_puzzle(1, "flog")
   tab.click("Route 2: L O G, a word")
   wait(5s)
-  expect struck() == [:ring(66), :ring(69), :ring(64)] and heard_at(0.4) == 1
+  expect bar_sounds() == [:ring(66), :ring(69), :ring(64)] and sounds_at(0.4).size == 1
 
   // The last route's chord is the key's own.
-  expect Speaker.play.calls.filter(call => call.args.volume == 0.6).map(call => call.args.sound)
-    == [:ring(50), :ring(57)]
+  expect sounds_at(0.6) == [:ring(50), :ring(57)]
   tab.click(css(".hopper"))
   wait(5s)
-  expect struck().size == 9
+  expect bar_sounds().size == 9
 }
 
 test "a tile sounds its own note when it's picked up, and again when it's put down" {

@@ -1,6 +1,6 @@
 import test_tabs { css, open_tab }
 import ./player {
-  Listener, advice, bars, draft_key, heading, make_pets, save_key, shelf_key, struck_key,
+  Listener, bars, draft_key, heading, hints_to_solve, make_pets, save_key, shelf_key, struck_key,
   type_letters,
 }
 import ./speaker { Speaker }
@@ -56,8 +56,7 @@ test "a made puzzle keeps the owl's marks until it's solved, and then keeps its 
   for target in ["Play it", "Hint", "Hint", "Clear"] { tab.click(target) }
   tab.reload()
   expect bars(tab) == "....." and tab.texts(css(".hint")) == ["C", "D"]
-  for _ in 0..5 { tab.click("Hint") }
-  expect advice(tab) == "Every route rings!"
+  expect hints_to_solve(tab) == 5
   tab.click("Clear")
   tab.reload()
   expect bars(tab) == "....." and tab.count(css(".hint")) == 0

@@ -3,8 +3,9 @@ import json
 import random
 import test_tabs { BrowserTab, css, open_tab, wait }
 import ./player {
-  Listener, advice, bar, bars, bring_back, heading, make_pets, open_puzzle, open_struck_words,
-  open_with, routes, save_key, strike, struck_key, struck_words, turn_knobs, type_letters,
+  Listener, advice, bar, bar_sounds, bars, bring_back, heading, hints_to_solve, make_pets,
+  open_puzzle, open_struck_words, open_with, routes, save_key, strike, struck_key, struck_words,
+  turn_knobs, type_letters,
 }
 import ./rules/levels
 import ./rules/search
@@ -55,8 +56,7 @@ test "a route sounds dull from where only a struck word could go on" {
   expect dull_routes(tab) == ["Route 3: H O K blank, dull from letter 3"]
   tab.click(dull_routes(tab)[0])
   wait(5s)
-  sounds = Speaker.play.calls.filter(call => call.args.volume == 1.0).map(call => call.args.sound)
-  expect sounds is [:ring(_), :ring(_), :thud(_), :thud(_)]
+  expect bar_sounds() is [:ring(_), :ring(_), :thud(_), :thud(_)]
 }
 
 test "the owl leads away from a struck word" {
@@ -64,11 +64,7 @@ test "the owl leads away from a struck word" {
   strike(tab, "busk")
   type_letters(tab, "bdauirsek")
   expect dull_routes(tab) == ["Route 2: B U S K, dull from letter 4"]
-  for _ in 0..10 {
-    if not tab.is_disabled("Hint") { tab.click("Hint") }
-  }
-
-  expect advice(tab) == "Every route rings!" and not routes(tab).has("BUSK")
+  expect hints_to_solve(tab) <= 10 and not routes(tab).has("BUSK")
 }
 
 test "a strike changes the advice at once, and the owl's marks at its next hint" {
@@ -94,8 +90,7 @@ test "a puzzle that needs a struck word says so, and can be solved" {
   strike(tab, "log")
   expect spared_note(tab)
     == "This one can't be done without 2 of your struck words, so they count here."
-  for _ in 0..4 { tab.click("Hint") }
-  expect routes(tab) == ["FOG", "LOG"] and advice(tab) == "Every route rings!"
+  expect hints_to_solve(tab) == 4 and routes(tab) == ["FOG", "LOG"]
 }
 
 // Every answer to The Burrows has MOLE, POLE or PONE.
@@ -113,8 +108,7 @@ test "with every word struck, a wildwood or a made puzzle is the same, and hints
   tab = open_puzzle(14)
   tab.store(:local, struck_key, json.encode(struck.Struck { words: Set.of(words.listed) }))
   tab.visit(address)
-  for _ in 0..bars(tab).size { tab.click("Hint") }
-  expect routes(tab).sorted().join(" ") == expected and advice(tab) == "Every route rings!"
+  expect hints_to_solve(tab) == bars(tab).size and routes(tab).sorted().join(" ") == expected
 }
 
 const clue_warning =
@@ -179,8 +173,7 @@ test "whatever is struck, there's a warning exactly when following the clue does
 // The routes that hints alone lead to, from bare bars.
 fn hinted_routes(tab: BrowserTab) -> List<Text> {
   tab.click("Clear")
-  for _ in 0..bars(tab).size { tab.click("Hint") }
-  expect advice(tab) == "Every route rings!"
+  expect hints_to_solve(tab) == bars(tab).size
   routes(tab)
 }
 

@@ -1,7 +1,7 @@
 import test_tabs { BrowserTab, css, open_blank_tab, open_tab, wait }
 import ./player {
-  Listener, advice, bar, bars, draft_key, heading, knob, routes, save_key, tracks_on, turn_knobs,
-  type_letters,
+  Listener, advice, bar, bars, draft_key, heading, knob, routes, save_key, tab_to, tracks_on,
+  turn_knobs, type_letters,
 }
 import ./rules/sketches { all_slants, crossing }
 import ./speaker { Speaker }
@@ -168,29 +168,20 @@ test "the advice tells of a dull route, a short one, or none at all" {
   expect advice(tab) == "Turn on a track from the hopper to begin."
 }
 
-fn tab_to(tab: BrowserTab, target: Str) {
-  for _ in 0..100 {
-    if tab.is_focused(target) { return }
-    tab.press("tab")
-  }
-
-  panic("Tab never reaches {target}")
-}
-
 test "a puzzle can be made, played and removed with the keyboard alone" {
   set_time_limit(120s)
   tab = open_tab("/")
   for target in [Text("Trail"), Text("Workshop"), knob("H-1L"), Text("Fill")] {
-    tab_to(tab, target)
+    tab_to(tab, target, within: 100)
     tab.press("enter")
     wait(1s)
   }
 
   expect routes(tab).size == 2 and tab.count(css(".route.word")) == 2
-  tab_to(tab, "Name")
+  tab_to(tab, "Name", within: 100)
   type_letters(tab, "duo")
   for target in ["Play it", "Trail", "Remove duo", "Remove"] {
-    tab_to(tab, target)
+    tab_to(tab, target, within: 100)
     tab.press("enter")
   }
 

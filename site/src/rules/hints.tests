@@ -1,6 +1,6 @@
 import random
 import ./levels
-import ./shapes
+import ./samples { any_puzzle }
 import ./struck { Struck }
 import ./trail
 
@@ -9,6 +9,15 @@ fn whole_list(puzzle: Puzzle) -> Vocabulary { Vocabulary(puzzle, Struck {}) }
 fn hint_for(board: Board, earlier: Board) -> Hint? {
   var given = copy earlier
   give(board, edit given, whole_list(board.puzzle))
+}
+
+// Places up to `count` hints, and stops early if the puzzle is solved.
+fn follow_hints(edit board: Board, edit given: Board, count: Int, struck: Struck = Struck {}) {
+  vocabulary = Vocabulary(board.puzzle, struck)
+  for _ in 0..count {
+    hint = give(board, edit given, vocabulary) else return
+    board.place(hint.tile, hint.bar)
+  }
 }
 
 test "a hint follows the answer that the player has begun" {
@@ -30,12 +39,7 @@ test "hints alone finish a puzzle from a muddle, within one for each bar" {
   var muddle = copy puzzle.tiles, rng = random.new(number)
   rng.shuffle(edit muddle)
   var board = Board.restored(puzzle, muddle.utf8_lossy()), given = Board(puzzle)
-  for _ in puzzle.tiles {
-    hint = hint_for(board, given) else break
-    board.place(hint.tile, hint.bar)
-    given.place(hint.tile, hint.bar)
-  }
-
+  follow_hints(edit board, edit given, puzzle.tiles.size)
   expect board.is_solved(words.listed)
 }
 
@@ -47,17 +51,6 @@ fn muddled(puzzle: Puzzle, moves: [(u8, u8)]) -> Board {
   }
 
   board
-}
-
-fn follow_hints(edit board: Board, edit given: Board, count: Int) {
-  for _ in 0..count {
-    hint = give(board, edit given, whole_list(board.puzzle)) else return
-    board.place(hint.tile, hint.bar)
-  }
-}
-
-fn any_puzzle(choice: u8) -> Puzzle {
-  levels.level(1 + Int(choice) % (trail.clearings.size + shapes.drawings.size)).puzzle
 }
 
 test "hints finish any shape, though the player has undone the first of them" (
@@ -116,12 +109,10 @@ test "hints finish any shape, though words are struck after the first of them" (
   var board = muddled(puzzle, before), given = Board(puzzle)
   follow_hints(edit board, edit given, 4)
   planned = words_of(puzzle, closest_answer(board, given, whole_list(puzzle)))
-  struck = Set.of(picks.map(pick => planned[Int(pick) % planned.size].utf8_lossy()))
-  vocabulary = Vocabulary(puzzle, Struck { words: struck })
-  for _ in puzzle.tiles {
-    hint = give(board, edit given, vocabulary) else break
-    board.place(hint.tile, hint.bar)
+  struck = Struck {
+    words: Set.of(picks.map(pick => planned[Int(pick) % planned.size].utf8_lossy())),
   }
 
-  expect board.is_solved(vocabulary.words)
+  follow_hints(edit board, edit given, puzzle.tiles.size, struck: struck)
+  expect board.is_solved(Vocabulary(puzzle, struck).words)
 }

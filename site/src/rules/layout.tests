@@ -1,10 +1,6 @@
 import ./levels
-import ./shapes
+import ./samples { shape_count }
 import ./sketches { grown, owl_and_crane, sketch }
-import ./trail
-
-// These puzzles have every shape of the trail and the wildwood between them.
-const shape_count: Int = trail.clearings.size + shapes.drawings.size
 
 test "every bar is inside the picture, and clear of the others" {
   staircase = levels.level(each(1..=shape_count)).puzzle.staircase

@@ -1,7 +1,6 @@
 import random
 import ./levels
-import ./shapes
-import ./trail
+import ./samples { any_puzzle, shape_count }
 
 fn vocabulary_of(number: levels.Number, struck: Str) -> Vocabulary {
   Vocabulary(levels.level(number).puzzle, Struck { words: Set.of(words.words_in(struck)) })
@@ -39,7 +38,7 @@ test "there's always an answer, and none without any one of the spared words" (
   choice: u8,
   picks: [u8; 4],
 ) {
-  puzzle = levels.level(1 + Int(choice) % (trail.clearings.size + shapes.drawings.size)).puzzle
+  puzzle = any_puzzle(choice)
   used = search.letterings(puzzle.staircase, puzzle.tiles, words.listed)
     .flat_map(answer => words_on(puzzle, answer))
   struck = Struck { words: Set.of(picks.map(pick => used[Int(pick) % used.size])) }
@@ -71,7 +70,7 @@ fn fairest_to_spare(struck: [Text], answers: [List<Text>], clue_words: [Text]) -
 // Ties need a struck word in every answer, so each word comes from one that has none yet, if it
 // can.
 test "the words that are spared are the ones that trying every set would choose" {
-  number = each(1..=trail.clearings.size + shapes.drawings.size)
+  number = each(1..=shape_count)
   puzzle = levels.level(number).puzzle
   answers = search.letterings(puzzle.staircase, puzzle.tiles, words.listed)
     .map(answer => words_on(puzzle, answer))

@@ -1,6 +1,7 @@
 import test_tabs { BrowserTab, css, open_blank_tab, open_tab }
 import ../player {
-  Listener, bars, open_struck_words, save_key, strike, struck_key, struck_words, type_letters,
+  Listener, bars, open_struck_words, save_key, strike, struck_key, struck_words, tab_to,
+  type_letters,
 }
 import ../speaker { Speaker }
 
@@ -44,15 +45,6 @@ test "a slur can't be struck, since it isn't listed" {
   open_struck_words(tab)
   enter(tab, each("kraut", "chink", "ponce", "poncy"))
   expect report(tab) == "That isn't in the word list." and struck_words(tab) == []
-}
-
-fn tab_to(tab: BrowserTab, target: Str) {
-  for _ in 0..40 {
-    if tab.is_focused(target) { return }
-    tab.press("tab")
-  }
-
-  panic("Tab never reaches {target}")
 }
 
 // FATSO has two of the first puzzle's tiles.
