@@ -1,12 +1,13 @@
 import test_tabs { css, open_blank_tab, open_tab, wait }
 import ./player {
   Listener, advice, bar, bar_sounds, bars, heading, hints_to_solve, open_struck_words, open_with,
-  rack, routes, save_key, shelf_key, struck_key, struck_words, type_letters,
+  rack, routes, struck_words, type_letters,
 }
 import ./rules/sketches {
   code_of, crossing, owl_and_crane, pets_clue, pets_code, pets_name, sketch, two_chains,
 }
 import ./speaker { Speaker }
+import ./stored { attempt_with, progress_key, shelf_key, shelf_save, struck_key }
 
 with test_tabs, Speaker = Listener {}
 
@@ -53,10 +54,10 @@ test "a bad link gets a sentence and the usual puzzle, and nothing is kept" {
     Text("%E0%A4%A"),
   )
   tab = open_blank_tab()
-  tab.store(:local, save_key, old_save)
+  tab.store(:local, progress_key, old_save)
   tab.visit("/#{code}")
   expect advice(tab) == bad_link and heading(tab)[0] == "Puzzle 2" and bars(tab) == "B...."
-  expect tab.stored(:local, save_key) == old_save and tab.stored(:local, shelf_key) is none
+  expect tab.stored(:local, progress_key) == old_save and tab.stored(:local, shelf_key) is none
   tab.click("Trail")
   expect tab.count(css(".made li")) == 0
   tab.reload()
@@ -74,8 +75,8 @@ test "a link whose maker used a slur is a bad link" {
 
 test "a slur that was kept in a puzzle or struck is left out, and the rest stays" {
   tab = open_blank_tab()
-  attempts = "\"{pets_code()}\":\{\"letters\":\"ch...\"},\"{slur_code}\":\{}"
-  tab.store(:local, shelf_key, "\{\"last_opened\":\"{slur_code}\",\"attempts\":\{{attempts}}}")
+  kept = shelf_save(slur_code, [(pets_code(), attempt_with("ch...")), (slur_code, `{}`)])
+  tab.store(:local, shelf_key, kept)
   tab.store(:local, struck_key, `{"words":["chink","hoke"]}`)
   tab.visit("/")
   expect heading(tab)[0] == "Puzzle 1"
@@ -91,7 +92,7 @@ test "playing a made puzzle leaves an old save just as it was" {
   tab = open_with(old_save)
   tab.visit("/#{pets_code()}")
   type_letters(tab, "chatm")
-  expect advice(tab) == "Every route rings!" and tab.stored(:local, save_key) == old_save
+  expect advice(tab) == "Every route rings!" and tab.stored(:local, progress_key) == old_save
   tab.click("Trail")
   expect tab.is_visible("First Light, solved")
   tab.click("The Crossing")

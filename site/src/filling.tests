@@ -1,6 +1,7 @@
 import test_tabs { BrowserTab, css, open_tab, wait }
-import ./player { Listener, advice, bar, bars, draft_key, routes, turn_knobs, type_letters }
+import ./player { Listener, advice, bar, bars, routes, turn_knobs, type_letters }
 import ./speaker { Speaker }
+import ./stored { draft_key }
 
 with test_tabs, Speaker = Listener {}
 

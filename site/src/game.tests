@@ -1,9 +1,10 @@
 import random
 import test_tabs { BrowserTab, css, open_tab, wait }
 import ./player {
-  Listener, advice, bar, bars, hints_to_solve, open_with, rack, routes, save_key, type_letters,
+  Listener, advice, bar, bars, hints_to_solve, open_with, rack, routes, type_letters,
 }
 import ./speaker { Speaker }
+import ./stored { attempt_with, progress_key, progress_save }
 
 with test_tabs, Speaker = Listener {}
 
@@ -78,8 +79,8 @@ test "a save that can't be read opens the first puzzle" {
 // The F shows that the save was read, and not thrown out whole.
 test "a save that names no real puzzle opens the first, with the tiles that fit it" {
   number = each(-4, 0, 1_000_001)
-  attempts = `[[1,{"letters":"fzzzzzzz","hints":"zzzgg"}]]`
-  tab = open_with(`{"last_opened":` + "{number}" + `,"attempts":` + attempts + "}")
+  attempt = `{"letters":"fzzzzzzz","hints":"zzzgg"}`
+  tab = open_with(progress_save([(1, attempt)], last_opened: number))
   expect tab.is_visible("First Light") and bars(tab) == "F..."
   expect tab.texts(css(".hint")) == ["G"] and tab.texts(css("#bar-4 .hint")) == ["G"]
 }
@@ -112,7 +113,7 @@ test "the moves that made the known save still make it" {
   type_letters(tab, "b")
   tab.press_in(bar(3), "o")
   tab.click("Turn the sound off")
-  expect tab.stored(:local, save_key) == known_save
+  expect tab.stored(:local, progress_key) == known_save
 }
 
 test "a puzzle that one tab solves stays solved when another moves a tile in it" {
@@ -146,7 +147,7 @@ test "a key in a tab that was left open doesn't wipe out what was played in anot
 
 test "Turn the sound off does so, though a tab that this one didn't hear from already has" {
   tab = open_tab("/")
-  tab.store(:local, save_key, `{"is_muted":true}`, is_heard: false)
+  tab.store(:local, progress_key, `{"is_muted":true}`, is_heard: false)
   tab.click("Turn the sound off")
   expect tab.is_visible("Turn the sound on")
 }
@@ -167,10 +168,10 @@ fn shown(tab: BrowserTab) -> (Text, List<Text>) { (bars(tab), tab.texts(css(".hi
 test "a move in a tab that has fallen behind does what it would in a tab that has just opened" {
   (target, key) = each(moves)
   attempt = each(`{"letters":"lfo.","hints":".f.."}`, `{"letters":"f...","hints":"f.o."}`)
-  newer = `{"attempts":[[1,` + attempt + `],[2,{"letters":"b...."}]]}`
+  newer = progress_save([(1, attempt), (2, attempt_with("b...."))])
   behind = open_tab("/", browser: "another")
   type_letters(behind, "f")
-  behind.store(:local, save_key, newer, is_heard: each(true, false))
+  behind.store(:local, progress_key, newer, is_heard: each(true, false))
   fresh = open_with(newer)
   for tab in [behind, fresh] {
     tab.press_in(target, key)
@@ -178,7 +179,7 @@ test "a move in a tab that has fallen behind does what it would in a tab that ha
   }
 
   expect shown(behind) == shown(fresh)
-  expect behind.stored(:local, save_key) == fresh.stored(:local, save_key)
+  expect behind.stored(:local, progress_key) == fresh.stored(:local, progress_key)
 }
 
 test "keys that are pressed in a dialog don't place tiles" {
@@ -228,8 +229,8 @@ test "a wildwood puzzle that was saved as solved still is" {
 }
 
 test "the wildwood opens past a run of solved puzzles, at the first gap" {
-  solved = [13, 14, 16].map(number => "[{number}," + `{"was_solved":true}]`).join(",")
-  tab = open_with(`{"attempts":[` + solved + "]}")
+  solved = `{"was_solved":true}`
+  tab = open_with(progress_save([(13, solved), (14, solved), (16, solved)]))
   tab.click("Trail")
   tab.click("Into the wildwood")
   expect tab.is_visible("Puzzle 15")

@@ -4,6 +4,7 @@ import ./rules/grid
 import ./rules/music { Sound }
 import ./rules/sketches
 import ./speaker { Delay, Speaker }
+import ./stored { attempt_with, progress_key, progress_save }
 
 // This takes the real speaker's place, so that a test can read back what was played.
 pub data Listener {}
@@ -22,21 +23,16 @@ pub fn sounds_at(volume: F64) -> List<Sound> {
 // What the balls have played on the bars, which nothing else does at full volume.
 pub fn bar_sounds() -> List<Sound> { sounds_at(1.0) }
 
-pub const save_key = "forest-xylophone"
-pub const shelf_key = "forest-xylophone-made"
-pub const struck_key = "forest-xylophone-struck"
-pub const draft_key = "forest-xylophone-draft"
-
 pub fn open_with(saved: Str) -> BrowserTab {
   tab = open_blank_tab()
-  tab.store(:local, save_key, saved)
+  tab.store(:local, progress_key, saved)
   tab.visit("/")
   tab
 }
 
 // Opens a puzzle with these letters on its bars, as in "f.o.".
 pub fn open_puzzle(number: Int, letters: Str = "") -> BrowserTab {
-  open_with("\{\"last_opened\":{number},\"attempts\":[[{number},\{\"letters\":\"{letters}\"}]]}")
+  open_with(progress_save([(number, attempt_with(letters))], last_opened: number))
 }
 
 // Bars are numbered from 1, in reading order.

@@ -1,9 +1,7 @@
 import test_tabs { css, open_tab }
-import ./player {
-  Listener, bars, draft_key, heading, hints_to_solve, make_pets, save_key, shelf_key, struck_key,
-  type_letters,
-}
+import ./player { Listener, bars, heading, hints_to_solve, make_pets, type_letters }
 import ./speaker { Speaker }
+import ./stored { draft_key, progress_key, shelf_key, struck_key }
 
 with test_tabs, Speaker = Listener {}
 
@@ -23,7 +21,7 @@ test "copying and playing a made puzzle save just the draft and that puzzle" {
   tab.click("Hint")
   expect tab.stored(:local, shelf_key)?.replace(made_code, "CODE")
     == `{"last_opened":"CODE","attempts":{"CODE":{"letters":"dc...","hints":".c...","was_solved":false}}}`
-  expect tab.stored(:local, save_key) is none and tab.stored(:local, struck_key) is none
+  expect tab.stored(:local, progress_key) is none and tab.stored(:local, struck_key) is none
 }
 
 test "opening a numbered puzzle saves no attempt, and takes over from the made one" {
@@ -35,7 +33,7 @@ test "opening a numbered puzzle saves no attempt, and takes over from the made o
   tab.click("River Landing")
   expect tab.stored(:local, shelf_key)?.replace(made_code, "CODE")
     == `{"attempts":{"CODE":{"letters":"d....","hints":".....","was_solved":false}}}`
-  expect tab.stored(:local, save_key) == `{"last_opened":3,"attempts":[],"is_muted":false}`
+  expect tab.stored(:local, progress_key) == `{"last_opened":3,"attempts":[],"is_muted":false}`
 }
 
 test "muting a made puzzle leaves it open after a reload, and mutes the numbered ones too" {

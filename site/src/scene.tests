@@ -1,7 +1,8 @@
 // Where a puzzle and the workshop differ, and that neither reaches into the other.
 import test_tabs { css, open_tab, wait }
-import ./player { Listener, advice, bar, bars, save_key, type_letters }
+import ./player { Listener, advice, bar, bars, type_letters }
 import ./speaker { Speaker }
+import ./stored { progress_key }
 
 with test_tabs, Speaker = Listener {}
 
@@ -13,7 +14,7 @@ test "a puzzle that another tab solves makes no sound or sun in the workshop" {
   sent = Speaker.play.calls.size
   type_letters(tab, "chat")
   solved = `{"attempts":[[1,{"letters":"flog","was_solved":true}]]}`
-  tab.store(:local, save_key, solved)
+  tab.store(:local, progress_key, solved)
   type_letters(tab, "m")
   wait(1s)
   expect bars(tab) == "CHATM" and tab.count(css(".sunny")) == 0

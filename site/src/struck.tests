@@ -1,18 +1,16 @@
 // Struck words in play. views/struck_words.tests has the dialog's own tests.
-import json
 import random
 import test_tabs { BrowserTab, css, open_tab, wait }
 import ./player {
   Listener, advice, bar, bar_sounds, bars, bring_back, heading, hints_to_solve, make_pets,
-  open_puzzle, open_struck_words, open_with, routes, save_key, strike, struck_key, struck_words,
-  turn_knobs, type_letters,
+  open_puzzle, open_struck_words, open_with, routes, strike, struck_words, turn_knobs, type_letters,
 }
 import ./rules/levels
 import ./rules/search
 import ./rules/sketches { code_of, pets_code, sketch, two_chains }
 import ./rules/words
 import ./speaker { Speaker }
-import ./rules/struck
+import ./stored { progress_key, struck_key, struck_save }
 
 with test_tabs, Speaker = Listener {}
 
@@ -106,7 +104,7 @@ test "with every word struck, a wildwood or a made puzzle is the same, and hints
   (address, expected) =
     each((Text("/"), "TON TORE TORN WAX WON WORE WORN"), ("/#{pets_code()}", "CAM CAT HAM HAT"))
   tab = open_puzzle(14)
-  tab.store(:local, struck_key, json.encode(struck.Struck { words: Set.of(words.listed) }))
+  tab.store(:local, struck_key, struck_save(words.listed))
   tab.visit(address)
   expect hints_to_solve(tab) == bars(tab).size and routes(tab).sorted().join(" ") == expected
 }
@@ -165,7 +163,7 @@ test "whatever is struck, there's a warning exactly when following the clue does
       puzzle.routes[rng.below(puzzle.routes.size)].map(at => answer[at]).utf8_lossy()
     })
 
-    tab.store(:local, struck_key, json.encode(struck.Struck { words: Set.of(chosen) }))
+    tab.store(:local, struck_key, struck_save(chosen))
     expect warning(tab) == if advice(tab) == "Every route rings!" { "" } else { clue_warning }
   }
 }
@@ -258,7 +256,7 @@ test "a made puzzle that gets its solved mark with no move isn't opened, and doe
 
 test "a strike in a tab that has fallen behind shows the newer tiles, and marks them if they win" {
   tab = open_puzzle(8, "m")
-  tab.store(:local, save_key, `{"attempts":[[8,{"letters":"mpaiolne"}]]}`, is_heard: false)
+  tab.store(:local, progress_key, `{"attempts":[[8,{"letters":"mpaiolne"}]]}`, is_heard: false)
   strike(tab, "hoke")
   expect bars(tab) == "MPAIOLNE" and heading(tab)[0] == "Puzzle 8 · solved"
 }
@@ -269,7 +267,7 @@ const burrow_words = ["MALE", "MILE", "MOLE", "PANE", "PINE", "POLE", "PONE"]
 test "no run of strikes in two tabs moves a tile or takes a solved mark off the map" {
   set_time_limit(120s)
   tabs = [solved_burrows(), open_tab("/")]
-  saved = tabs[0].stored(:local, save_key)
+  saved = tabs[0].stored(:local, progress_key)
   for tab in tabs { open_struck_words(tab) }
   var rng = random.new(each(1..=3)), expected = Set<Text>()
   for _ in 0..20 {
@@ -284,7 +282,7 @@ test "no run of strikes in two tabs moves a tile or takes a solved mark off the 
 
     expect tabs.all(it => struck_words(it) == expected.keys().sorted() and bars(it) == "MPAIOLNE")
     expect ringing(tabs[0]) == ringing(tabs[1])
-    expect tab.stored(:local, save_key) == saved
+    expect tab.stored(:local, progress_key) == saved
   }
 }
 

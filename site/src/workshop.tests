@@ -1,10 +1,10 @@
 import test_tabs { BrowserTab, css, open_blank_tab, open_tab, wait }
 import ./player {
-  Listener, advice, bar, bars, draft_key, heading, knob, routes, save_key, tab_to, tracks_on,
-  turn_knobs, type_letters,
+  Listener, advice, bar, bars, heading, knob, routes, tab_to, tracks_on, turn_knobs, type_letters,
 }
 import ./rules/sketches { all_slants, crossing }
 import ./speaker { Speaker }
+import ./stored { draft_key, progress_key }
 
 with test_tabs, Speaker = Listener {}
 
@@ -15,14 +15,14 @@ test "the map leads to the workshop, whose first draft is The Crossing's stairca
   tab.click("Workshop")
   expect tracks_on(tab) == crossing and bars(tab) == "....." and routes(tab).size == 4
   expect tab.name_of(bar(3)) == "Bar 3, row 2 middle: bare" and tab.is_disabled("Undo")
-  (saved, sounds) = (tab.stored(:local, save_key), Speaker.play.calls.size)
+  (saved, sounds) = (tab.stored(:local, progress_key), Speaker.play.calls.size)
   type_letters(tab, "fz")
   tab.press("ctrl+z")
   wait(5s)
   expect bars(tab) == "F...." and Speaker.play.calls.size == sounds
   if each(true, false) { tab.click("Back to the forest") } else { tab.back() }
   expect heading(tab)[1] == "First Light" and bars(tab) == "FLOG"
-  expect tab.stored(:local, save_key) == saved
+  expect tab.stored(:local, progress_key) == saved
 }
 
 test "letters swap, a third track is refused, bars go with their tracks, and Undo brings them back" {

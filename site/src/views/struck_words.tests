@@ -1,9 +1,7 @@
 import test_tabs { BrowserTab, css, open_blank_tab, open_tab }
-import ../player {
-  Listener, bars, open_struck_words, save_key, strike, struck_key, struck_words, tab_to,
-  type_letters,
-}
+import ../player { Listener, bars, open_struck_words, strike, struck_words, tab_to, type_letters }
 import ../speaker { Speaker }
+import ../stored { progress_key, struck_key }
 
 with test_tabs, Speaker = Listener {}
 
@@ -32,7 +30,7 @@ test "words are struck, refused, kept over a reload and brought back" {
     expect report(tab) == sentence and struck_words(tab) == ["CRAP", "FATSO"]
   }
 
-  expect tab.stored(:local, struck_key) == saved and tab.stored(:local, save_key) is none
+  expect tab.stored(:local, struck_key) == saved and tab.stored(:local, progress_key) is none
   tab.reload()
   open_struck_words(tab)
   expect struck_words(tab) == ["CRAP", "FATSO"]

@@ -1,10 +1,9 @@
 import random
 import test_tabs { BrowserTab, css, open_blank_tab, open_tab }
-import ../player {
-  Listener, bar, bars, heading, make_pets, open_puzzle, rack, save_key, shelf_key, type_letters,
-}
+import ../player { Listener, bar, bars, heading, make_pets, open_puzzle, rack, type_letters }
 import ../rules/sketches { code_of, crossing, pets_code, pets_name, sketch, two_chains }
 import ../speaker { Speaker }
+import ../stored { attempt_with, progress_key, shelf_key, shelf_save }
 
 with test_tabs, Speaker = Listener {}
 
@@ -75,18 +74,14 @@ test "a puzzle that's removed in another tab comes back only if it's played agai
 test "a kept puzzle that no longer works costs no other progress" {
   broken = code_of(sketch(crossing, "thacm"))
   tab = open_blank_tab()
-  tab.store(:local, save_key, `{"last_opened":2,"attempts":[[2,{"letters":"b...."}]]}`)
-  attempts = [
-    (Text(broken), `{"letters":"t...."}`),
-    (Text("nonsense"), "7"),
+  tab.store(:local, progress_key, `{"last_opened":2,"attempts":[[2,{"letters":"b...."}]]}`)
+  kept = shelf_save(broken, [
+    (broken, attempt_with("t....")),
+    ("nonsense", "7"),
     (pets_code(), `{"letters":"chatm","was_solved":true}`),
     (pair_code("obwalt"), `{"letters":[3]}`),
-  ].map(((code, attempt)) => "\"{code}\":{attempt}")
-  tab.store(
-    :local,
-    shelf_key,
-    "\{\"last_opened\":\"{broken}\",\"attempts\":\{{attempts.join(",")}}}",
-  )
+  ])
+  tab.store(:local, shelf_key, kept)
   tab.visit("/")
   expect bars(tab) == "B...."
   tab.click("Trail")
