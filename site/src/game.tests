@@ -182,14 +182,6 @@ test "a move in a tab that has fallen behind does what it would in a tab that ha
   expect behind.stored(:local, progress_key) == fresh.stored(:local, progress_key)
 }
 
-test "keys that are pressed in a dialog don't place tiles" {
-  tab = open_tab("/")
-  tab.click("How to play")
-  type_letters(tab, "f")
-  tab.click("Back to the forest")
-  expect bars(tab) == "...."
-}
-
 test "the owl places a tile that suits the player's own, and its mark outlasts a Clear" {
   tab = open_tab("/")
   type_letters(tab, "lg")

@@ -222,7 +222,7 @@ test "a board that comes right with no move gets its solved mark, and keeps it" 
   expect solved_cards(tab) == ["8. The Burrows"] and heading(tab)[1] == name
 }
 
-test "so does a made puzzle, and a full board that's wrong doesn't" {
+test "a made puzzle that comes right with no move gets its mark, and a full, wrong board doesn't" {
   tab = open_tab("/#{code_of(sketch(two_chains, "obwalt"))}")
   strike(tab, "bot")
   type_letters(tab, "abwolt")

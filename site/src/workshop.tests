@@ -2,7 +2,7 @@ import test_tabs { BrowserTab, css, open_blank_tab, open_tab, wait }
 import ./player {
   Listener, advice, bar, bars, heading, knob, routes, tab_to, tracks_on, turn_knobs, type_letters,
 }
-import ./rules/sketches { all_slants, crossing }
+import ./rules/sketches { all_slants, crossing, more_slants }
 import ./speaker { Speaker }
 import ./stored { draft_key, progress_key }
 
@@ -218,4 +218,36 @@ test "a tap just inside either end of a bar chooses it, though there's a knob be
 
   if is_finger { tab.tap(knob("2M-4M")) } else { tab.click(knob("2M-4M")) }
   expect routes(tab).size == 11 and not tracks_on(tab).contains("2M-4M")
+}
+
+fn tap_in(tab: BrowserTab, letters: Str) {
+  for at, letter in letters.bytes {
+    tab.tap(bar(at + 1))
+    tab.tap("Tile {Char(letter)}")
+  }
+}
+
+test "on a phone, the largest draft can be made by touch, and its puzzle played" {
+  set_time_limit(120s)
+  tab = open_tab("/#workshop")
+  tab.resize(390, 800)
+  for name in more_slants.words() { tab.tap(knob(name)) }
+  expect bars(tab).size == 12 and routes(tab).size == 18
+  for box in tab.bounding_boxes(css(".knob, .bar, .route, .slot")) {
+    expect box.x >= 0.0 and box.x + box.width <= 390.0 and min(box.width, box.height) >= 24.0
+  }
+
+  tab.tap("Route 18: blank blank blank blank blank, unfinished")
+  expect tab.count(css(".track.lit")) == 5
+  for name in ["2M-3R", "4M-5L"] { tab.tap(knob(name)) }
+  tap_in(tab, "BPEUANRCTKHS")
+  expect routes(tab).join(" ") == "BENCH BENTS BUNCH BUNTS PUNCH PUNTS PARTS PARKS"
+  tab.tap("Play it")
+  for box in tab.bounding_boxes(css(".bar, .slot, .route, .tools button")) {
+    expect box.x >= 0.0 and box.x + box.width <= 390.0 and min(box.width, box.height) >= 24.0
+    expect box.y >= 0.0 and box.y + box.height <= 800.0
+  }
+
+  tap_in(tab, "BPEUANRCTKHS")
+  expect advice(tab) == "Every route rings!"
 }

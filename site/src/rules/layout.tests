@@ -24,7 +24,7 @@ test "a ball moves smoothly from the hopper to its bowl, and strikes each bar on
   expect_smooth_runs(levels.level(each(1..=shape_count)).puzzle.staircase)
 }
 
-test "a ball moves as smoothly on any staircase from the workshop" (choices: [u8; 26]) {
+test "a ball moves smoothly on any staircase from the workshop" (choices: [u8; 26]) {
   expect_smooth_runs(grown(choices).staircase() else return)
 }
 

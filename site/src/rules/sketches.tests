@@ -14,6 +14,9 @@ pub const owl_and_crane = "H-1L 1L-2L 2L-3L H-1R 1R-2M 1R-3R 2M-3R 3R-4M 4M-5L"
 pub const all_slants: Text = "H-1L H-1R 1L-2L 1L-2M 1R-2M 1R-2R 2L-3L 2M-3L 2M-3R 2R-3R"
   + " 3L-4L 3L-4M 3R-4M 3R-4R 4L-5L 4M-5L 4M-5R 4R-5R"
 
+// These are the slanting tracks that the first draft doesn't have.
+pub const more_slants = "1L-2L 1R-2R 2L-3L 2R-3R 3L-4L 3L-4M 3R-4M 3R-4R 4L-5L 4M-5L 4M-5R 4R-5R"
+
 pub const benches: Text = all_slants.replace("2M-3R ", "").replace("4M-5L ", "")
 
 // This is about as many routes as a draft can have and still be lettered, as with "htuornibeasd".

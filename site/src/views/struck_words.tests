@@ -46,7 +46,7 @@ test "a slur can't be struck, since it isn't listed" {
 }
 
 // FATSO has two of the first puzzle's tiles.
-test "it can all be done by keyboard alone, and no key there places a tile or undoes one" {
+test "words can be struck and brought back by keyboard alone, and no key there moves a tile" {
   tab = open_tab("/")
   type_letters(tab, "l")
   for target in ["Trail", "Struck words"] {
@@ -68,7 +68,7 @@ test "it can all be done by keyboard alone, and no key there places a tile or un
   expect tab.count(css("dialog")) == 0 and tab.is_focused("Trail") and bars(tab) == "L..."
 }
 
-test "it can all be done by touch, and fits a phone" {
+test "words can be struck and brought back by touch, in a dialog that fits a phone" {
   set_time_limit(120s)
   (width, height) = each((390, 800), (320, 256))
   tab = open_blank_tab()
