@@ -2,7 +2,6 @@
 import browser
 import page
 import ./hand
-import ./rolling
 import ./rules/layout { Point }
 import ./rules/words { Letter }
 import ./scene
@@ -58,7 +57,7 @@ pub fn follow(event: PointerEvent) {
     if (at.x - start.x).hypot(at.y - start.y) < slack { return }
     @has_dragged = true
     hand.let_go()
-    rolling.chime(tile)
+    scene.chime(tile)
   }
 
   @carried = Carried { tile, at, over: bar_under(at) }
@@ -71,7 +70,7 @@ pub fn finish(event: PointerEvent) {
   cancel()
   tile = dropped else return
   if bar_under(point_of(event)) is some(bar) {
-    hand.put(tile, bar)
+    scene.place(tile, bar)
   } else if scene.bar_of(tile) is some(bar) {
     scene.take_off(bar)
   }

@@ -24,6 +24,7 @@ pub live vocabulary = Vocabulary(@level.puzzle, striking.struck)
 pub live readings = @board.readings(@vocabulary.words)
 pub live is_solved = @board.is_solved(@vocabulary.words)
 pub live can_undo = @history.can_undo()
+pub live is_full = @board.rack().is_empty()
 pub live is_bare = @board.letters.all(letter => letter is none)
 
 pub fn open(chosen: Level) {

@@ -53,16 +53,6 @@ pub fn remove_puzzle(code: Str) {
   saves.remove_from_map(code)
 }
 
-// The balls set off by themselves when the last tile goes down, or the puzzle comes right.
-pub fn put(tile: Letter, bar: Int) {
-  was_full = game.board.rack().is_empty()
-  was_solved = game.is_solved
-  scene.place(tile, bar)
-  rolling.chime(tile)
-  has_filled = game.board.rack().is_empty() and not was_full
-  if has_filled or (game.is_solved and not was_solved) { rolling.roll_all() }
-}
-
 pub fn flip(track: TrackNumber) {
   if workshop.flip(track) { return }
   let_go()
@@ -71,7 +61,7 @@ pub fn flip(track: TrackNumber) {
 
 pub fn ask_owl() {
   hint = game.draw_hint() else return
-  put(hint.tile, hint.bar)
+  scene.place(hint.tile, hint.bar)
   row = game.staircase.bars[hint.bar].row
   if not game.is_solved { say("The owl puts {words.capital(hint.tile)} in row {row}.") }
 }
@@ -81,24 +71,22 @@ fn toggle(pick: Pick) {
   let_go()
   if was_picked { return }
   @picked = pick
-  if pick is :tile(tile) { rolling.chime(tile) }
+  if pick is :tile(tile) { scene.chime(tile) }
 }
 
 pub fn tap_bar(bar: Int) {
   match (@picked, scene.letters[bar]) {
-    (some(:tile(tile)), on_bar) if on_bar != tile => put(tile, bar)
-    (some(:bar(bare)), some(tile)) => put(tile, bare)
+    (some(:tile(tile)), on_bar) if on_bar != tile => scene.place(tile, bar)
+    (some(:bar(bare)), some(tile)) => scene.place(tile, bare)
     (_, some(tile)) => toggle(:tile(tile))
     (_, none) => toggle(:bar(bar))
   }
 }
 
-// A tile keeps its slot in the rack while it's on a bar, and a tap there calls it back. But a maker
-// who taps a letter means to use it, wherever it is.
 pub fn tap_slot(tile: Letter) {
-  match (scene.bar_of(tile), picked_bar()) {
-    (some(bar), _) if not workshop.is_open => scene.take_off(bar)
-    (_, some(bar)) if @picked != :tile(tile) => put(tile, bar)
+  match (scene.bar_recalled_from(tile), picked_bar()) {
+    (some(bar), _) => scene.take_off(bar)
+    (_, some(bar)) if @picked != :tile(tile) => scene.place(tile, bar)
     else => toggle(:tile(tile))
   }
 }
@@ -172,7 +160,7 @@ fn type_letter(letter: Letter, focused: Int?) {
 
   bar = focused else picked_bar() else scene.next_bare(0) else return
   let_go()
-  put(letter, bar)
+  scene.place(letter, bar)
   focus(scene.next_bare(bar) else bar)
 }
 

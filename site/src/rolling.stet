@@ -8,7 +8,6 @@ import ./rules/music { Sound }
 import ./rules/words { Letter, Verdict }
 import ./saves
 import ./speaker { Delay, Speaker }
-import ./workshop
 
 const beat_seconds = 0.36
 
@@ -157,20 +156,13 @@ fn play_flourish_between(before: F64, now: F64) {
   }
 }
 
-// Lets the player hear a tile's own note as they handle it. A draft's letters have no notes yet.
+// Lets the player hear a tile's own note as they handle it.
 pub fn chime(tile: Letter) {
-  if workshop.is_open { return }
   play(:ring(music.pitch_of(game.puzzle, tile)), 0.0, volume: 0.55)
 }
 
 fn play(sound: Sound, delay: Delay, volume: F64 = 1.0, pan: F64 = 0.0) {
   if not saves.is_muted { Speaker.play(sound, delay, volume, pan) }
-}
-
-task stop_for_workshop {
-  run while workshop.is_open
-
-  stop()
 }
 
 // The mute button may be this tab's or another's.

@@ -1,6 +1,8 @@
 // The bars and tiles that are in front of the player, as the hand and the views see them. They're
-// the open puzzle's, or in the workshop, the draft's.
+// the open puzzle's, or in the workshop, the draft's. Whatever a tile does differently in the two
+// is decided here.
 import ./game
+import ./rolling
 import ./rules/board { Reading }
 import ./rules/staircase { Staircase }
 import ./rules/words { Letter }
@@ -50,8 +52,27 @@ pub fn next_bare(from: Int) -> Int? {
     else @letters.find(none)
 }
 
+// In a puzzle, a tile keeps its slot in the rack while it's on a bar, and a tap there calls it back
+// from that bar. But a maker who taps a letter means to use it, wherever it is.
+pub fn bar_recalled_from(tile: Letter) -> Int? {
+  if workshop.is_open { none } else { bar_of(tile) }
+}
+
+// A draft's letters have no notes yet.
+pub fn chime(tile: Letter) {
+  if not workshop.is_open { rolling.chime(tile) }
+}
+
 pub fn place(tile: Letter, bar: Int) {
-  if workshop.is_open { workshop.place(tile, bar) } else { game.place(tile, bar) }
+  if workshop.is_open { workshop.place(tile, bar) } else { place_in_puzzle(tile, bar) }
+}
+
+// The balls set off by themselves when the last tile goes down, or the puzzle comes right.
+fn place_in_puzzle(tile: Letter, bar: Int) {
+  (was_full, was_solved) = (game.is_full, game.is_solved)
+  game.place(tile, bar)
+  rolling.chime(tile)
+  if (game.is_full and not was_full) or (game.is_solved and not was_solved) { rolling.roll_all() }
 }
 
 pub fn take_off(bar: Int) {
@@ -60,4 +81,10 @@ pub fn take_off(bar: Int) {
 
 pub fn take_back() {
   if workshop.is_open { workshop.take_back() } else { game.take_back() }
+}
+
+task stop_balls_for_workshop {
+  run while workshop.is_open
+
+  rolling.stop()
 }

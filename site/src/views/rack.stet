@@ -10,16 +10,17 @@ import ../scene
 import ../workshop
 import ./tile { LooseTile }
 
-live advice = match (hand.remark, hand.picked) {
+// What the hand has to say, which comes before any advice on the routes.
+live prompt: Text? = match (hand.remark, hand.picked) {
   (some(text), _) => text
   (none, some(:tile(tile))) => "Now choose a bar for {capital(tile)}."
   (none, some(:bar(_))) => "Now choose a tile for this bar."
-  (none, none) => if workshop.is_open { draft_standing() } else { standing() }
+  (none, none) => none
 }
 
 live first_complaint = scene.readings.filter_map(reading => complaint(reading)).first()
 
-fn standing() -> Text {
+fn puzzle_advice() -> Text {
   if game.is_solved { return "Every route rings!" }
   if @first_complaint is some(text) { return text }
   if game.is_bare {
@@ -29,7 +30,7 @@ fn standing() -> Text {
   "No route is dull yet. {game.board.rack().size.with_noun("tile", "tiles")} to go."
 }
 
-fn draft_standing() -> Text {
+fn draft_advice() -> Text {
   if filling.is_filling { return "Looking for words…" }
   if scene.readings.is_empty() { return "Turn on a track from the hopper to begin." }
   if scene.readings.find_where(reading => reading.route.size < 3) is some(turn) {
@@ -61,7 +62,7 @@ fn complaint(reading: Reading) -> Text? {
 pub view Rack() {
   <div class="rack">
     <div class="advice" class.won={game.is_solved and hand.remark is none}>
-      <p role="status">{@advice}</p>
+      <p role="status">{@prompt else puzzle_advice()}</p>
       if game.is_solved and game.level.neighbor(1) is some(next) {
         <button class="primary" on.click={hand.walk_to(next)}>
           "Walk on"<Icon name={icons.arrow_right}/>
@@ -82,7 +83,7 @@ pub view Rack() {
 // The workshop's rack has every letter.
 pub view Alphabet() {
   <div class="rack">
-    <div class="advice"><p role="status">{@advice}</p></div>
+    <div class="advice"><p role="status">{@prompt else draft_advice()}</p></div>
     <div class="slots alphabet" role="group" aria-label="Tiles">
       for tile in words.alphabet { <Slot tile={tile}/> }
       <button class="plain slot away" aria-label="Rub out" on.click={hand.tap_eraser()}>
@@ -94,9 +95,7 @@ pub view Alphabet() {
 
 view Slot(tile: Letter) {
   live is_away = scene.bar_of(tile) is not none
-
-  // In a puzzle, an empty slot calls its tile back. In the workshop, it stands for the tile.
-  live recalls = @is_away and not workshop.is_open
+  live recalls = scene.bar_recalled_from(tile) is not none
   live action_name = if @recalls { "Take back" } else if @is_away { "Move" } else { "Tile" }
 
   <button
