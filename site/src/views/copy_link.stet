@@ -3,7 +3,8 @@ import icons { Icon }
 import ../address
 
 // If the browser won't copy, the link is shown to be copied by hand, unless it's on show already.
-pub view CopyLink(code: Str, is_shown: Bool = false, ...button) {
+// `on.press` runs at each press, whether or not the browser goes on to copy.
+pub view CopyLink(code: Str, is_shown: Bool = false, on.press, ...button) {
   var was_copied: Bool? = none
 
   action copy_link() {
@@ -19,7 +20,13 @@ pub view CopyLink(code: Str, is_shown: Bool = false, ...button) {
   if is_shown or @was_copied == false {
     <input aria-label="Link" readonly value={address.link_to(code)}/>
   }
-  <button ... on.click={copy_link()}>
+  <button
+    ...
+    on.click={
+      copy_link()
+      on.press()
+    }
+  >
     <Icon name={if @was_copied == true { icons.check } else { icons.link }}/>
     <span aria-live="polite">
       if @was_copied == true { "Copied" } else { "Copy link" }

@@ -54,7 +54,7 @@ pub view Sharing() {
           class="copy"
           code={code}
           is_shown={true}
-          on.click={saves.add_to_map(code)}
+          on.press={saves.add_to_map(code)}
         />
         <button class="primary" on.click={address.follow(code)}>
           <Icon name={icons.play}/>"Play it"
