@@ -1,4 +1,4 @@
-// Rolls balls down the staircase, one at a time, and sounds what they strike.
+// Rolls balls down the staircase, one at a time, and sounds what they hit.
 //
 // A ball leaves the hopper at beat 0, reaches each row at the beat of that number, and lands one
 // beat after the last row, just as the next ball sets off.
@@ -19,13 +19,13 @@ const closing_beats = 3.3
 const sound_lag = speaker.longest_delay
 
 pub data Ball { turn: Int, beat: F64 }
-pub data Strike { key id: Int, bar: Int, sound: Sound }
+pub data Hit { key id: Int, bar: Int, sound: Sound }
 pub data Landing { key turn: Int, bar: Int, spelling: List<Letter?>, verdict: Verdict }
 
 pub var ball: Ball? = none
-pub var strikes: List<Strike> = []
+pub var hits: List<Hit> = []
 pub var landings: List<Landing> = []
-var strike_count = 0
+var hit_count = 0
 
 pub live turn = @ball?.turn
 pub live is_rolling = roll.running
@@ -44,7 +44,7 @@ pub fn roll_one(chosen: Int) { roll(chosen, chosen + 1) }
 
 pub fn stop() {
   roll.stop()
-  @strikes = []
+  @hits = []
   gather_balls()
 }
 
@@ -97,13 +97,13 @@ action roll(first: Int, end: Int) {
 
 fn delay_after(beats_late: F64) -> Delay { max(sound_lag - beats_late * beat_seconds, 0.0) }
 
-// The route is read afresh at each strike, so a tile that's moved is heard at once.
+// The route is read afresh at each hit, so a tile that's moved is heard at once.
 fn play_between(current: Int, before: F64, now: F64) {
   reading = game.readings[current]
   for at, bar in reading.route {
     due = F64(game.staircase.bars[bar].row)
     if before < due <= now {
-      strike(bar, music.melody(game.puzzle, reading)[at], delay_after(now - due))
+      hit_bar(bar, music.melody(game.puzzle, reading)[at], delay_after(now - due))
     }
   }
 
@@ -115,19 +115,19 @@ fn play_between(current: Int, before: F64, now: F64) {
   }
 }
 
-fn strike(bar: Int, sound: Sound, delay: Delay) {
+fn hit_bar(bar: Int, sound: Sound, delay: Delay) {
   pan = layout.center(game.staircase, bar).x / layout.width * 2.0 - 1.0
   play(sound, delay, pan: pan)
-  @strike_count += 1
-  @strikes.push(Strike { id: @strike_count, bar, sound })
-  fade_strike(@strike_count)
+  @hit_count += 1
+  @hits.push(Hit { id: @hit_count, bar, sound })
+  fade_hit(@hit_count)
 }
 
-action fade_strike(id: Int) {
+action fade_hit(id: Int) {
   overlap if running
 
   await sleep(1s)
-  @strikes.retain(other => other.id != id)
+  @hits.retain(other => other.id != id)
 }
 
 fn land(current: Int, delay: Delay) {

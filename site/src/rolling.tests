@@ -225,7 +225,7 @@ test "the top switch flips at every second ball, and the lower one as each ball 
     == ["LL LL LL LR", "LR RR RR RL", "RL RL RL RR", "RR LR LR LL"]
 }
 
-// River Landing's third route skips the top row, and strikes its bars at beats 2, 3 and 4.
+// River Landing's third route skips the top row, and hits its bars at beats 2, 3 and 4.
 test "a ball that skips a row goes gray, and raises dust, at the very bar where its route fails" {
   tab = open_puzzle(3, "artob")
   tab.click("Route 3: R T O, dull from letter 2")

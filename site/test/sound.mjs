@@ -37,7 +37,7 @@ function soundAt(samples, time) {
   return peak(clip(samples, time, time + 0.05)) > peak(before) + 0.05 ? "dull" : "nothing";
 }
 
-// Plays a round of the first puzzle, once its tiles' own notes have died away. A ball strikes a
+// Plays a round of the first puzzle, once its tiles' own notes have died away. A ball hits a
 // bar at each of three beats, and lands at the fourth.
 async function roundOf(letters) {
   const samples = mono(await record(7, async page => {
@@ -76,7 +76,7 @@ test("bare bars tick in even time, each on its own side, and the forest echoes",
     await page.wait(4);
   });
 
-  // Each ball strikes three bars, and lands.
+  // Each ball hits three bars, and lands.
   const samples = mono(ears), ticks = onsets(samples);
   assert.equal(ticks.length, 8);
   for (let at = 1; at < 8; at++) assert.ok(Math.abs(ticks[at] - ticks[at - 1] - beat) < 0.002);
@@ -84,7 +84,7 @@ test("bare bars tick in even time, each on its own side, and the forest echoes",
   const level = (ear, at) => peak(clip(ear, ticks[at], ticks[at] + 0.05));
   assert.ok(level(ears.left, 0) > 1.3 * level(ears.right, 0), "the left bar is on the left");
   assert.ok(level(ears.right, 4) > 1.3 * level(ears.left, 4), "the right bar is on the right");
-  assert.ok(level(samples, 3) < 0.8 * level(samples, 2), "a landing is softer than a strike");
+  assert.ok(level(samples, 3) < 0.8 * level(samples, 2), "a landing is softer than a hit");
   assert.ok(peak(clip(samples, ticks[7] + 0.15, ticks[7] + 0.3)) > 0.0005, "there's an echo");
 });
 

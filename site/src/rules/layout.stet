@@ -11,8 +11,8 @@ const hopper_y = 76.0
 const bowl_drop = 92.0
 const hung_bowl_drop = 48.0
 
-// A ball strikes a bar's top edge, and hops over its tile to where the tracks begin.
-const strike_rise = 34.0
+// A ball hits a bar's top edge, and hops over its tile to where the tracks begin.
+const hit_rise = 34.0
 const switch_drop = 46.0
 
 pub data Point { x: F64, y: F64 }
@@ -45,8 +45,8 @@ pub fn switch_point(staircase: Staircase, stop: Int) -> Point {
   center(staircase, stop).lowered(switch_drop)
 }
 
-fn strike_point(staircase: Staircase, stop: Int) -> Point {
-  center(staircase, stop).lowered(if stop == hopper { 0.0 } else { -strike_rise })
+fn hit_point(staircase: Staircase, stop: Int) -> Point {
+  center(staircase, stop).lowered(if stop == hopper { 0.0 } else { -hit_rise })
 }
 
 // A ball can't drop to the ground through another bar, so then its bowl hangs just under its last.
@@ -96,7 +96,7 @@ data Curve { start: Point, pull_out: Point, pull_in: Point, end: Point }
 fn Track.curve(self, staircase: Staircase) -> Curve {
   is_fork = staircase.stop(@from).exit is :fork(_, _)
   start = center(staircase, @from).lowered(if is_fork { switch_drop } else { bar_height / 2.0 })
-  end = if @to is some(bar) { strike_point(staircase, bar) } else { bowl_point(staircase, @from) }
+  end = if @to is some(bar) { hit_point(staircase, bar) } else { bowl_point(staircase, @from) }
   middle_y = (start.y + end.y) / 2.0
   pull_out = if is_fork {
     Point { x: (start.x + end.x) / 2.0, y: start.y + (end.y - start.y) * 0.3 }
@@ -133,11 +133,10 @@ fn Curve.at(self, share: F64) -> Point {
   first.toward(second, share).toward(second.toward(third, share), share)
 }
 
-// The part of a beat for which a ball is in the air, after it strikes a bar.
+// The part of a beat for which a ball is in the air, after it hits a bar.
 const hop_beats = 0.5
 
-// Where a ball is on its route. It strikes each bar on the beat that's numbered as the bar's row
-// is.
+// Where a ball is on its route. It hits each bar on the beat that's numbered as the bar's row is.
 pub fn ball_point(staircase: Staircase, route: [Int], beat: F64) -> Point {
   passed = route.count(bar => F64(staircase.bars[bar].row) <= beat)
   track = tracks_along(route)[passed]
@@ -155,7 +154,7 @@ pub fn ball_point(staircase: Staircase, route: [Int], beat: F64) -> Point {
 
   // This parabola rises a little before it falls.
   share = since / hop_beats
-  strike_point(staircase, track.from).toward(curve.start, share * (2.0 * share - 1.0))
+  hit_point(staircase, track.from).toward(curve.start, share * (2.0 * share - 1.0))
 }
 
 // A ball is in a hung bowl a beat after its last bar, and rocks there until it's due to land.

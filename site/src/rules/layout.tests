@@ -20,7 +20,7 @@ test "the tracks that are drawn are just those that some route uses" {
   expect tracks(staircase).size == used.size and tracks(staircase).all(track => used.has(track))
 }
 
-test "a ball moves smoothly from the hopper to its bowl, and strikes each bar on its beat" {
+test "a ball moves smoothly from the hopper to its bowl, and hits each bar on its beat" {
   expect_smooth_runs(levels.level(each(1..=shape_count)).puzzle.staircase)
 }
 
@@ -40,8 +40,7 @@ fn expect_smooth_runs(staircase: Staircase) {
 
     expect last == bowl_point(staircase, route[route.size - 1])
     for bar in route {
-      expect ball_point(staircase, route, F64(staircase.bars[bar].row))
-        == strike_point(staircase, bar)
+      expect ball_point(staircase, route, F64(staircase.bars[bar].row)) == hit_point(staircase, bar)
     }
   }
 }

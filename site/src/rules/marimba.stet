@@ -1,4 +1,4 @@
-// Synthesizes each sound, a sample at a time. A struck bar is a few sine waves that die away at
+// Synthesizes each sound, a sample at a time. A bar's note is a few sine waves that die away at
 // their own rates, with a short knock of noise for the ball.
 import math { tau }
 import random

@@ -1,6 +1,6 @@
-// The balls, wherever they are, and what flies up when one strikes a bar or lands.
+// The balls, wherever they are, and what flies up when one hits a bar or lands.
 import ../game
-import ../rolling { Ball, Landing, Strike }
+import ../rolling { Ball, Landing, Hit }
 import ../rules/layout { Point }
 import ../rules/staircase { hopper }
 import ../rules/words { capital }
@@ -51,16 +51,16 @@ pub view RollingBall() {
 
 pub view Effects() {
   <g class="effects" aria-hidden="true">
-    for strike in rolling.strikes { <Burst strike={strike}/> }
+    for hit in rolling.hits { <Burst hit={hit}/> }
     if rolling.landings.last() is some(landing) {
       <Caption key={landing.turn} landing={landing}/>
     }
   </g>
 }
 
-view Burst(strike: Strike) {
-  <g transform={layout.center(game.staircase, strike.bar).translation()}>
-    match strike.sound {
+view Burst(hit: Hit) {
+  <g transform={layout.center(game.staircase, hit.bar).translation()}>
+    match hit.sound {
       :ring(_) => {
         <rect class="ripple" x="-70" y="-28" width="140" height="60" rx="16"/>
         <path
