@@ -14,7 +14,7 @@ import ./views/rack { CarriedTile, Rack }
 import ./views/routes { Routes }
 import ./views/signpost { Signpost }
 import ./views/stage { Stage }
-import ./views/workroom { Workshop }
+import ./views/workshop_screen { WorkshopScreen }
 import ./workshop
 
 with Speaker = BrowserSpeaker {}
@@ -49,7 +49,7 @@ view Page() {
     on.pointercancel={dragging.cancel()}
   >
     <Forest is_sunny={game.is_solved and not workshop.is_open}/>
-    if workshop.is_open { <Workshop/> } else { <Clearing/> }
+    if workshop.is_open { <WorkshopScreen/> } else { <Clearing/> }
     <CarriedTile/>
     <dialog.ConfirmDialog/>
   </main>

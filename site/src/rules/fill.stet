@@ -1,8 +1,8 @@
 // Letters the bare bars of a maker's staircase.
 //
-// The wildwood's search works down from the top, so it would try every lettering of the upper rows
-// against an awkward letter in the last. This one keeps the words that each route could still be,
-// and goes first to the bar whose routes have the fewest.
+// The search in search.stet works down from the top, so it would try every lettering of the upper
+// rows against an awkward letter in the last. This one keeps the words that each route could still
+// be, and goes first to the bar whose routes have the fewest.
 import ./puzzle { are_distinct, are_routes_over, are_small_letters }
 import ./staircase { Route, Staircase }
 import ./wildwood

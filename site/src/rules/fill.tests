@@ -36,7 +36,7 @@ test "there's no way for a route that's too short, or for all eighteen slanting 
 }
 
 // The other search is given the maker's letters and a few more, so that it can try everything.
-test "Fill finds a way whenever the wildwood's search does, and a familiar one likewise" {
+test "Fill finds a way whenever the top-down search does, and a familiar one if that does" {
   var rng = random.new(each(0..12)), alphabet: List<u8> = "bcdfghlmnprstw".bytes
   rng.shuffle(edit alphabet)
   staircase = staircase_of(sketch(each(Text(crossing), Text(two_chains))))

@@ -17,7 +17,8 @@ pub type Made {
   claim @puzzle.routes.size >= 2
   claim is_line(@name, longest_name) and not is_blank(@name) and is_line(@clue, longest_clue)
 
-pub type Lack = routes | letters | words | short_name | short_clue
+// Why a draft can't be shared. Text with a line break counts as too long, since it's over one line.
+pub type Flaw = too_few_routes | bare_bar | unlisted_word | long_name | long_clue
 
 fn is_blank(text: Str) -> Bool { unicode.trim(text).is_empty() }
 
@@ -27,7 +28,7 @@ fn is_line(text: Str, longest: Int) -> Bool {
 }
 
 // This is the only way to make one, whether from the workshop or from a link.
-pub fn Made.of(draft: Draft, name: Str, clue: Str) -> Made fails Lack {
+pub fn Made.of(draft: Draft, name: Str, clue: Str) -> Made fails Flaw {
   claim if succeeds {
     result.draft == draft
       and result.name == (if is_blank(name) { default_name } else { name })
@@ -40,15 +41,15 @@ pub fn Made.of(draft: Draft, name: Str, clue: Str) -> Made fails Lack {
       and draft.on_bars() == result.puzzle.answer.map(letter => some(letter))
   }
 
-  staircase = draft.staircase() else fail Lack.routes
-  if staircase.routes().size < 2 { fail Lack.routes }
+  staircase = draft.staircase() else fail Flaw.too_few_routes
+  if staircase.routes().size < 2 { fail Flaw.too_few_routes }
   on_bars = draft.on_bars()
-  if on_bars.has(none) { fail Lack.letters }
+  if on_bars.has(none) { fail Flaw.bare_bar }
   answer = on_bars.map(letter => letter else panic("no bar is bare"))
-  puzzle = Puzzle.of(staircase, answer) else fail Lack.words
+  puzzle = Puzzle.of(staircase, answer) else fail Flaw.unlisted_word
   title = if is_blank(name) { default_name } else { name }
-  if not is_line(title, longest_name) { fail Lack.short_name }
-  if not is_line(clue, longest_clue) { fail Lack.short_clue }
+  if not is_line(title, longest_name) { fail Flaw.long_name }
+  if not is_line(clue, longest_clue) { fail Flaw.long_clue }
   Made { draft, name: title, clue, puzzle }
 }
 

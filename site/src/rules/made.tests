@@ -22,11 +22,11 @@ test "a code doesn't show the words, the letters or the name" {
 }
 
 test "a draft can't be shared without two routes, all of them words" {
-  expect Made.of(sketch(""), "", "") fails Lack.routes
-  expect Made.of(sketch("H-1R 1R-2M 2M-3L", "hat"), "", "") fails Lack.routes
-  expect Made.of(sketch(crossing, "chat."), "", "") fails Lack.letters
-  expect Made.of(sketch(crossing, "thacm"), "", "") fails Lack.words
-  expect Made.of(sketch("H-1L H-1R", "ai"), "", "") fails Lack.words
+  expect Made.of(sketch(""), "", "") fails Flaw.too_few_routes
+  expect Made.of(sketch("H-1R 1R-2M 2M-3L", "hat"), "", "") fails Flaw.too_few_routes
+  expect Made.of(sketch(crossing, "chat."), "", "") fails Flaw.bare_bar
+  expect Made.of(sketch(crossing, "thacm"), "", "") fails Flaw.unlisted_word
+  expect Made.of(sketch("H-1L H-1R", "ai"), "", "") fails Flaw.unlisted_word
   expect Made.of(sketch("H-1R 1R-2M 2M-3L 2M-3R", "hatm"), "", "").puzzle.routes.size == 2
 }
 
@@ -34,8 +34,8 @@ test "a name has up to 24 characters and a clue up to 80, however many bytes the
   mark = each("a", "é", "🐈")
   made = Made.of(pets(), mark.repeat(24), mark.repeat(80))
   expect Made.from_code(made.code()) == made
-  expect Made.of(pets(), mark.repeat(25), "") fails Lack.short_name
-  expect Made.of(pets(), "", mark.repeat(81)) fails Lack.short_clue
+  expect Made.of(pets(), mark.repeat(25), "") fails Flaw.long_name
+  expect Made.of(pets(), "", mark.repeat(81)) fails Flaw.long_clue
   expect Made.of(pets(), each("", "  ", "\u{a0}\u{3000}"), "").name == "A made puzzle"
 }
 

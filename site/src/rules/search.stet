@@ -1,4 +1,4 @@
-// Finds ways to letter a staircase.
+// Finds ways to letter a staircase from the top down, for hints, spared words and the wildwood.
 import ./puzzle { are_distinct, are_routes_over }
 import ./staircase { Route, Staircase, runs_downhill }
 import ./words { Letter }

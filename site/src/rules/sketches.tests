@@ -1,4 +1,5 @@
-// What the tests of drafts share. They name a place as the ticket does: H, 1L, 2M or 5R.
+// What the tests of drafts share. They call the hopper H, and name a place by its row and its side,
+// as in 1L, 2M or 5R. A track is named by its two ends, as in H-1L.
 import ./draft { Draft }
 import ./grid { TrackNumber }
 import ./link

@@ -6,7 +6,8 @@ import ./search
 import ./shapes
 import ./words
 
-// Any listed word is accepted, but a puzzle never needs one that's not among these.
+// A wildwood puzzle is grown from these words, though any listed ones solve it. Fill tries them
+// first too, but a made puzzle may need others.
 const familiar_text: Str = embed "familiar.txt"
 pub const familiar: List<Text> = words.words_in(familiar_text)
 

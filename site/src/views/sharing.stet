@@ -1,30 +1,28 @@
 // The draft's name and clue, and its link or else what it lacks.
 import icons { Icon }
 import ../address
-import ../rules/made { Lack, Made, default_name, longest_clue, longest_name }
+import ../rules/made { Flaw, Made, default_name, longest_clue, longest_name }
 import ../saves
 import ../workshop
 import ./copy_link { CopyLink }
 
-type Standing = ready(code: Text) | lacking(Lack)
+type Standing = ready(code: Text) | flawed(Flaw)
 
 live standing = standing_now()
 
 fn standing_now() -> Standing {
-  puzzle = Made.of(workshop.draft, workshop.name, workshop.clue) catch lack {
-    return :lacking(lack)
-  }
+  puzzle = Made.of(workshop.draft, workshop.name, workshop.clue) catch flaw { return :flawed(flaw) }
 
   :ready(puzzle.code())
 }
 
-fn explain(lack: Lack) -> Text {
-  match lack {
-    :routes => "To be shared, it needs at least two routes."
-    :letters => "To be shared, it needs a letter on every bar."
-    :words => "To be shared, every route has to be a listed word."
-    :short_name => "To be shared, it needs a name of {longest_name} characters or fewer."
-    :short_clue => "To be shared, it needs a clue of {longest_clue} characters or fewer."
+fn explain(flaw: Flaw) -> Text {
+  match flaw {
+    :too_few_routes => "To be shared, it needs at least two routes."
+    :bare_bar => "To be shared, it needs a letter on every bar."
+    :unlisted_word => "To be shared, every route has to be a listed word."
+    :long_name => "To be shared, it needs a name of {longest_name} characters or fewer."
+    :long_clue => "To be shared, it needs a clue of {longest_clue} characters or fewer."
   }
 }
 
@@ -45,7 +43,7 @@ pub view Sharing() {
       on.retype={workshop.set_clue(value)}
     />
     <p class="verdict" class.ready={@standing is :ready(_)} aria-live="polite">
-      if @standing is :lacking(lack) { {explain(lack)} } else { "It's ready to share." }
+      if @standing is :flawed(flaw) { {explain(flaw)} } else { "It's ready to share." }
     </p>
     if @standing is :ready(code) {
       <div class="errands">

@@ -7,7 +7,7 @@ import ./rack { Alphabet }
 import ./routes { Routes }
 import ./sharing { Sharing }
 
-pub view Workshop() {
+pub view WorkshopScreen() {
   var pointed_turn: Int? = none
   var chosen_turn: Int? = none
 
