@@ -65,7 +65,12 @@ pub fn Board.spelling(self, route: [Int]) -> List<Letter?> {
 // A route, as it reads with the tiles where they are now.
 pub data Reading { route: Route, spelling: List<Letter?>, verdict: Verdict }
 
-// `list` has the words that count.
+// `letters` has what's on each of the staircase's bars, and `list` has the words that count.
+pub fn Reading.of(route: Route, letters: [Letter?], list: [Text]) -> Reading {
+  spelling = route.map(bar => letters[bar])
+  Reading { route, spelling, verdict: words.judge(spelling, list) }
+}
+
 pub fn Board.readings(self, list: [Text]) -> List<Reading> {
   claim result.size == @puzzle.routes.size
   claim every turn, reading in result {
@@ -74,10 +79,7 @@ pub fn Board.readings(self, list: [Text]) -> List<Reading> {
       and reading.verdict == words.judge(reading.spelling, list)
   }
 
-  @puzzle.routes.map(route => {
-    spelling = @spelling(route)
-    Reading { route, spelling, verdict: words.judge(spelling, list) }
-  })
+  @puzzle.routes.map(route => Reading.of(route, @letters, list))
 }
 
 // Any lettering that makes every route a word will do, and not just the puzzle's own answer.

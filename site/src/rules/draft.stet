@@ -195,10 +195,7 @@ pub fn Draft.routes(self) -> List<Route> { @staircase()?.routes() else [] }
 
 pub fn Draft.readings(self) -> List<Reading> {
   letters = @on_bars()
-  @routes().map(route => {
-    spelling = route.map(bar => letters[bar])
-    Reading { route, spelling, verdict: words.judge(spelling, words.listed) }
-  })
+  @routes().map(route => Reading.of(route, letters, words.listed))
 }
 
 // Letters the bare bars to make every route a word. Returns none if there's no way, or no route.

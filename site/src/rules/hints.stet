@@ -1,6 +1,5 @@
 // The owl's hints. A puzzle may have several answers, so the owl works toward the player's own.
 import ./board { Board }
-import ./puzzle { Puzzle }
 import ./search
 import ./vocabulary { Vocabulary, is_answer }
 import ./words { Letter }
@@ -31,7 +30,8 @@ fn closest_answer(board: Board, given: Board, vocabulary: Vocabulary) -> List<Le
 
   // The search misses nothing, so the panic below is never reached.
   prove is_answer(vocabulary.answer, puzzle, vocabulary.words) and answers.has(vocabulary.answer)
-  best = answers.max_by(answer => appeal(answer, board, given))
+  clue_words = puzzle.words_of(puzzle.answer).sorted()
+  best = answers.max_by(answer => appeal(answer, board, given, clue_words))
     else panic("a vocabulary always leaves an answer")
   prove every answer in answers { agreement(given, answer) <= agreement(given, best) }
   best
@@ -39,15 +39,16 @@ fn closest_answer(board: Board, given: Board, vocabulary: Vocabulary) -> List<Le
 
 // Earlier hints matter most. After that the owl keeps to the words that the clue was written for,
 // since other answers can need rare ones, unless the player is halfway to another.
-fn appeal(answer: [Letter], board: Board, given: Board) -> (Int, Int, Bool, Int) {
+fn appeal(
+  answer: [Letter],
+  board: Board,
+  given: Board,
+  clue_words: [Text],
+) -> (Int, Int, Bool, Int) {
   in_place = agreement(board, answer)
   is_halfway = 2 * in_place >= answer.size
-  fits_clue = words_of(board.puzzle, answer) == words_of(board.puzzle, board.puzzle.answer)
+  fits_clue = board.puzzle.words_of(answer).sorted() == clue_words
   (agreement(given, answer), if is_halfway { in_place } else { 0 }, fits_clue, in_place)
-}
-
-fn words_of(puzzle: Puzzle, answer: [Letter]) -> List<List<Letter>> {
-  puzzle.routes.map(route => route.map(bar => answer[bar])).sorted()
 }
 
 // How many of the board's tiles are where the answer has them.

@@ -1,5 +1,6 @@
 import random
 import ./levels
+import ./puzzle { Puzzle }
 import ./samples { any_puzzle }
 import ./struck { Struck }
 import ./trail
@@ -108,11 +109,8 @@ test "hints finish any shape, though words are struck after the first of them" (
   puzzle = any_puzzle(choice)
   var board = muddled(puzzle, before), given = Board(puzzle)
   follow_hints(edit board, edit given, 4)
-  planned = words_of(puzzle, closest_answer(board, given, whole_list(puzzle)))
-  struck = Struck {
-    words: Set.of(picks.map(pick => planned[Int(pick) % planned.size].utf8_lossy())),
-  }
-
+  planned = puzzle.words_of(closest_answer(board, given, whole_list(puzzle))).sorted()
+  struck = Struck { words: Set.of(picks.map(pick => planned[Int(pick) % planned.size])) }
   follow_hints(edit board, edit given, puzzle.tiles.size, struck: struck)
   expect board.is_solved(Vocabulary(puzzle, struck).words)
 }

@@ -20,7 +20,8 @@ pub type Made {
 // Why a draft can't be shared. Text with a line break counts as too long, since it's over one line.
 pub type Flaw = too_few_routes | bare_bar | unlisted_word | long_name | long_clue
 
-fn is_blank(text: Str) -> Bool { unicode.trim(text).is_empty() }
+// Unlike Str's own, this knows every kind of space.
+pub fn is_blank(text: Str) -> Bool { unicode.trim(text).is_empty() }
 
 // Whether a field of one line could hold this.
 fn is_line(text: Str, longest: Int) -> Bool {

@@ -76,6 +76,19 @@ pub fn Puzzle.drawn(text: Str) -> Puzzle? {
   Puzzle.of(drawn.staircase, drawn.marks)
 }
 
+// What each route spells, with these letters on the bars.
+pub fn Puzzle.words_of(self, letters: [Letter]) -> List<Text> {
+  require letters.size == @answer.size
+  claim result.size == @routes.size
+  claim if are_small_letters(letters) {
+    every turn, route in @routes {
+      words.spells(route.map(bar => some(letters[bar])), result[turn])
+    }
+  }
+
+  @routes.map(route => route.map(bar => letters[bar]).utf8_lossy())
+}
+
 // A tile's place in the rack, which also gives it its note and its color.
 pub fn Puzzle.rank(self, tile: Letter) -> Int {
   @tiles.find(tile) else panic("that isn't one of the puzzle's tiles")

@@ -1,6 +1,6 @@
 // The words that count in one puzzle, for a player who may have struck some out.
 import ./board { Board }
-import ./puzzle { Puzzle, are_small_letters }
+import ./puzzle { Puzzle }
 import ./search
 import ./struck { Struck }
 import ./words { Letter }
@@ -27,7 +27,7 @@ spec fn unstruck(struck: Struck) -> [Text] {
 
 // A tie goes to the set with more of the clue's words, and then to the first in alphabetical order.
 spec fn wins_tie(chosen: [Text], other: [Text], puzzle: Puzzle) -> Bool {
-  clue_words = route_words(puzzle.answer, puzzle)
+  clue_words = puzzle.words_of(puzzle.answer)
   lead = chosen.count(word => clue_words.has(word)) - other.count(word => clue_words.has(word))
   lead > 0 or (lead == 0 and chosen.sorted().join(" ") <= other.sorted().join(" "))
 }
@@ -81,7 +81,7 @@ pub fn Vocabulary.lacks_a_clue_word(self) -> Bool {
   claim result == not is_answer(@puzzle.answer, @puzzle, @words)
   claim if result { @answer != @puzzle.answer }
 
-  route_words(@puzzle.answer, @puzzle).any(word => not @words.has(word))
+  @puzzle.words_of(@puzzle.answer).any(word => not @words.has(word))
 }
 
 fn counted(list: [Text], struck: Struck, spared: [Text]) -> List<Text> {
@@ -110,7 +110,7 @@ fn least_struck_answer(puzzle: Puzzle, struck: Struck) -> List<Letter> {
   }
 
   if struck_in(puzzle.answer, puzzle, struck).is_empty() { return puzzle.answer }
-  clue_words = route_words(puzzle.answer, puzzle)
+  clue_words = puzzle.words_of(puzzle.answer)
   answers = search.letterings(puzzle.staircase, puzzle.tiles, words.listed)
   best = answers.min_by(answer => cost_to_spare(struck_in(answer, puzzle, struck), clue_words))
     else panic("the puzzle's own answer is always found")
@@ -143,21 +143,9 @@ fn struck_in(letters: [Letter], puzzle: Puzzle, struck: Struck) -> List<Text> {
     }
   }
 
-  claim result.size == route_words(letters, puzzle).count(word => struck.words.has(word))
+  claim result.size == puzzle.words_of(letters).count(word => struck.words.has(word))
 
-  route_words(letters, puzzle).filter(word => struck.words.has(word))
-}
-
-fn route_words(letters: [Letter], puzzle: Puzzle) -> List<Text> {
-  require letters.size == puzzle.answer.size
-  claim result.size == puzzle.routes.size
-  claim if are_small_letters(letters) {
-    every turn, route in puzzle.routes {
-      words.spells(route.map(bar => some(letters[bar])), result[turn])
-    }
-  }
-
-  puzzle.routes.map(route => route.map(bar => letters[bar]).utf8_lossy())
+  puzzle.words_of(letters).filter(word => struck.words.has(word))
 }
 
 proof fn spells_no_struck_word(letters: [Letter], puzzle: Puzzle, struck: Struck) {

@@ -15,7 +15,7 @@ pub const familiar: List<Text> = words.words_in(familiar_text)
 pub fn puzzle(number: Int) -> Puzzle {
   shape = shapes.drawings[number.floor_mod(shapes.drawings.size)]
   staircase = drawing.read(shape)?.staircase else panic("a wildwood shape is badly drawn")
-  var rng = random.new(number), alphabet: List<u8> = "abcdefghijklmnopqrstuvwxyz".bytes
+  var rng = random.new(number), alphabet = copy words.alphabet
   rng.shuffle(edit alphabet)
   answer = search.letterings(staircase, alphabet, familiar, limit: 1).first()
     else panic("a wildwood shape can't be lettered")

@@ -1,9 +1,9 @@
 // The title, the puzzle's name and clue, and the ways to another puzzle.
 import icons { Icon }
-import unicode
 import widgets/tooltips
 import ../game
 import ../hand
+import ../rules/made { is_blank }
 import ../saves
 import ./help { Help }
 import ./struck_words { StruckWords }
@@ -14,8 +14,7 @@ type Overlay = map | struck_words | help
 pub view Signpost() {
   var overlay: Overlay? = none
 
-  live is_clue_misleading =
-    not unicode.trim(game.level.clue).is_empty() and game.vocabulary.lacks_a_clue_word()
+  live is_clue_misleading = not is_blank(game.level.clue) and game.vocabulary.lacks_a_clue_word()
 
   <header class="panel">
     <h1><small>"The Forest"</small> " Xylophone"</h1>
