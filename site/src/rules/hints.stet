@@ -4,6 +4,8 @@ import ./search
 import ./vocabulary { Vocabulary, is_answer }
 import ./words { Letter }
 
+part proofs/hints
+
 pub data Hint { tile: Letter, bar: Int }
 
 // Whether the answer has each tile that's on this board just where it is.
@@ -84,16 +86,6 @@ fn next_hint(board: Board, answer: [Letter], list: [Text]) -> Hint? {
 
   proof any_answer_solves(board, answer, list)
   none
-}
-
-proof fn any_answer_solves(board: Board, answer: [Letter], list: [Text]) {
-  require is_answer(answer, board.puzzle, list)
-  require every bar, tile in answer { board.letters[bar] == tile }
-  claim board.is_solved(list)
-
-  prove every route in board.puzzle.routes {
-    board.spelling(route) == route.map(bar => some(answer[bar]))
-  }
 }
 
 // `given` is a second board, with just the earlier hints on it. This marks the next hint there, and

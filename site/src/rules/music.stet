@@ -5,6 +5,8 @@ import ./puzzle { Puzzle }
 import ./staircase
 import ./words { Letter }
 
+part proofs/music
+
 // A pitch is a MIDI note number, in which middle C is 60. A bare bar only ticks.
 pub type Sound = ring(pitch: Int) | thud(pitch: Int) | tick
 
@@ -65,31 +67,6 @@ pub proof fn each_word_has_its_own_melody(board: Board, list: [Text], one: Int, 
   word_rings_its_bars(board, first)
   word_rings_its_bars(board, second)
   notes_tell_routes_apart(board, first.route, second.route)
-}
-
-spec fn notes_along(board: Board, route: [Int]) -> [Sound] {
-  route.map(bar => sound_of(board.puzzle, board.letters[bar], false))
-}
-
-spec fn is_lettered(board: Board, route: [Int]) -> Bool {
-  every bar in route {
-    0 <= bar < board.letters.size and board.letters[bar] is not none
-  }
-}
-
-proof fn word_rings_its_bars(board: Board, reading: Reading) {
-  require every bar in reading.route { 0 <= bar < board.letters.size }
-  require reading.spelling == board.spelling(reading.route) and reading.verdict == :word
-  require every letter in reading.spelling { letter is not none }
-  claim is_lettered(board, reading.route)
-  claim if melody(board.puzzle, reading) returns notes {
-    notes == notes_along(board, reading.route)
-  }
-}
-
-proof fn notes_tell_routes_apart(board: Board, first: [Int], second: [Int]) {
-  require is_lettered(board, first) and is_lettered(board, second)
-  claim if notes_along(board, first) == notes_along(board, second) { first == second }
 }
 
 // Each ball has its own bass note. They walk through four chords, and the last one comes home.

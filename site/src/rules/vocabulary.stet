@@ -5,6 +5,8 @@ import ./search
 import ./struck { Struck }
 import ./words { Letter }
 
+part proofs/vocabulary
+
 // `spared` has the struck words that count all the same, since the puzzle needs them. `answer` is
 // one way to solve it with `words`, which the puzzle's own may no longer be.
 pub type Vocabulary {
@@ -148,15 +150,6 @@ fn struck_in(letters: [Letter], puzzle: Puzzle, struck: Struck) -> List<Text> {
   puzzle.words_of(letters).filter(word => struck.words.has(word))
 }
 
-proof fn spells_no_struck_word(letters: [Letter], puzzle: Puzzle, struck: Struck) {
-  require is_answer(letters, puzzle, unstruck(struck))
-  claim is_answer(letters, puzzle, words.listed) and struck_in(letters, puzzle, struck).is_empty()
-
-  prove every route in puzzle.routes {
-    not struck.words.has(route.map(bar => letters[bar]).utf8_lossy())
-  }
-}
-
 // Nobody wins with a word that they've struck, in a puzzle that could be done without any.
 pub proof fn no_struck_word_wins(board: Board, struck: Struck, other_way: List<Letter>) {
   require is_answer(other_way, board.puzzle, unstruck(struck))
@@ -171,26 +164,5 @@ pub proof fn no_struck_word_wins(board: Board, struck: Struck, other_way: List<L
   if Vocabulary(board.puzzle, struck) returns vocabulary {
     prove vocabulary.spared.is_empty()
     wins_only_with_the_list(board, vocabulary.words, struck)
-  }
-}
-
-// A route spells one word at most, so it can't spell a struck one as well as one from the list.
-proof fn wins_only_with_the_list(board: Board, list: [Text], struck: Struck) {
-  require every word in list { not struck.words.has(word) }
-  claim if board.is_solved(list) {
-    every route in board.puzzle.routes {
-      every word in struck.words { not words.spells(board.spelling(route), word) }
-    }
-  }
-
-  prove every route in board.puzzle.routes {
-    every word in struck.words {
-      every other in list {
-        if words.spells(board.spelling(route), word)
-            and words.spells(board.spelling(route), other) {
-          word.bytes == other.bytes
-        }
-      }
-    }
   }
 }
