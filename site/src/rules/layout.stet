@@ -1,9 +1,9 @@
 // Where things are in the picture of a staircase, in the picture's own units.
 import math { tau }
+import ./bar_shape
 import ./staircase { Staircase, hopper }
 
 pub const width = 540.0
-pub const bar_height = 52.0
 
 const column_width = 46.0
 const row_height = 122.0
@@ -95,7 +95,8 @@ data Curve { start: Point, pull_out: Point, pull_in: Point, end: Point }
 // A track leaves a switch at a slant, and leaves any other stop straight down.
 fn Track.curve(self, staircase: Staircase) -> Curve {
   is_fork = staircase.stop(@from).exit is :fork(_, _)
-  start = center(staircase, @from).lowered(if is_fork { switch_drop } else { bar_height / 2.0 })
+  start =
+    center(staircase, @from).lowered(if is_fork { switch_drop } else { bar_shape.height / 2.0 })
   end = if @to is some(bar) { hit_point(staircase, bar) } else { bowl_point(staircase, @from) }
   middle_y = (start.y + end.y) / 2.0
   pull_out = if is_fork {

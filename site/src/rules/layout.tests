@@ -6,10 +6,10 @@ test "every bar is inside the picture, and clear of the others" {
   staircase = levels.level(each(1..=shape_count)).puzzle.staircase
   for bar in 0..staircase.bars.size {
     here = center(staircase, bar)
-    expect 80.0 <= here.x <= width - 80.0 and here.y + bar_height < ground_y(staircase)
+    expect 80.0 <= here.x <= width - 80.0 and here.y + bar_shape.height < ground_y(staircase)
     for other in 0..bar {
       there = center(staircase, other)
-      expect (here.x - there.x).abs() > 160.0 or (here.y - there.y).abs() > 2.0 * bar_height
+      expect (here.x - there.x).abs() > 160.0 or (here.y - there.y).abs() > 2.0 * bar_shape.height
     }
   }
 }

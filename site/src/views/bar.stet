@@ -1,9 +1,11 @@
 // One bar of the xylophone.
 import ../dragging
 import ../hand
+import ../rules/bar_shape { Rect }
 import ../rules/layout { Point }
 import ../rules/words { Letter }
 import ../scene
+import ./slab { Slab }
 import ./tile { Tile, height_of, hue_of }
 
 fn label(bar: Int, whereabouts: Str, hinted: Letter?) -> Text {
@@ -17,23 +19,17 @@ fn breaks_a_route(bar: Int) -> Bool {
   scene.readings.any(reading => reading.verdict is :dull(from) and reading.route[from] == bar)
 }
 
-// As on a real xylophone, a lower note has a longer bar.
-fn half_length(bar: Int) -> F64 {
-  if scene.letters[bar] is some(tile) { 74.0 - 16.0 * height_of(tile) } else { 66.0 }
-}
-
-// A path that runs one unit outside a bar's face and edge, and so takes in the face's stroke.
-pub fn outline(bar: Int, center: Point) -> Text {
-  straight = 2.0 * (half_length(bar) - 11.0)
-  "M {center.x - straight / 2.0} {center.y - 27.0} h {straight} a 12 12 0 0 1 12 12 v 36"
-    + " a 12 12 0 0 1 -12 12 h {-straight} a 12 12 0 0 1 -12 -12 v -36 a 12 12 0 0 1 12 -12 Z"
+pub fn length_of(bar: Int) -> F64 {
+  tile = scene.letters[bar] else return bar_shape.bare_length
+  bar_shape.length_for(height_of(tile))
 }
 
 pub view Bar(bar: Int, center: Point, whereabouts: Str, hinted: Letter? = none) {
   live letter = scene.letters[bar]
   live is_picked = hand.picked
     == if @letter is some(tile) { hand.Pick.tile(tile) } else { hand.Pick.bar(bar) }
-  live half = half_length(bar)
+  live length = length_of(bar)
+  live half = @length / 2.0
 
   <g
     id={hand.bar_id(bar)}
@@ -50,10 +46,10 @@ pub view Bar(bar: Int, center: Point, whereabouts: Str, hinted: Letter? = none) 
     on.click={if dragging.is_tap(event) { hand.tap_bar(bar) }}
     on.keydown={hand.press(event, bar)}
   >
-    <rect class="reach" x="-84" y="-44" width="168" height="92"/>
-    <rect class="halo" x={-@half - 6.0} y="-32" width={@half * 2.0 + 12.0} height="70" rx="16"/>
-    <rect class="edge" x={-@half} y="-20" width={@half * 2.0} height={layout.bar_height} rx="11"/>
-    <rect class="face" x={-@half} y="-26" width={@half * 2.0} height={layout.bar_height} rx="11"/>
+    <Slab class="reach" shape={bar_shape.reach}/>
+    <Slab class="halo" shape={Rect { ..bar_shape.body(@length).grown(6.0), corner: 16.0 }}/>
+    <Slab class="edge" shape={bar_shape.edge(@length)}/>
+    <Slab class="face" shape={bar_shape.face(@length)}/>
     <path class="grain" d="M -48 -15 q 24 -4 48 0 t 48 -1 M -46 16 q 30 3 50 -1 t 44 1"/>
     if breaks_a_route(bar) {
       <path class="crack" d="M 36 -26 l -7 15 l 9 9 l -8 12 l 4 16 M -34 26 l 4 -12 l -7 -9"/>

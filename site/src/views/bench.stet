@@ -1,15 +1,20 @@
 // The picture of the draft, with a knob on each track that can be turned on or off.
 import ../hand
+import ../rules/bar_shape { Rect }
 import ../rules/grid { Spot, TrackNumber, place_count }
 import ../rules/layout { Point }
 import ../rules/staircase { hopper }
 import ../scene
 import ../workshop
-import ./bar { Bar, outline }
+import ./bar { Bar, length_of }
+import ./slab { Slab }
 import ./stage { Bowl, Funnel, LitTrack, Tracks }
 import ./tree { Paints, Tree }
 
 const ground: F64 = layout.ground_below(grid.position(place_count - 1).row) - 30.0
+
+// A place with no bar is marked a little shorter than a bare one.
+const vacancy: Rect = bar_shape.face(bar_shape.bare_length - 8.0).moved(0.0, 2.0)
 
 // The whole grid is always in the picture, so that nothing moves as bars come and go.
 fn center_of(spot: Spot) -> Point {
@@ -21,7 +26,11 @@ fn path_between(from: Spot, to: Spot) -> Text { layout.plain_path(center_of(from
 // The whole picture, with a hole for each bar.
 fn all_but_the_bars() -> Text {
   var path = "M 0 0 H {layout.width} V {ground} H 0 Z"
-  for bar, place in workshop.places { path.add(" {outline(bar, center_of(place))}") }
+  for bar, place in workshop.places {
+    center = center_of(place)
+    path.add(" {bar_shape.outline(length_of(bar)).moved(center.x, center.y).path()}")
+  }
+
   path
 }
 
@@ -57,15 +66,7 @@ pub view Bench(lit_turn: Int?) {
     }
     <g transform={center_of(hopper).translation()}><Funnel/></g>
     for place in 0..place_count if not workshop.places.has(place) {
-      <rect
-        class="vacant"
-        transform={center_of(place).translation()}
-        x="-62"
-        y="-24"
-        width="124"
-        height="52"
-        rx="11"
-      />
+      <Slab class="vacant" transform={center_of(place).translation()} shape={vacancy}/>
     }
     for bar, place in workshop.places key place {
       if not @laid.any(track => track.from == place) {

@@ -3,6 +3,7 @@ import icons { Icon }
 import widgets/dialog
 import ../game
 import ../hand
+import ../rules/bar_shape
 import ../rules/layout
 import ../rules/levels { Level }
 import ../rules/staircase { Staircase }
@@ -116,12 +117,16 @@ view Card(level: Level, on.choose) {
   </button>
 }
 
+// A sketch is small, so its bars are rounder.
+const sketch_corner = 16.0
+
 view Sketch(staircase: Staircase) {
   <svg viewBox="0 0 {layout.width} {layout.ground_y(staircase)}" aria-hidden="true">
     <path d={layout.tracks(staircase).map(track => track.path(staircase)).join(" ")}/>
     for bar in 0..staircase.bars.size {
       center = layout.center(staircase, bar)
-      <rect x={center.x - 66.0} y={center.y - 26.0} width="132" height="52" rx="16"/>
+      face = bar_shape.face(bar_shape.bare_length).moved(center.x, center.y)
+      <rect x={face.x} y={face.y} width={face.width} height={face.height} rx={sketch_corner}/>
     }
   </svg>
 }
