@@ -13,15 +13,74 @@ import ./tree { Paints, Tree }
 
 const ground: F64 = layout.ground_below(grid.position(place_count - 1).row) - 30.0
 
-// A place with no bar is marked a little shorter than a bare one.
-const vacancy: Rect = bar_shape.face(bar_shape.bare_length - 8.0).moved(0.0, 2.0)
-
 // The whole grid is always in the picture, so that nothing moves as bars come and go.
 fn center_of(spot: Spot) -> Point {
   layout.point_at(grid.position(spot).row, F64(grid.position(spot).column))
 }
 
 fn path_between(from: Spot, to: Spot) -> Text { layout.plain_path(center_of(from), center_of(to)) }
+
+const track_paths: List<Text> = grid.tracks.map(track => path_between(track.from, track.to))
+
+// The tracks that have a knob, and those of them that are on.
+live offered = workshop.draft.tracks_in_reach()
+live laid = @offered.filter(number => workshop.draft.is_on[number])
+
+// `lit_turn` is a route that the maker is pointing at in the list. Each layer lies over those
+// before it, and so gets a tap before they do.
+pub view Bench(lit_turn: Int?) {
+  <svg
+    class="bench"
+    preserveAspectRatio="xMidYMax meet"
+    viewBox="0 40 {layout.width} {ground - 30.0}"
+    role="group"
+    aria-label="The staircase"
+  >
+    <Paints/>
+    <Tree ground={ground}/>
+    <DraftTracks lit_turn={lit_turn}/>
+    <g transform={center_of(hopper).translation()}><Funnel/></g>
+    <VacantPlaces/>
+    <DraftBars/>
+    <Knobs/>
+  </svg>
+}
+
+// A track that's off shows as a dotted plan, and a tap anywhere along one turns it on or off.
+view DraftTracks(lit_turn: Int?) {
+  for number in @offered { <path class="plan" d={track_paths[number]}/> }
+  <Tracks paths={@laid.map(number => track_paths[number])}/>
+  if lit_turn is some(turn) { <LitRoute turn={turn}/> }
+  for number in @offered {
+    <path class="along" role="presentation" d={track_paths[number]} on.click={hand.flip(number)}/>
+  }
+}
+
+view LitRoute(turn: Int) {
+  reading = scene.readings.get(turn) else return
+  spots: List<Spot> = [hopper] + reading.route.map(bar => workshop.places[bar])
+
+  for at in 1..spots.size { <LitTrack path={path_between(spots[at - 1], spots[at])}/> }
+}
+
+// A place with no bar is marked a little shorter than a bare one.
+const vacancy: Rect = bar_shape.face(bar_shape.bare_length - 8.0).moved(0.0, 2.0)
+
+view VacantPlaces() {
+  for place in 0..place_count if not workshop.places.has(place) {
+    <Slab class="vacant" transform={center_of(place).translation()} shape={vacancy}/>
+  }
+}
+
+// A bar that no track leaves has a bowl.
+view DraftBars() {
+  for bar, place in workshop.places key place {
+    if not @laid.any(number => grid.tracks[number].from == place) {
+      <Bowl transform="{center_of(place).translation()} translate(0 40) scale(0.55)"/>
+    }
+    <Bar bar={bar} center={center_of(place)} whereabouts={grid.name(place)}/>
+  }
+}
 
 // The whole picture, with a hole for each bar.
 fn all_but_the_bars() -> Text {
@@ -34,59 +93,12 @@ fn all_but_the_bars() -> Text {
   path
 }
 
-// `lit_turn` is a route that the maker is pointing at in the list.
-pub view Bench(lit_turn: Int?) {
-  live offered = workshop.draft.tracks_in_reach()
-  live laid =
-    @offered.filter(number => workshop.draft.is_on[number]).map(number => grid.tracks[number])
-
-  <svg
-    class="bench"
-    preserveAspectRatio="xMidYMax meet"
-    viewBox="0 40 {layout.width} {ground - 30.0}"
-    role="group"
-    aria-label="The staircase"
-  >
-    <Paints/>
-    <Tree ground={ground}/>
-    for number in @offered {
-      track = grid.tracks[number]
-      <path class="plan" d={path_between(track.from, track.to)}/>
-    }
-    <Tracks paths={@laid.map(track => path_between(track.from, track.to))}/>
-    if lit_turn is some(turn) { <LitRoute turn={turn}/> }
-    for number in @offered {
-      track = grid.tracks[number]
-      <path
-        class="along"
-        role="presentation"
-        d={path_between(track.from, track.to)}
-        on.click={hand.flip(number)}
-      />
-    }
-    <g transform={center_of(hopper).translation()}><Funnel/></g>
-    for place in 0..place_count if not workshop.places.has(place) {
-      <Slab class="vacant" transform={center_of(place).translation()} shape={vacancy}/>
-    }
-    for bar, place in workshop.places key place {
-      if not @laid.any(track => track.from == place) {
-        <Bowl transform="{center_of(place).translation()} translate(0 40) scale(0.55)"/>
-      }
-      <Bar bar={bar} center={center_of(place)} whereabouts={grid.name(place)}/>
-    }
-    // A knob is easy to hit, but its reach stops at the bars beside it.
-    <clipPath id="off-the-bars"><path clip-rule="evenodd" d={all_but_the_bars()}/></clipPath>
-    <g clip-path="url(#off-the-bars)">
-      for number in @offered { <Knob number={number}/> }
-    </g>
-  </svg>
-}
-
-view LitRoute(turn: Int) {
-  reading = scene.readings.get(turn) else return
-  spots: List<Spot> = [hopper] + reading.route.map(bar => workshop.places[bar])
-
-  for at in 1..spots.size { <LitTrack path={path_between(spots[at - 1], spots[at])}/> }
+// A knob is easy to hit, but its reach stops at the bars beside it.
+view Knobs() {
+  <clipPath id="off-the-bars"><path clip-rule="evenodd" d={all_but_the_bars()}/></clipPath>
+  <g clip-path="url(#off-the-bars)">
+    for number in @offered { <Knob number={number}/> }
+  </g>
 }
 
 view Knob(number: TrackNumber) {
