@@ -11,8 +11,8 @@ const corner = 11.0
 // How much of a bar's edge shows below its face.
 const thickness = 6.0
 
-// `corner` is the radius of its rounded corners.
-pub data Rect { x: F64, y: F64, width: F64, height: F64, corner: F64 }
+// As in SVG, `rx` is the radius of its rounded corners.
+pub data Rect { x: F64, y: F64, width: F64, height: F64, rx: F64 }
 
 pub fn Rect.moved(self, right: F64, down: F64) -> Rect {
   Rect { ..self, x: @x + right, y: @y + down }
@@ -24,23 +24,23 @@ pub fn Rect.grown(self, margin: F64) -> Rect {
     y: @y - margin,
     width: @width + 2.0 * margin,
     height: @height + 2.0 * margin,
-    corner: @corner + margin,
+    rx: @rx + margin,
   }
 }
 
 // The same as an SVG path, which runs clockwise from the top left.
 pub fn Rect.path(self) -> Text {
-  (across, down) = (@width - 2.0 * @corner, @height - 2.0 * @corner)
-  arc = "a {@corner} {@corner} 0 0 1"
-  "M {@x + @corner} {@y} h {across} {arc} {@corner} {@corner} v {down} {arc} {-@corner} {@corner}"
-    + " h {-across} {arc} {-@corner} {-@corner} v {-down} {arc} {@corner} {-@corner} Z"
+  (across, down) = (@width - 2.0 * @rx, @height - 2.0 * @rx)
+  arc = "a {@rx} {@rx} 0 0 1"
+  "M {@x + @rx} {@y} h {across} {arc} {@rx} {@rx} v {down} {arc} {-@rx} {@rx}"
+    + " h {-across} {arc} {-@rx} {-@rx} v {-down} {arc} {@rx} {-@rx} Z"
 }
 
 // As on a real xylophone, a lower note has a longer bar. `note_height` is from 0 to 1.
 pub fn length_for(note_height: F64) -> F64 { longest - (longest - shortest) * note_height }
 
 pub fn face(length: F64) -> Rect {
-  Rect { x: -length / 2.0, y: -height / 2.0, width: length, height, corner }
+  Rect { x: -length / 2.0, y: -height / 2.0, width: length, height, rx: corner }
 }
 
 pub fn edge(length: F64) -> Rect { face(length).moved(0.0, thickness) }
@@ -60,6 +60,6 @@ fn reach_around(bar: Rect) -> Rect {
     y: bar.y - 18.0,
     width: bar.width + 20.0,
     height: bar.height + 34.0,
-    corner: 0.0,
+    rx: 0.0,
   }
 }

@@ -1,11 +1,10 @@
 // One bar of the xylophone.
 import ../dragging
 import ../hand
-import ../rules/bar_shape { Rect }
+import ../rules/bar_shape { reach }
 import ../rules/layout { Point }
 import ../rules/words { Letter }
 import ../scene
-import ./slab { Slab }
 import ./tile { Tile, height_of, hue_of }
 
 fn label(bar: Int, whereabouts: Str, hinted: Letter?) -> Text {
@@ -29,7 +28,11 @@ pub view Bar(bar: Int, center: Point, whereabouts: Str, hinted: Letter? = none) 
   live is_picked = hand.picked
     == if @letter is some(tile) { hand.Pick.tile(tile) } else { hand.Pick.bar(bar) }
   live length = length_of(bar)
-  live half = @length / 2.0
+
+  face = bar_shape.face(@length)
+  edge = bar_shape.edge(@length)
+  halo = bar_shape.body(@length).grown(6.0)
+  half = @length / 2.0
 
   <g
     id={hand.bar_id(bar)}
@@ -46,15 +49,15 @@ pub view Bar(bar: Int, center: Point, whereabouts: Str, hinted: Letter? = none) 
     on.click={if dragging.is_tap(event) { hand.tap_bar(bar) }}
     on.keydown={hand.press(event, bar)}
   >
-    <Slab class="reach" shape={bar_shape.reach}/>
-    <Slab class="halo" shape={Rect { ..bar_shape.body(@length).grown(6.0), corner: 16.0 }}/>
-    <Slab class="edge" shape={bar_shape.edge(@length)}/>
-    <Slab class="face" shape={bar_shape.face(@length)}/>
+    <rect class="reach" x={reach.x} y={reach.y} width={reach.width} height={reach.height}/>
+    <rect class="halo" x={halo.x} y={halo.y} width={halo.width} height={halo.height} rx="16"/>
+    <rect class="edge" x={edge.x} y={edge.y} width={edge.width} height={edge.height} rx={edge.rx}/>
+    <rect class="face" x={face.x} y={face.y} width={face.width} height={face.height} rx={face.rx}/>
     <path class="grain" d="M -48 -15 q 24 -4 48 0 t 48 -1 M -46 16 q 30 3 50 -1 t 44 1"/>
     if breaks_a_route(bar) {
       <path class="crack" d="M 36 -26 l -7 15 l 9 9 l -8 12 l 4 16 M -34 26 l 4 -12 l -7 -9"/>
     }
-    for side, x in [15.0 - @half, @half - 15.0] key side {
+    for side, x in [15.0 - half, half - 15.0] key side {
       <circle
         class="pin"
         cx={x}
@@ -68,7 +71,7 @@ pub view Bar(bar: Int, center: Point, whereabouts: Str, hinted: Letter? = none) 
         <Tile tile={tile}/>
       </g>
     }
-    if hinted is some(tile) { <HintTag tile={tile} x={@half - 8.0}/> }
+    if hinted is some(tile) { <HintTag tile={tile} x={half - 8.0}/> }
   </g>
 }
 

@@ -7,7 +7,6 @@ import ../rules/staircase { hopper }
 import ../scene
 import ../workshop
 import ./bar { Bar, length_of }
-import ./slab { Slab }
 import ./stage { Bowl, Funnel, LitTrack, Tracks }
 import ./tree { Paints, Tree }
 
@@ -68,7 +67,15 @@ const vacancy: Rect = bar_shape.face(bar_shape.bare_length - 8.0).moved(0.0, 2.0
 
 view VacantPlaces() {
   for place in 0..place_count if not workshop.places.has(place) {
-    <Slab class="vacant" transform={center_of(place).translation()} shape={vacancy}/>
+    <rect
+      class="vacant"
+      transform={center_of(place).translation()}
+      x={vacancy.x}
+      y={vacancy.y}
+      width={vacancy.width}
+      height={vacancy.height}
+      rx={vacancy.rx}
+    />
   }
 }
 

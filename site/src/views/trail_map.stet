@@ -3,7 +3,7 @@ import icons { Icon }
 import widgets/dialog
 import ../game
 import ../hand
-import ../rules/bar_shape
+import ../rules/bar_shape { Rect }
 import ../rules/layout
 import ../rules/levels { Level }
 import ../rules/staircase { Staircase }
@@ -117,16 +117,21 @@ view Card(level: Level, on.choose) {
   </button>
 }
 
-// A sketch is small, so its bars are rounder.
-const sketch_corner = 16.0
+const face: Rect = bar_shape.face(bar_shape.bare_length)
 
+// It's drawn small, so its bars have rounder corners.
 view Sketch(staircase: Staircase) {
   <svg viewBox="0 0 {layout.width} {layout.ground_y(staircase)}" aria-hidden="true">
     <path d={layout.tracks(staircase).map(track => track.path(staircase)).join(" ")}/>
     for bar in 0..staircase.bars.size {
       center = layout.center(staircase, bar)
-      face = bar_shape.face(bar_shape.bare_length).moved(center.x, center.y)
-      <rect x={face.x} y={face.y} width={face.width} height={face.height} rx={sketch_corner}/>
+      <rect
+        x={center.x + face.x}
+        y={center.y + face.y}
+        width={face.width}
+        height={face.height}
+        rx="16"
+      />
     }
   </svg>
 }
