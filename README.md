@@ -1,259 +1,243 @@
 # The Forest Xylophone
 
-A word puzzle that you can hear. Wooden balls roll down a xylophone whose tracks split and rejoin.
-Put a letter tile on each bar, so that every route from top to bottom spells a word. A word rings out
-as a marimba phrase, and a broken route goes dull at the letter where it fails.
+This is a word puzzle that you can hear. Wooden balls roll down a xylophone whose tracks split and
+rejoin. You put a letter tile on each bar, so that every route from top to bottom spells a word. A word
+rings out as a marimba phrase, and a broken route goes dull at the letter where it fails.
 
-There's a trail of twelve hand-made puzzles, and then a wildwood of puzzles that are grown from their
-numbers. In the workshop you can make your own, and send it as a link. The page synthesizes all of
-its sound, and keeps your progress in the browser.
+A trail of twelve hand-made puzzles leads to a wildwood of puzzles that are grown from their numbers.
+In the workshop you can make your own, and send it as a link. The page needs no server of its own: it
+synthesizes its sound, and keeps your progress in the browser.
 
-It's written in Stet, whose pages are experimental. It has only been tried in Chromium.
+[Two questions](#to-settle-before-release) have to be settled before it's released.
 
-    stet run --watch       # serves it at http://127.0.0.1:8080
-    stet test --scripts    # needs Node 22.15 or later, and Chromium on PATH or at CHROME_PATH
-    stet prove
+## Run it, and solve the first puzzle
+
+You need Stet, and Node 22.15 or later. Run this command in the project's folder:
+
+    stet run --watch
+
+Open http://127.0.0.1:8080. The first puzzle, First Light, has four bare bars and the tiles F, G, L
+and O. Its clue is "One hangs in the air. The other lies on the ground."
+
+Type `flog`. Each letter goes on the next bare bar, so the staircase ends up like this:
+
+       hopper
+        / \
+       F   L
+        \ /
+         O
+         |
+         G
+
+As the G goes down, two balls set off. The first plays FOG and the second plays LOG, and the page says
+"Every route rings!" Press **Walk on** for the next puzzle, or **Trail** for the map, which also leads
+to the workshop and to your struck words.
+
+These commands check the page and build it:
+
+    stet prove             # proves the rules that are marked below
+    stet test --scripts    # runs the tests, which need Chromium on PATH or at CHROME_PATH
     stet release           # writes the site to site/dist
 
-## To settle before release
+## What is proved, and what is only tested
 
-- **May the word list be shipped?** It comes from Vim's US English dictionary, whose licence hasn't
-  been checked, and the site has no notice for it. It still has oddities such as HIST and PIING, and
-  insults such as FATSO, though a player can strike those out.
-- **Does it sound right?** Nobody has listened. A visit's first sound is faint, since Chromium's
-  limiter fades in: a tick peaks at a sixth of its level, and a tile's note at half.
+Each rule below is given once, and says how sure it is.
+
+- ***Proved*** means that the compiler has shown it for every input. A proof covers the answer that
+  the rule's code gives. It doesn't cover how long that takes, or that nothing crashes.
+- ***Checked*** means that the page checks it every time, as it runs.
+- A mark covers the sentences before it in the same point. Everything else is **only tested**.
+
+The proofs leave two jobs to the tests. One is that the page gives the rules the right tiles and struck
+words, and then draws, plays and saves their answers. The other is turning a workshop draft into a
+staircase, for Fill or for a link.
+
+### Puzzles and words
+
+- Every puzzle's tiles can complete all its routes together, and no two of them are alike. ***Checked.***
+  It's proved that this check is right, and that no puzzle can skip it. That the trail's and the
+  wildwood's puzzles pass it is only tested, on every shape.
+- A puzzle is solved exactly when every route is a word that counts, whichever words they are. A word
+  counts if it's listed, unless you've [struck it out](#struck-words) and it isn't spared. ***Proved.***
+- The search behind hints, spared words and the wildwood finds only real answers. It finds one if
+  there is one, and misses none when it's asked for them all. ***Proved.***
+- The list has 8,327 words of three to five letters. A wildwood puzzle can always be solved from a
+  shorter list of familiar words.
+- A number always means the same puzzle, since a save has only the number and the letters. So the
+  trail, the wildwood's shapes and the familiar words must not change, and no more numbered puzzles
+  are planned.
+
+### Moves and hints
+
+- A bar holds one letter, which every route over it reads. Only the puzzle's own tiles go on the bars,
+  and none is on two. A tile swaps with the one that it displaces, and nothing else moves. ***Proved.***
+- You place a tile by dragging it, by tapping it and a bar, or by typing its letter. You take it back
+  by dragging it away, or by tapping its empty slot in the rack.
+- The arrow keys move between bars, Enter picks up and puts down, and Ctrl+Z undoes. Backspace rubs
+  out a bar, or the bar before if this one is bare, even if typing had skipped over that one.
+- Undo only restores tiles, so the owl's marks don't come back after a solved puzzle is cleared.
+- The owl has a hint exactly when the puzzle is unsolved. It gives a tile for a bar that doesn't have
+  that tile yet, and that fits an answer along with all its other marks. It keeps its earlier marks,
+  unless no answer fits them all. ***Proved.*** Hints alone finish a puzzle within one for each bar.
+- After its own marks, the owl keeps to the clue's words, unless you're halfway to others. So it may
+  move a tile that's right for another answer.
+- The rules are only asked about bars and tiles that exist, and hints about their own puzzle.
+  ***Checked.***
+
+### Balls and sound
+
+- A round of balls takes every route once, and no other. A ball always goes the way that a switch
+  points. A switch counts just the balls that pass it, sends one to a side for each route on that
+  side, and then flips. ***Proved.*** If switches flipped at every ball, two in a row would stay in step
+  and miss half of their routes.
+- A ball plays each bar on its beat, and lands in its own bowl. It never seems to pass through a bar
+  that's off its route, so its bowl hangs above any that's straight below. You can choose a route in
+  the list to hear it alone.
+- A route is dull from the first letter that no word of its length could continue with, and every
+  lettered bar before that rings. A bare bar could be any letter, so it only ticks until the route
+  goes dull, and the letters after it are still judged. ***Proved.***
+- No two routes that spell words play the same tune. ***Proved.*** Each tile has its own note of a
+  pentatonic scale. The marimba is in tune and doesn't clip, and a dull bar dies quickly.
+- No sound is sent more than 30 ms ahead, so none is left waiting after Stop. ***Checked.***
+- Only one function sends notes to the speaker. ***Proved.*** Muting silences the page within a tenth
+  of a second, ringing notes and echo included.
+
+### Saves and tabs
+
+- A saved board is restored just as it was. From a damaged one, a tile only comes back on a bar where
+  the save has it. ***Proved.***
+- Saving a puzzle never takes its solved mark away, and saving or removing one leaves every other in
+  the same save as it was. ***Proved.***
+- The page reads the saved board or draft before it saves a move. ***Proved,*** for every handler. So two
+  tabs share a puzzle's tiles and hints, or the draft, and neither overwrites the other's move. A move
+  in one ends the other's Undo.
+- A reload opens the puzzle that was last opened or played.
+- The numbered puzzles, the made puzzles, the draft and the struck words each have their own save. One
+  unreadable entry starts all the numbered puzzles over, though the old text is kept in storage. Among
+  the made puzzles it costs no other, but they all go, with no question, if their whole save is
+  unreadable. If the struck words can't be read, nothing is struck.
+
+### Struck words
+
+- You can strike out a listed word, typed in either case and with any spaces around it. Anything else,
+  or a word that's struck already, is refused and changes nothing. Striking a word or bringing it back
+  affects just that word, and they're listed in alphabetical order. ***Proved.*** A refusal gets a sentence.
+- Unless it's spared, a struck word is as if it weren't listed. So nobody can win with one if the puzzle
+  can be done without any. ***Proved.*** That goes for the routes' marks and sound, the advice and the
+  owl, at once and in every tab. The workshop keeps the whole list, and a link says nothing of struck
+  words.
+- Every puzzle can still be completed. If the struck words leave one no answer, as FOG does the first,
+  the fewest that give it an answer are *spared*, and count in that puzzle alone. A tie goes to the set
+  with the most of the clue's words, and then to the one that comes first when each is in alphabetical
+  order. ***Proved.*** A line under the clue says how many are spared, and doesn't name them.
+- A clue is found to be misleading exactly when one of its words doesn't count, and there's then
+  another answer. ***Proved.*** A warning under the clue says so, and doesn't name the word. A blank clue
+  gets no warning.
+- Striking a word or bringing it back moves no tile, takes no solved mark away, and Undo has no part
+  in it. Any puzzle whose tiles then solve it gets its mark, open or not. A board from an older page
+  that only wins by today's rules waits for its mark until then, or until a winning move.
+- The owl's marks stay until its next hint, which drops those that no longer fit.
+
+### The workshop
+
+- There's one draft, which starts as The Crossing's staircase, bare, and survives a reload. Under the
+  hopper are rows of 2, 3, 2, 3 and 2 places. A track leads to the nearest place on either side in the
+  next row, or straight down two rows. A route ends at a bar that no track leaves.
+- A place has a bar exactly when a ball can reach it. A track only leaves the hopper or a bar, at most
+  two leave one spot, and one is refused only if it would break that. A bar that goes takes its letter
+  and tracks along. ***Proved.***
+- A track's knob turns it on and off, by a tap, Enter or Space. A knob reaches a little past its rim,
+  but a tap on any part of a bar that can be seen chooses that bar.
+- Any letter can go on a bar, and none on two, so one that's in use moves or swaps. ***Proved.*** Letters
+  are placed as tiles are, but silently, and the rack's last slot rubs out the chosen bar. A finger
+  that slides up or down the picture scrolls the page.
+- Undo takes back each change to tracks or letters, and a Fill or a Clear is one change.
+- Fill never changes a track, or a letter that's there. Its search letters the bare bars to make every
+  route a listed word, and gives up only if there's no way. It adds only familiar words whenever it
+  can, even beside a rare word that the maker has finished. ***Proved.*** The draft gets what the search
+  found. The page keeps running meanwhile, and shows that it's working. Stop, or any change to the
+  tracks or letters, ends the search.
+- A draft can be shared once it has two routes or more, and each is a listed word. Its name has up to
+  24 characters and its clue up to 80, and longer text isn't cut but can't be shared. A character is a
+  Unicode code point, so 🐈 is one and a flag is two. A blank name becomes "A made puzzle", and
+  otherwise spaces are kept as typed.
+
+### Links and made puzzles
+
+- A link's code holds the whole puzzle, and opens the very one that was shared, with the maker's
+  letters as its tiles. Any puzzle that a link opens has two routes or more. ***Proved.*** The owl treats
+  the maker's words as the clue's.
+- A link is refused unless sharing its puzzle would give the same code, so no puzzle has two.
+  ***Checked.*** Any difference in tracks, lettering, name or clue makes another puzzle.
+- A link that's cut short, or holds what the workshop couldn't have shared, gets a sentence and your
+  usual puzzle, and nothing from it is kept. A link's code leaves the address once it's read.
+- Links that have been sent have to keep working, so their format and the order of the grid's tracks
+  must not change.
+- The map lists each made puzzle that's been opened or copied in the workshop, newest first, to play,
+  copy or remove. Opening one again doesn't move it up. One that no longer works, as after a word
+  leaves the list, is left off the map and costs no other progress.
+- Adding a copied puzzle makes it the newest, bare and unsolved, unless it's there already. That
+  changes no made puzzle's progress, nor which one a reload opens. ***Proved.*** Copy link in the workshop
+  does just this, even if the browser won't copy, and opens nothing.
+- The page asks before it removes a made puzzle, and goes on only after a yes. ***Proved,*** for every
+  handler. It removes the one that it asked about, and if that was open, goes back to the last numbered
+  puzzle. A move in another tab that still has it open puts it back on the map.
+
+### How it's tested
+
+The page tests play in a simulated browser or in Chromium, in windows from 320 by 256 up. Long runs of
+moves, of changes to a draft and of copying and removing are compared with plain models, and so are
+the spared words. The word lists, the first 200 puzzles, a link and the saves are compared with
+records. The scripts in site/test record the built page's sound through Chromium's offline Web Audio,
+send it raw keys and mouse buttons, run Fill in a real worker, and ask what a tap on every third pixel
+would hit.
 
 ## Limits
 
-- Fill can take ten seconds or more on a rare draft.
+- Stet's pages are experimental, and this one has only been tried in Chromium.
+- Fill takes a few milliseconds for most drafts, but ten seconds or more for a rare one.
 - Hint can pause the page for a few seconds on a very loose made puzzle. So can opening one, or
   changing the struck words, while one of its clue's words is struck.
 - Ctrl+Z needs a keyboard layout that has a Z. The Undo button works with any.
+- A browser that's killed can lose the last minute of progress.
+- The wildwood repeats itself. Puzzle 39 has the shape and tiles of 28, and 101 of the first 500 repeat
+  an earlier one like that.
+- A link's words are only encoded, so anyone who decodes it can read them.
+- Abbreviations, slurs and obscenities were taken off the list by hand, which can miss some. The owner
+  has chosen to keep six words that can be slurs, such as LIMEY.
 
-## Playing
+## To settle before release
 
-- **Place a tile** by dragging it, by tapping it and a bar, or by typing its letter. Tiles swap if
-  the bar is taken. To take one back, drag it away or tap its empty slot in the rack.
-- **Roll the balls** to hear every route in turn, or choose a route in the list to hear it alone.
-- **Hint** has the owl place a tile. It keeps to the clue's words, unless you're halfway to others.
-- The arrow keys move between bars, Enter picks up and puts down, Backspace rubs out, and Ctrl+Z undoes.
-
-## Struck words
-
-The trail map leads to them. Type a listed word, in either case and with any spaces around it, to
-strike it out. Anything else, or a word that's struck already, gets a sentence and changes nothing.
-They're listed in alphabetical order, each with a button that brings it back.
-
-- **In play, a struck word is as if it weren't listed,** for the routes' marks and sound, the advice,
-  the owl, and whether the puzzle is solved. A change shows at once in every tab, and survives a reload.
-- **Every puzzle can still be completed.** That's the brief's rule, and it comes first. If the struck
-  words leave a puzzle no answer, as FOG does the first, the fewest that give it one are *spared*: they
-  count in that puzzle alone. A tie goes to the set with the most of the clue's words, and then to the
-  one that comes first when each is in alphabetical order. A line under the clue says how many are
-  spared, and doesn't give them away.
-- **A clue gets a warning** under it whenever one of its words doesn't count in the puzzle. That says
-  there's another answer, and doesn't name the word. A made puzzle whose clue is blank gets none.
-- **Striking a word or bringing it back** never moves a tile or takes a solved mark off the map, and
-  Undo has no part in it. If it leaves a puzzle's tiles solving it, that puzzle gets its mark, open or not.
-- **The owl's earlier marks stay** until its next hint, which drops those that no longer fit.
-- **The list is kept in this browser,** apart from all progress. If it can't be read, nothing is struck.
-- **The puzzles themselves don't change,** and nor do their clues. The workshop keeps the whole list,
-  and a link carries nothing about struck words.
-
-## The workshop
-
-The trail map leads to it. There's one draft, which starts as The Crossing's staircase, bare.
-
-- **Tracks.** Under the hopper are rows of 2, 3, 2, 3 and 2 places. A track leads from the hopper or
-  a bar to the nearest place on either side in the next row, or straight down two rows. At most two
-  leave one spot. A place has a bar exactly when a ball can reach it, and a bar that goes takes its
-  letter and tracks along. A route ends at a bar that no track leaves. Each track has a knob that
-  turns it on and off, by a tap, Enter or Space. A knob reaches a little past its rim, but a tap on any
-  part of a bar that can be seen chooses that bar.
-- **Letters.** Any letter can go on a bar, and none on two: one that's in use moves or swaps. They're
-  tapped, typed or dragged as tiles are, but silently, and a finger that slides up or down the picture
-  scrolls the page. Choose a bar and then the rack's last slot to rub one out.
-- **Undo** takes back each change to tracks or letters, and a Fill or a Clear is one change. The draft
-  survives a reload. Tabs share it, and a change in one ends the other's Undo.
-- **Fill** letters the bare bars to make every route a listed word, with only familiar words if that
-  can be done. It never changes a letter that's there, and says that there's no way only when there's
-  none. A rare word that the maker has finished doesn't let rare ones into the other routes. A search
-  shows that it's working, and ends at Stop or any change to the tracks or letters. Most take a few
-  milliseconds on a desktop.
-- **Sharing** needs two routes or more, each a listed word. The name has up to 24 characters, or else
-  is "A made puzzle", and the clue has up to 80. The link holds the whole puzzle, so it needs no server.
-  A character is a Unicode code point, so 🐈 is one and a flag is two. Longer text isn't cut, but
-  can't be shared. A name of only spaces counts as none, and otherwise spaces are kept as typed.
-- **Copy link** also puts the puzzle on the map, bare and unsolved, even if the browser won't copy. It
-  opens nothing, and changes no puzzle's progress.
-
-## Made puzzles
-
-- A link opens just the puzzle that was made, with the maker's letters as its tiles. Any listed words
-  solve it, and the owl treats the maker's words as the clue's.
-- No ball seems to pass through a bar that isn't on its route. If there's one straight below a
-  route's last bar, that route's bowl hangs above it.
-- The same tracks, lettering, name and clue are the same puzzle, and any difference makes another.
-- The map lists each one that's been opened, or copied in the workshop, newest first, to play, copy or
-  remove. Opening or copying one again doesn't move it up. Removing the open one goes back to the last
-  numbered puzzle, and a move in another tab that still has it open puts it back on the map.
-- A link's code leaves the address once it's read, so a reload opens whichever puzzle was last played.
-- A link that's cut short, or holds what the workshop couldn't have shared, gets a sentence and the
-  player's usual puzzle. Nothing from it is kept.
-- Making, playing or removing a puzzle never changes another's progress, and nor does a kept puzzle
-  that no longer works, as after a word leaves the built-in list. That one is left off the map.
-- Links that have been sent have to keep working, so their format and the order of the grid's tracks
-  can't change. The words are only encoded, and anyone who decodes a link can read them.
-
-## Where the brief was silent
-
-- **Switches count.** If each one flipped at every ball, two in a row would stay in step and miss half
-  of their routes. So a switch sends one ball to a side for each route on that side, and then flips.
-- **A bare bar could be any letter.** It only ticks, unless its route has already gone dull, and
-  the letters after it are still judged.
-- **No puzzle has two tiles alike,** and each tile has its own note of a pentatonic scale. That's
-  what gives each route its own melody.
-- **The list** has 8,327 words of three to five letters. It was taken from the US English spelling
-  dictionary that comes with Vim, with a few words added. Abbreviations, slurs and obscenities were
-  struck out by hand, which can miss some. Wildwood puzzles can always be solved from a shorter list
-  of familiar words.
-- **A number always means the same puzzle,** since a save has only the number and the letters, and no
-  version. No more numbered puzzles are planned, and the shapes and familiar words stay as they are.
-- **The wildwood repeats itself.** Puzzle 39 has the shape and tiles of 28, and 101 of the first 500
-  repeat an earlier one like that.
-- **The owl may move a tile that's right for another answer,** if the player is less than halfway to
-  one that isn't the clue's, or has left an earlier hint.
-- **Undo only restores tiles,** so the owl's marks don't come back after a solved puzzle is cleared.
-- **Backspace on a bare bar rubs out the bar before,** as in a crossword, even if typing had skipped
-  over that one.
-- **Saving is light.** A browser that's killed can lose the last minute of progress. One unreadable
-  entry in the numbered puzzles' save starts them all over, though the old text is kept in storage.
-- **Two tabs on one puzzle** share its tiles and hints. A move in one ends the other's Undo.
-
-## The rules that it keeps
-
-These rules are proved, unless a line says otherwise. The proofs share three gaps:
-
-- They cover the answers that the rules give, and not how long one takes, or that there's no crash.
-- All but the last two stop short of the page. That it draws, plays and saves those answers, and goes
-  by the player's struck words, is only tested.
-- Turning a workshop draft into a staircase, for Fill or for a link, is only tested.
-
-**Playing.** A word here is one that counts in the puzzle: it's listed, and either unstruck or spared.
-
-- A bar holds one letter, which every route over it reads. Only the puzzle's own tiles are ever on
-  the bars, and none is on two. Placing a tile moves nothing but that tile and the one it displaces.
-- A route's melody is dull from the first letter that no word of its length could continue with, and
-  nowhere before that. Every lettered bar before it rings.
-- A puzzle counts as solved exactly when every route is a word, whichever words they are.
-- A round of balls takes every route of the staircase once, and no other.
-- A ball always goes the way that a switch points. A switch counts only the balls that pass it, and
-  starts over when it has counted one for each route below it.
-- No two routes that spell words play the same tune.
-- The search behind hints and wildwood puzzles finds only real answers. If there's one, it finds one,
-  and when it's asked for them all it misses none.
-- There's a hint exactly when the puzzle is unsolved. It gives a tile for a bar that doesn't have that
-  tile yet, and it fits an answer along with all the owl's other marks. The owl keeps its earlier
-  marks, unless no answer fits them all.
-- A saved board is restored just as it was. From a damaged one, a tile only comes back on a bar where
-  the save has it.
-
-**Struck words**
-
-- Striking adds just the word that was typed, and is refused exactly when that's unlisted or struck
-  already. Bringing one back removes just that one. They're put in alphabetical order.
-- Whatever is struck, a puzzle can still be completed. With nothing struck, the whole list counts.
-- If a puzzle can be done without any struck word, nobody can win it with one. Otherwise, as few as
-  possible are spared. A tie goes to the most of the clue's words, and then by the alphabet.
-- A clue is found to be misleading exactly when its own answer no longer solves the puzzle, and there's
-  then another that does.
-
-**The workshop and made puzzles**
-
-- In any draft, a track only leaves the hopper or a bar, at most two leave one spot, only bars have
-  letters, and no letter is on two. A track is refused only if it would break that. Turning one off
-  also removes just what no ball can reach any more.
-- Fill never changes a track, or a letter that's there. Its search makes every route a listed word,
-  gives up only if there's no way, and adds only familiar words whenever it can. That the draft then
-  gets what the search found is only tested.
-- A link's code opens the very puzzle that was shared. That every finished draft can be shared, and
-  that a link that's cut short opens nothing, are only tested.
-- Any puzzle that a link opens has two routes or more, and tiles that complete them all. The limits on
-  its name and clue are only tested.
-- Saving or removing a made puzzle leaves every other made puzzle's progress as it was.
-- Keeping a copied puzzle adds it as the newest, unless it's there already. It changes no made puzzle's
-  progress, nor which of them a reload opens. That Copy link does just this is only tested.
-- The page asks before it removes a made puzzle, and goes on only after a yes. That it removes the one
-  that it asked about is only tested. If their whole save can't be read, they all go without a question.
-- The page reads the saved board or draft before it saves a move. That this keeps one tab from
-  overwriting another's move is only tested.
-
-These are checked as the page runs:
-
-- Every puzzle's tiles can complete all its routes together. This is checked whenever a puzzle is
-  made. It's proved that no puzzle can exist without passing, and that the check accepts just the
-  answers that work and have small letters, no two alike. That the trail's and the wildwood's
-  puzzles do pass is only tested, for every clearing and every shape.
-- A link's puzzle gets the same check. The link is also refused unless sharing that puzzle would give
-  the same code, so no puzzle has two.
-- The rules are only asked about bars and tiles that exist, and hints about their own puzzle.
-- No sound is sent to the speaker more than 30 ms ahead, so none is left waiting after Stop.
-
-These are only tested:
-
-- On every clearing and shape, the page leans each switch the ball's way, plays each bar's note on
-  its beat, and lands the ball in its own bowl.
-- The sound reaches the speakers. site/test/sound.mjs records the built page through Chromium's
-  offline Web Audio, and measures its notes, dull bars, rhythm, stereo and echo, and that the largest
-  puzzle's tune doesn't clip. No real sound card is involved, and nobody has listened to it.
-- The marimba is in tune, no single sound clips, and a dull bar dies quickly.
-- Muting silences the page within a tenth of a second, ringing notes and echo included. The compiler
-  checks that only one function sends notes to the speaker.
-- Puzzles don't change under a save. The first 200 and two far ones are compared with a record, and
-  so is the list of familiar words.
-- Hints alone finish a puzzle within one for each bar, even if a save has marks that fit no
-  answer, and they keep to the clue's words.
-- The page saves each move under the right puzzle, reads a known save, and copes with a damaged one.
-  Runs of moves, Undo and reloads are compared with a plain list of letters. A move in a tab that has
-  fallen behind another does what it would in a new one.
-- Made puzzles and the draft are saved apart from the numbered puzzles, whose save they don't change.
-  A bad link saves nothing, and a damaged entry costs no other. A known link still opens its puzzle.
-- Play goes by the words that count, in every tab, and the workshop and its links go by the whole list.
-  Striking a word or bringing it back moves no tile and takes no solved mark away, and marks any
-  puzzle that it leaves solved.
-- A clue has its warning exactly when its own answer doesn't win, and the spared words are those that
-  trying every set of struck words would choose.
-- Runs of copying, playing and removing made puzzles in two tabs are compared with a plain list.
-- Runs of changes to a draft are compared with a plain list of tracks and letters.
-- On generated staircases, a ball keeps clear of every bar that's off its route.
-- The page keeps running during Fill. site/test/workshop.mjs tries that with a real worker.
-- A tap reaches the bar, knob or track that it should. That script tries every third pixel of them.
-- The word list has none of some thirty known slurs, and is compared with a record.
-- Reading the word list, and a staircase from its drawing.
-- All else that the page shows and does: advice, taps, keys, drags that are interrupted, and fitting
-  windows from 320 by 256 up. site/test/input.mjs sends it Caps Lock and each mouse button.
+- **May the word list be shipped?** It comes from Vim's US English dictionary, with a few words added.
+  That licence hasn't been checked, and the site has no notice for it. The list still has oddities such
+  as HIST and PIING, and insults such as FATSO, though a player can strike those out.
+- **Does it sound right?** Nobody has listened. A visit's first sound is faint, since Chromium's
+  limiter fades in: a tick peaks at a sixth of its level, and a tile's note at half.
 
 ## The code
 
 | In site/src | What it has |
 |-|-|
-| rules/words, staircase, puzzle, board | The rules above, with their claims |
-| rules/struck, vocabulary | The player's struck words, and the words that count in a puzzle |
-| rules/trail, shapes, drawing | The puzzles, drawn as text, and their reader |
-| rules/search, hints, wildwood, levels | The search behind both hints and new puzzles |
-| rules/grid, draft, fill | The workshop's places and tracks, a draft, and Fill's search |
-| rules/made, link, shelf | A made puzzle, its link's code, and the saved list of them |
-| rules/proofs/ | The lemmas for the two searches |
-| rules/music, marimba, layout | The notes, the synthesizer, and the picture's geometry |
-| game, hand, dragging, rolling, speaker | The page's state, its input, the balls, and Web Audio |
-| workshop, filling, address | The draft's state, the Fill button, and following a link |
-| scene | The open puzzle or the draft, whichever the hand and the views are working on |
+| rules/words, staircase, puzzle, board | The rules of play, with their claims |
+| rules/struck, vocabulary | Struck words, and the words that count in a puzzle |
+| rules/trail, shapes, drawing, wildwood, levels | The numbered puzzles |
+| rules/search, hints | The top-down search, and the owl |
+| rules/grid, draft, fill, made, link | A draft, Fill's search, and a made puzzle's code |
+| rules/attempt, progress, shelf | What's saved of one puzzle, of the numbered ones and of the made ones |
+| rules/music, marimba, layout, bar_shape | The notes, the synthesizer, and the picture's geometry |
+| rules/proofs/ | The lemmas |
+| game, saves, striking | The open puzzle, every puzzle's progress, and the struck words |
+| workshop, filling, address | The draft, the Fill button, and following a link |
+| scene | The choice between the open puzzle and the draft |
+| hand, dragging, rolling, speaker | Taps and keys, drags, the balls, and Web Audio |
 | views/ | What's drawn, each with its own styles |
+| player, stored, rules/sketches, rules/samples | What the tests share, in .tests files |
 
-The page uses Stet's look, dialogs, tooltips, icons and extra/undo. It leaves out extra/sortable,
-which reorders lists, since tiles here swap between fixed places in a picture. It leaves out
-widgets/shortcuts and widgets/list_keys, since the letters are moves and the bars aren't in a line,
-and widgets/toasts, since the one line of advice has to stay up for as long as it's true. A
-copied link is reported on its own button, where the link can also be shown if copying fails.
-Struck words are a plain list, since one column in one order needs nothing from extra/data_table.
-Their field isn't widgets/combobox, whose suggestions would show the very words that a parent wants gone.
+The page uses Stet's look, dialogs, tooltips, icons and extra/undo, and leaves out these parts:
+
+- extra/sortable reorders lists, but tiles swap between fixed places in a picture.
+- widgets/shortcuts and widgets/list_keys don't fit, since letters are moves and bars aren't in a line.
+- widgets/toasts fade, but the advice has to stay while it's true, and a copied link is reported on its
+  own button, where it can be shown if copying fails.
+- extra/data_table adds nothing to the struck words, which are one column in one order.
+- widgets/combobox would suggest the very words that a parent wants gone.
