@@ -1,5 +1,6 @@
 // The player's progress in every puzzle, as the browser keeps it. There's one save for the numbered
-// puzzles and another for the made ones, and only this file knows which a puzzle is in.
+// puzzles and another for the made ones, and only this file knows which a puzzle is in. The mute
+// button's setting is here too, since it has always been in the first.
 import storage
 import ./game
 import ./rules/attempt { Attempt, Event }
@@ -9,6 +10,7 @@ import ./rules/progress { Progress }
 import ./rules/shelf { Shelf }
 import ./rules/trail
 
+// When another tab changes either save, the open puzzle follows.
 live numbered = storage.slot("forest-xylophone", Progress(), on.outside_change: game.catch_up())
 live made = storage.slot("forest-xylophone-made", Shelf(), on.outside_change: game.catch_up())
 
